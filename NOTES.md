@@ -1,0 +1,22 @@
+# Notes
+
+## Open questions about the spec
+- **How few checks are "only the checks needed"?** Finding the fewest is as hard as Boolean
+  satisfiability. The package works out what each missing field does to each branch, one field at a
+  time. That leaves no check that could be removed, unless the condition repeats a comparison, has
+  presence checks of its own on some other field, or has comparisons that depend on each other.
+- **May a comparison be rewritten?** Turning `not (a < 5)` into `a >= 5` would save a check, but it's
+  wrong for NaN, and `like` has no such opposite. Comparisons are left as the user wrote them.
+- **What does `a != 5` give in a program when `a` is missing?** The spec says that comparing with a
+  missing value gives false, so that goes for `!=` too. Where it gives true, as in JavaScript, the
+  user has to write it as `not (a == 5)`.
+- **Must a match have the fields that are always present?** It does have them, so they're listed,
+  even those that the condition doesn't mention.
+
+## Rules that must always hold
+1. The translated condition selects exactly the records that mine did, whichever fields are missing.
+2. I never get a presence check for a field that I declared always present.
+3. A record for which my condition is unknown matches neither its translation nor the translation of
+   its negation.
+4. No record that matches lacks a field that's listed as required.
+5. I get no presence check that could simply be removed, within the limits of the first question.
