@@ -1,0 +1,95 @@
+// A plain model of what a condition selects, and small conditions and records to try it on. It's
+// written from the spec, and uses only the package's types.
+import unknowns { Comparison, Condition, Convention }
+
+// A record, reduced to the fields that it has and the tests that its values would pass.
+pub data Row { fields: List<Text>, passed: List<Text> }
+
+// Scores false as 0, unknown as 1 and true as 2, so that `and` is the least and `or` the greatest.
+pub fn score(condition: Condition<Text>, convention: Convention, row: Row) -> Int {
+  match condition {
+    :constant(value) => points(value)
+    :compare(comparison) => if comparison.fields.all(field => row.fields.has(field)) {
+      points(row.passed.has(comparison.test))
+    } else {
+      if convention == :gives_unknown { 1 } else { 0 }
+    }
+    :present(field) => points(row.fields.has(field))
+    :missing(field) => points(not row.fields.has(field))
+    :negate(inner) => 2 - score(inner, convention, row)
+    :all_of(parts) => parts.map(part => score(part, convention, row)).min() else 2
+    :any_of(parts) => parts.map(part => score(part, convention, row)).max() else 0
+  }
+}
+
+fn points(value: Bool) -> Int {
+  if value { 2 } else { 0 }
+}
+
+// Makes a comparison from text such as "a < b". Its fields are the words that start with a letter.
+pub fn comparison(text: Str) -> Condition<Text> {
+  fields = text.words().filter(word => word[0].is_letter()).map(word => Text(word))
+  :compare(Comparison { fields, test: text })
+}
+
+// Returns the comparisons, presence checks and constants, from left to right.
+pub fn leaves(condition: Condition<Text>) -> List<Condition<Text>> {
+  match condition {
+    :negate(inner) => leaves(inner)
+    :all_of(parts) | :any_of(parts) => parts.flat_map(part => leaves(part))
+    else => [condition]
+  }
+}
+
+pub const field_names: List<Text> = ["a", "b", "c"]
+
+// Returns a row for each way that the fields can be missing and the condition's tests can turn out.
+pub fn rows_for(condition: Condition<Text>, always_present: [Text] = []) -> List<Row> {
+  var tests = List<Text>()
+  for leaf in leaves(condition) {
+    if leaf is :compare(found) { tests.push_unique(found.test) }
+  }
+
+  subsets(field_names)
+    .filter(present => always_present.all(field => present.has(field)))
+    .flat_map(present => subsets(tests).map(passed => Row { fields: present, passed }))
+}
+
+fn subsets(items: [Text]) -> List<List<Text>> {
+  var found: List<List<Text>> = [[]]
+  for item in items { found.append(found.map(subset => subset + [item])) }
+  found
+}
+
+// A generated tree. It has few fields and comparisons, so that they often repeat.
+pub type Sketch =
+  | constant(Bool)
+  | compare(Sample)
+  | present(Field)
+  | missing(Field)
+  | negate(Sketch)
+  | all_of(List<Sketch>)
+  | any_of(List<Sketch>)
+
+pub type Field = a | b | c
+
+pub table Sample | text: Str {
+  a_low          | "a < 1"
+  a_high         | "a > 9"
+  b_low          | "b < 1"
+  c_low          | "c < 1"
+  a_and_b        | "a = b"
+  neither        | "1 < 2"
+}
+
+pub fn Sketch.condition(self) -> Condition<Text> {
+  match self {
+    :constant(value) => :constant(value)
+    :compare(sample) => comparison(sample.text)
+    :present(field) => :present(field.name)
+    :missing(field) => :missing(field.name)
+    :negate(inner) => :negate(inner.condition())
+    :all_of(parts) => :all_of(parts.map(part => part.condition()))
+    :any_of(parts) => :any_of(parts.map(part => part.condition()))
+  }
+}
