@@ -3,7 +3,9 @@
 
 pub module
 
+import ./branches
 import ./conditions
+import ./rebuilding
 
 pub type Condition<Test: Owned> = conditions.Condition<Test>
 pub type Comparison<Test: Owned> = conditions.Comparison<Test>
@@ -13,4 +15,22 @@ pub type Truth = conditions.Truth
 // Makes a comparison from the fields that it reads and a test of your own, which may be just text.
 pub fn compare<Test: Owned>(take fields: List<Text>, take test: Test) -> Condition<Test> {
   :compare(Comparison { fields, test })
+}
+
+pub data Translation<Test: Owned> {
+  // Selects the same records at the target as the original does at the source.
+  condition: Condition<Test>,
+}
+
+// Rewrites a condition from the source's convention to the target's. It trusts that no record lacks
+// a field that's in `always_present`.
+pub fn translate<Test: Owned + Copy>(
+  condition: Condition<Test>,
+  source: Convention,
+  target: Convention,
+  always_present: [Text] = [],
+) -> Translation<Test> {
+  declared = Set.of(always_present)
+  when_true = branches.derive(condition, true, declared)
+  Translation { condition: rebuilding.rebuild(when_true, source, target, declared) }
 }

@@ -26,6 +26,10 @@ fn points(value: Bool) -> Int {
   if value { 2 } else { 0 }
 }
 
+pub fn selects(condition: Condition<Text>, convention: Convention, row: Row) -> Bool {
+  score(condition, convention, row) == 2
+}
+
 // Makes a comparison from text such as "a < b". Its fields are the words that start with a letter.
 pub fn comparison(text: Str) -> Condition<Text> {
   fields = text.words().filter(word => word[0].is_letter()).map(word => Text(word))
