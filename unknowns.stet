@@ -30,7 +30,7 @@ pub fn translate<Test: Owned + Copy>(
   target: Convention,
   always_present: [Text] = [],
 ) -> Translation<Test> {
-  declared = Set.of(always_present)
+  var declared = Set.of(always_present)
   when_true = branches.derive(condition, true, declared)
-  Translation { condition: rebuilding.rebuild(when_true, source, target, declared) }
+  Translation { condition: rebuilding.rebuild(when_true, source, target, edit declared) }
 }

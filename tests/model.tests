@@ -1,5 +1,6 @@
 // A plain model of what a condition selects, and small conditions and records to try it on. It's
 // written from the spec, and uses only the package's types.
+import random
 import unknowns { Comparison, Condition, Convention }
 
 // A record, reduced to the fields that it has and the tests that its values would pass.
@@ -96,4 +97,30 @@ pub fn Sketch.condition(self) -> Condition<Text> {
     :all_of(parts) => :all_of(parts.map(part => part.condition()))
     :any_of(parts) => :any_of(parts.map(part => part.condition()))
   }
+}
+
+// Grows a condition of the given size from a seed. It has no constants or presence checks, and no
+// two of its comparisons are the same, though they share fields.
+pub fn distinct_comparisons(seed: Int, count: Int) -> Condition<Text> {
+  var rng = random.new(seed)
+  grown(edit rng, 0, count)
+}
+
+fn grown(edit rng: random.Rng, first: Int, count: Int) -> Condition<Text> {
+  var condition: Condition<Text> = :constant(true)
+  if count == 1 {
+    operands = ["a", "a", "b", "c", "a + b", "c + b"]
+    condition = comparison("{operands[rng.below(operands.size)]} < {first}")
+  } else {
+    var parts = List<Condition<Text>>(), done = 0
+    while done < count {
+      size = 1 + rng.below(min(count - done, count - 1))
+      parts.push(grown(edit rng, first + done, size))
+      done += size
+    }
+
+    condition = if rng.below(2) == 0 { :all_of(parts) } else { :any_of(parts) }
+  }
+
+  if rng.below(2) == 0 { :negate(condition) } else { condition }
 }
