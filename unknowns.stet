@@ -3,7 +3,7 @@
 
 pub module
 
-import ./branches
+import ./branches { Branch }
 import ./conditions
 import ./rebuilding
 
@@ -20,6 +20,8 @@ pub fn compare<Test: Owned>(take fields: List<Text>, take test: Test) -> Conditi
 pub data Translation<Test: Owned> {
   // Selects the same records at the target as the original does at the source.
   condition: Condition<Test>,
+  // Every matching record has these fields. They're sorted, and include those always present.
+  required_fields: List<Text>,
 }
 
 // Rewrites a condition from the source's convention to the target's. It trusts that no record lacks
@@ -32,5 +34,21 @@ pub fn translate<Test: Owned + Copy>(
 ) -> Translation<Test> {
   var declared = Set.of(always_present)
   when_true = branches.derive(condition, true, declared)
-  Translation { condition: rebuilding.rebuild(when_true, source, target, edit declared) }
+  Translation {
+    condition: rebuilding.rebuild(when_true, source, target, edit declared),
+    required_fields: required_fields(when_true, source, always_present),
+  }
+}
+
+fn required_fields<Test: Owned>(
+  branch: Branch<Test>,
+  source: Convention,
+  always_present: [Text],
+) -> List<Text> {
+  var required = Set.of(always_present)
+  for field, outcome in branch.outcomes(source) {
+    if not outcome { required.add(field) }
+  }
+
+  required.keys().sorted()
 }
