@@ -20,6 +20,9 @@ pub fn compare<Test: Owned>(take fields: List<Text>, take test: Test) -> Conditi
 pub data Translation<Test: Owned> {
   // Selects the same records at the target as the original does at the source.
   condition: Condition<Test>,
+  // Selects the same records at the target as the original's negation does at the source. Use this
+  // in place of negating `condition`, which can select records for which the original is unknown.
+  negation: Condition<Test>,
   // Every matching record has these fields. They're sorted, and include those always present.
   required_fields: List<Text>,
 }
@@ -34,8 +37,10 @@ pub fn translate<Test: Owned + Copy>(
 ) -> Translation<Test> {
   var declared = Set.of(always_present)
   when_true = branches.derive(condition, true, declared)
+  when_false = branches.derive(condition, false, declared)
   Translation {
     condition: rebuilding.rebuild(when_true, source, target, edit declared),
+    negation: rebuilding.rebuild(when_false, source, target, edit declared),
     required_fields: required_fields(when_true, source, always_present),
   }
 }
