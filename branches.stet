@@ -30,23 +30,30 @@ pub table Join | deciding: Bool {
 pub fn derive<Test: Owned + Copy>(
   condition: Condition<Test>,
   wanted: Bool,
+  source: Convention,
   always_present: Set<Text>,
 ) -> Branch<Test> {
   match condition {
     :constant(value) => constant(value == wanted)
     :compare(comparison) => branch_of(:compare(comparison, wanted))
+    :compare_with_null => constant(holds_without_value(wanted, source))
     :present(field) => presence(field, wanted, always_present)
     :missing(field) => presence(field, not wanted, always_present)
-    :negate(inner) => derive(inner, not wanted, always_present)
+    :negate(inner) => derive(inner, not wanted, source, always_present)
     :all_of(parts) => {
-      derived = parts.map(part => derive(part, wanted, always_present))
+      derived = parts.map(part => derive(part, wanted, source, always_present))
       group(if wanted { :all_of } else { :any_of }, derived)
     }
     :any_of(parts) => {
-      derived = parts.map(part => derive(part, wanted, always_present))
+      derived = parts.map(part => derive(part, wanted, source, always_present))
       group(if wanted { :any_of } else { :all_of }, derived)
     }
   }
+}
+
+// A comparison with a missing value is never true, and only one convention calls it false.
+fn holds_without_value(wanted: Bool, convention: Convention) -> Bool {
+  not wanted and convention == :gives_false
 }
 
 fn constant<Test: Owned>(value: Bool) -> Branch<Test> { branch_of(:constant(value)) }
@@ -83,7 +90,7 @@ fn Shape.find_outcomes(self, convention: Convention) -> Outcomes {
   match self {
     :constant(_) => Outcomes()
     :compare(comparison, wanted) => {
-      outcome = not wanted and convention == :gives_false
+      outcome = holds_without_value(wanted, convention)
       Map.of(comparison.fields, field => (field, outcome))
     }
     :presence(field, wanted) => Map.of_pairs([(field, not wanted)])

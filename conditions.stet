@@ -13,6 +13,8 @@ pub data Comparison<Test: Owned> { fields: List<Text>, test: Test }
 pub type Condition<Test: Owned> =
   | constant(Bool)
   | compare(Comparison<Test>)
+  // A comparison with a value that's missing for every record, such as `a = null`.
+  | compare_with_null
   | present(Text)
   | missing(Text)
   | negate(Condition<Test>)
@@ -34,6 +36,7 @@ pub fn Condition.evaluate(
     } else {
       convention.missing_result()
     }
+    :compare_with_null => convention.missing_result()
     :present(field) => known(has_field(field))
     :missing(field) => known(not has_field(field))
     :negate(inner) => opposite(inner.evaluate(convention, has_field, passes))
@@ -71,6 +74,7 @@ pub Condition<Test: Owned + Shown> is Shown {
     match self {
       :constant(value) => "{value}"
       :compare(comparison) => "{comparison.test}"
+      :compare_with_null => "comparison with null"
       :present(field) => "{field} is present"
       :missing(field) => "{field} is missing"
       :negate(inner) => "not ({inner})"

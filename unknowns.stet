@@ -36,8 +36,8 @@ pub fn translate<Test: Owned + Copy>(
   always_present: [Text] = [],
 ) -> Translation<Test> {
   var declared = Set.of(always_present)
-  when_true = branches.derive(condition, true, declared)
-  when_false = branches.derive(condition, false, declared)
+  when_true = branches.derive(condition, true, source, declared)
+  when_false = branches.derive(condition, false, source, declared)
   Translation {
     condition: rebuilding.rebuild(when_true, source, target, edit declared),
     negation: rebuilding.rebuild(when_false, source, target, edit declared),

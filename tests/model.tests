@@ -15,6 +15,7 @@ pub fn score(condition: Condition<Text>, convention: Convention, row: Row) -> In
     } else {
       if convention == :gives_unknown { 1 } else { 0 }
     }
+    :compare_with_null => if convention == :gives_unknown { 1 } else { 0 }
     :present(field) => points(row.fields.has(field))
     :missing(field) => points(not row.fields.has(field))
     :negate(inner) => 2 - score(inner, convention, row)
@@ -70,6 +71,7 @@ fn subsets(items: [Text]) -> List<List<Text>> {
 pub type Sketch =
   | constant(Bool)
   | compare(Sample)
+  | compare_with_null
   | present(Field)
   | missing(Field)
   | negate(Sketch)
@@ -91,6 +93,7 @@ pub fn Sketch.condition(self) -> Condition<Text> {
   match self {
     :constant(value) => :constant(value)
     :compare(sample) => comparison(sample.text)
+    :compare_with_null => :compare_with_null
     :present(field) => :present(field.name)
     :missing(field) => :missing(field.name)
     :negate(inner) => :negate(inner.condition())

@@ -114,6 +114,12 @@ test "constants and empty groups are folded away" {
   expect for_program(:any_of([comparison("a < 1"), :any_of([])])) == "a < 1"
 }
 
+test "`a not in (1, null)` selects nothing in a database, but does in a program" {
+  not_in: Condition<Text> = :negate(:any_of([comparison("a = 1"), :compare_with_null]))
+  expect for_program(not_in) == "false"
+  expect for_database(not_in) == "a is missing or not (a = 1)"
+}
+
 test "the user's own check of a field that's always present is folded away too" {
   expect for_database(:any_of([:missing("a"), comparison("b < 1")]), ["a"]) == "b < 1"
 }
