@@ -1,6 +1,7 @@
 // Derives when each branch of a condition is true, or when it's false.
 
-import ./conditions { Comparison, Condition, Convention }
+import ./conditions { Comparison, Condition, Convention, Truth }
+import ./meaning { Record, truth_of }
 
 // Something that either holds for a record or doesn't. It has no negations above its comparisons,
 // so there's no longer any need to tell unknown from false.
@@ -9,6 +10,8 @@ pub type Branch<Test: Owned> {
   if_unknown: Outcomes,
   if_false: Outcomes,
 }
+  claim @shape.has_outcomes(@if_unknown, :gives_unknown)
+  claim @shape.has_outcomes(@if_false, :gives_false)
 
 // The fields whose absence decides a branch by itself, each with whether the branch then holds.
 pub type Outcomes = Map<Text, Bool>
@@ -33,6 +36,9 @@ pub fn derive<Test: Owned + Copy>(
   source: Convention,
   always_present: Set<Text>,
 ) -> Branch<Test> {
+  claim result.shape.stands_for(condition, wanted, source, always_present)
+  claim every field in always_present { not result.shape.checks(field) }
+
   match condition {
     :constant(value) => constant(value == wanted)
     :compare(comparison) => branch_of(:compare(comparison, wanted))
@@ -40,15 +46,37 @@ pub fn derive<Test: Owned + Copy>(
     :present(field) => presence(field, wanted, always_present)
     :missing(field) => presence(field, not wanted, always_present)
     :negate(inner) => derive(inner, not wanted, source, always_present)
-    :all_of(parts) => {
-      derived = parts.map(part => derive(part, wanted, source, always_present))
-      group(if wanted { :all_of } else { :any_of }, derived)
-    }
-    :any_of(parts) => {
-      derived = parts.map(part => derive(part, wanted, source, always_present))
-      group(if wanted { :any_of } else { :all_of }, derived)
+    :all_of(parts) =>
+      derive_group(if wanted { :all_of } else { :any_of }, parts, wanted, source, always_present)
+    :any_of(parts) =>
+      derive_group(if wanted { :any_of } else { :all_of }, parts, wanted, source, always_present)
+  }
+}
+
+fn derive_group<Test: Owned + Copy>(
+  join: Join,
+  parts: [Condition<Test>],
+  wanted: Bool,
+  source: Convention,
+  always_present: Set<Text>,
+) -> Branch<Test> {
+  claim every record: Record<Test> {
+    if record.has_set(always_present) {
+      result.shape.holds(source, record) == match join {
+        :all_of => every part in parts { truth_of(part, source, record) == definite(wanted) }
+        :any_of => any part in parts { truth_of(part, source, record) == definite(wanted) }
+      }
     }
   }
+
+  claim every field in always_present { not result.shape.checks(field) }
+
+  derived = parts.map(part => derive(part, wanted, source, always_present))
+  prove every at, part in parts {
+    derived[at].shape.stands_for(part, wanted, source, always_present)
+  }
+
+  group(join, derived)
 }
 
 // A comparison with a missing value is never true, and only one convention calls it false.
@@ -65,6 +93,18 @@ fn presence<Test: Owned>(field: Str, wanted: Bool, always_present: Set<Text>) ->
 
 // Constants are folded away, since one that stayed in a group would hide the group's outcomes.
 fn group<Test: Owned>(join: Join, take parts: List<Branch<Test>>) -> Branch<Test> {
+  claim every convention: Convention {
+    every record: Record<Test> {
+      result.shape.holds(convention, record) == join.holds(old parts, convention, record)
+    }
+  }
+
+  claim every field: Text {
+    if result.shape.checks(field) {
+      any part in old parts { part.shape.checks(field) }
+    }
+  }
+
   if parts.any(part => part.is_constant(join.deciding)) { return constant(join.deciding) }
   parts.retain(part => not part.is_constant(not join.deciding))
   if parts.size <= 1 { return parts.pop() else constant(not join.deciding) }
@@ -80,6 +120,8 @@ fn branch_of<Test: Owned>(take shape: Shape<Test>) -> Branch<Test> {
 }
 
 pub fn Branch.outcomes(self, convention: Convention) -> read Outcomes {
+  claim @shape.has_outcomes(result, convention)
+
   match convention {
     :gives_unknown => @if_unknown
     :gives_false => @if_false
@@ -87,6 +129,8 @@ pub fn Branch.outcomes(self, convention: Convention) -> read Outcomes {
 }
 
 fn Shape.find_outcomes(self, convention: Convention) -> Outcomes {
+  claim @has_outcomes(result, convention)
+
   match self {
     :constant(_) => Outcomes()
     :compare(comparison, wanted) => {
@@ -105,6 +149,14 @@ fn group_outcomes<Test: Owned>(
   parts: [Branch<Test>],
   convention: Convention,
 ) -> Outcomes {
+  claim every field, outcome in result {
+    if outcome == join.deciding {
+      any part in parts { part.outcomes(convention).get(field) == outcome }
+    } else {
+      every part in parts { part.outcomes(convention).get(field) == outcome }
+    }
+  }
+
   var found = Outcomes()
   for at, part in parts {
     for field, outcome in part.outcomes(convention) {
@@ -125,4 +177,84 @@ fn all_give<Test: Owned>(
   outcome: Bool,
 ) -> Bool {
   parts.all(part => part.outcomes(convention).get(field) == outcome)
+}
+
+// Whether the branch holds for a record, in a system with this convention.
+pub spec fn Shape.holds(self, convention: Convention, record: Record<Test>) -> Bool {
+  match self {
+    :constant(value) => value
+    :compare(comparison, wanted) => if record.has_all(comparison.fields) {
+      record.passes(comparison) == wanted
+    } else {
+      not wanted and convention == :gives_false
+    }
+    :presence(field, wanted) => record.fields.has(field) == wanted
+    :group(join, parts) => join.holds(parts, convention, record)
+  }
+}
+
+pub spec fn Join.holds<Test: Owned>(
+  self,
+  parts: [Branch<Test>],
+  convention: Convention,
+  record: Record<Test>,
+) -> Bool {
+  match self {
+    :all_of => every part in parts { part.shape.holds(convention, record) }
+    :any_of => any part in parts { part.shape.holds(convention, record) }
+  }
+}
+
+// The outcomes are right for every record, and a comparison has one for each of its fields.
+pub spec fn Shape.has_outcomes(self, outcomes: Outcomes, convention: Convention) -> Bool {
+  if self is :compare(comparison, _) and not comparison.fields.all(field => outcomes.has(field)) {
+    return false
+  }
+
+  every record: Record<Test> {
+    every field, outcome in outcomes {
+      record.fields.has(field) or @holds(convention, record) == outcome
+    }
+  }
+}
+
+pub spec fn Shape.stands_for(
+  self,
+  condition: Condition<Test>,
+  wanted: Bool,
+  source: Convention,
+  always_present: Set<Text>,
+) -> Bool {
+  every record: Record<Test> {
+    if record.has_set(always_present) {
+      @holds(source, record) == (truth_of(condition, source, record) == definite(wanted))
+    }
+  }
+}
+
+spec fn definite(value: Bool) -> Truth {
+  if value { :yes } else { :no }
+}
+
+pub spec fn Shape.checks(self, field: Text) -> Bool {
+  match self {
+    :constant(_) | :compare(_, _) => false
+    :presence(checked, _) => checked == field
+    :group(_, parts) => any part in parts { part.shape.checks(field) }
+  }
+}
+
+// Calling a comparison false where it was unknown can only make more branches hold.
+pub spec fn Shape.is_monotonic(self) -> Bool {
+  every record: Record<Test> {
+    if @holds(:gives_unknown, record) { @holds(:gives_false, record) }
+  }
+}
+
+pub proof fn false_selects_more<Test: Owned>(shape: Shape<Test>) {
+  claim shape.is_monotonic()
+
+  if shape is :group(_, parts) {
+    prove every part in parts { part.shape.is_monotonic() } by { false_selects_more(part.shape) }
+  }
 }

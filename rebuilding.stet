@@ -2,6 +2,7 @@
 
 import ./branches { Branch, Join, Shape }
 import ./conditions { Condition, Convention }
+import ./meaning { Record, checks, selects }
 
 // Returns a condition that the target selects just when the branch holds at the source, for any
 // record that has all the `settled` fields.
@@ -15,10 +16,27 @@ pub fn rebuild<Test: Owned + Copy>(
   target: Convention,
   edit settled: Set<Text>,
 ) -> Condition<Test> {
+  claim every record: Record<Test> {
+    is_faithful(result, branch.shape, source, target, old settled, record)
+  }
+
+  claim every field in old settled {
+    if checks(result, field) { branch.shape.checks(field) }
+  }
+
+  claim every field: Text { settled.has(field) == (old settled).has(field) }
+
   deciding = branch.outcomes(source).keys().filter(field => not settled.has(field))
   settled.extend(deciding)
   inner = rebuild_shape(branch.shape, source, target, edit settled)
-  for field in deciding { settled.swap_remove(field) }
+  for at, field in deciding {
+    invariant every other: Text {
+      settled.has(other)
+        == ((old settled).has(other) or (deciding.has(other) and not deciding[..at].has(other)))
+    }
+
+    settled.swap_remove(field)
+  }
 
   differing = deciding.filter(
     field => branch.outcomes(source).get(field) != branch.outcomes(target).get(field)
@@ -34,6 +52,20 @@ fn rebuild_shape<Test: Owned + Copy>(
   target: Convention,
   edit settled: Set<Text>,
 ) -> Condition<Test> {
+  proved require if shape is :compare(comparison, _) {
+    every field in comparison.fields { settled.has(field) }
+  }
+
+  claim every record: Record<Test> {
+    is_faithful(result, shape, source, target, old settled, record)
+  }
+
+  claim every field in old settled {
+    if checks(result, field) { shape.checks(field) }
+  }
+
+  claim every field: Text { settled.has(field) == (old settled).has(field) }
+
   match shape {
     :constant(value) => :constant(value)
     :compare(comparison, true) => :compare(comparison)
@@ -41,7 +73,28 @@ fn rebuild_shape<Test: Owned + Copy>(
     :presence(field, wanted) => presence_check(field, wanted)
     :group(join, parts) => {
       var rebuilt = List<Condition<Test>>()
-      for part in parts { rebuilt.push(rebuild(part, source, target, edit settled)) }
+      for at, part in parts {
+        invariant rebuilt.size == at
+        invariant every field: Text { settled.has(field) == (old settled).has(field) }
+        invariant every done in 0..at {
+          every record: Record<Test> {
+            is_faithful(rebuilt[done], parts[done].shape, source, target, old settled, record)
+          }
+        }
+
+        invariant every done in 0..at {
+          every field in old settled {
+            if checks(rebuilt[done], field) { parts[done].shape.checks(field) }
+          }
+        }
+
+        rebuilt.push(rebuild(part, source, target, edit settled))
+      }
+
+      prove every part in parts { part.shape.is_monotonic() } by {
+        branches.false_selects_more(part.shape)
+      }
+
       joined(join, rebuilt)
     }
   }
@@ -54,6 +107,19 @@ fn with_checks<Test: Owned>(
   fields: [Text],
   take inner: Condition<Test>,
 ) -> Condition<Test> {
+  claim every convention: Convention {
+    every record: Record<Test> {
+      selects(result, convention, record) == match join {
+        :all_of => record.has_all(fields) and selects(old inner, convention, record)
+        :any_of => not record.has_all(fields) or selects(old inner, convention, record)
+      }
+    }
+  }
+
+  claim every field: Text {
+    if checks(result, field) { fields.has(field) or checks(old inner, field) }
+  }
+
   if fields.is_empty() { return inner }
   var parts = fields.map(field => presence_check<Test>(field, not join.deciding))
   parts.push(inner)
@@ -66,8 +132,38 @@ fn presence_check<Test: Owned>(field: Str, wanted: Bool) -> Condition<Test> {
 
 // Makes a group without needless nesting, as `a and b and c` is made from `a` and `b and c`.
 fn joined<Test: Owned>(join: Join, take parts: List<Condition<Test>>) -> Condition<Test> {
+  claim every convention: Convention {
+    every record: Record<Test> {
+      selects(result, convention, record) == group_selects(join, old parts, convention, record)
+    }
+  }
+
+  claim every field: Text {
+    if checks(result, field) {
+      any part in old parts { checks(part, field) }
+    }
+  }
+
   var flat = List<Condition<Test>>()
-  for part in take parts { flat.append(members(join, part)) }
+  for at, part in take parts {
+    invariant every convention: Convention {
+      every record: Record<Test> {
+        group_selects(join, flat, convention, record)
+          == group_selects(join, (old parts)[..at], convention, record)
+      }
+    }
+
+    invariant every field: Text {
+      every member in flat {
+        if checks(member, field) {
+          any given in old parts { checks(given, field) }
+        }
+      }
+    }
+
+    flat.append(members(join, part))
+  }
+
   match join {
     :all_of => :all_of(flat)
     :any_of => :any_of(flat)
@@ -75,9 +171,48 @@ fn joined<Test: Owned>(join: Join, take parts: List<Condition<Test>>) -> Conditi
 }
 
 fn members<Test: Owned>(join: Join, take part: Condition<Test>) -> List<Condition<Test>> {
+  claim every convention: Convention {
+    every record: Record<Test> {
+      group_selects(join, result, convention, record) == selects(old part, convention, record)
+    }
+  }
+
+  claim every field: Text {
+    every member in result {
+      if checks(member, field) { checks(old part, field) }
+    }
+  }
+
   match take part {
     :all_of(inner) if join == :all_of => inner
     :any_of(inner) if join == :any_of => inner
     other => [other]
+  }
+}
+
+// A rebuilt branch gives the source's answer. If a settled field is missing, it may instead give
+// the answer that the target would have given with no checks at all.
+pub spec fn is_faithful<Test: Owned>(
+  rebuilt: Condition<Test>,
+  shape: Shape<Test>,
+  source: Convention,
+  target: Convention,
+  settled: Set<Text>,
+  record: Record<Test>,
+) -> Bool {
+  selected = selects(rebuilt, target, record)
+  selected == shape.holds(source, record)
+    or (not record.has_set(settled) and selected == shape.holds(target, record))
+}
+
+spec fn group_selects<Test: Owned>(
+  join: Join,
+  parts: [Condition<Test>],
+  convention: Convention,
+  record: Record<Test>,
+) -> Bool {
+  match join {
+    :all_of => every part in parts { selects(part, convention, record) }
+    :any_of => any part in parts { selects(part, convention, record) }
   }
 }

@@ -5,6 +5,7 @@ pub module
 
 import ./branches { Branch }
 import ./conditions
+import ./meaning { Record, checks, selects, truth_of }
 import ./rebuilding
 
 pub type Condition<Test: Owned> = conditions.Condition<Test>
@@ -35,6 +36,40 @@ pub fn translate<Test: Owned + Copy>(
   target: Convention,
   always_present: [Text] = [],
 ) -> Translation<Test> {
+  claim terminates
+
+  // The same records are selected, whichever fields are missing.
+  claim every record: Record<Test> {
+    if record.has_all(always_present) {
+      selects(result.condition, target, record) == selects(condition, source, record)
+    }
+  }
+
+  claim every record: Record<Test> {
+    if record.has_all(always_present) {
+      selects(result.negation, target, record) == selects(:negate(condition), source, record)
+    }
+  }
+
+  // An unknown never becomes a match, whether it's negated or not.
+  claim every record: Record<Test> {
+    if record.has_all(always_present) and truth_of(condition, source, record) == :unknown {
+      not selects(result.condition, target, record) and not selects(result.negation, target, record)
+    }
+  }
+
+  // A field that's always present is never checked.
+  claim every field in always_present {
+    not checks(result.condition, field) and not checks(result.negation, field)
+  }
+
+  // Skipping the records that lack a required field loses no match.
+  claim every record: Record<Test> {
+    if record.has_all(always_present) and selects(condition, source, record) {
+      record.has_all(result.required_fields)
+    }
+  }
+
   var declared = Set.of(always_present)
   when_true = branches.derive(condition, true, source, declared)
   when_false = branches.derive(condition, false, source, declared)
@@ -50,10 +85,12 @@ fn required_fields<Test: Owned>(
   source: Convention,
   always_present: [Text],
 ) -> List<Text> {
-  var required = Set.of(always_present)
-  for field, outcome in branch.outcomes(source) {
-    if not outcome { required.add(field) }
+  claim every field in result {
+    always_present.has(field) or branch.outcomes(source).get(field) == false
   }
 
+  outcomes = branch.outcomes(source)
+  var required = Set.of(always_present)
+  required.extend(outcomes.keys().filter(field => outcomes.get(field) == false))
   required.keys().sorted()
 }
