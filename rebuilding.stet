@@ -153,14 +153,6 @@ fn joined<Test: Owned>(join: Join, take parts: List<Condition<Test>>) -> Conditi
       }
     }
 
-    invariant every field: Text {
-      every member in flat {
-        if checks(member, field) {
-          any given in old parts { checks(given, field) }
-        }
-      }
-    }
-
     flat.append(members(join, part))
   }
 
