@@ -1,0 +1,35 @@
+// Translates conditions that are far wider and deeper than people write.
+import unknowns { Condition, compare, translate }
+
+fn comparison(number: Int, field_count: Int) -> Condition<Int> {
+  compare(["field {number % field_count}"], number)
+}
+
+// Each of these conditions is true only if all its comparisons are false, so its translation should
+// be one flat group, with one check for each field.
+fn is_translated_flat(condition: Condition<Int>, size: Int, field_count: Int) -> Bool {
+  translation = translate(condition, :gives_unknown, :gives_false)
+  :all_of(parts) = translation.condition else return false
+  parts.size == size + field_count
+    and parts.count(part => part is :present(_)) == field_count
+    and translation.required_fields.size == field_count
+}
+
+fn wide(size: Int, field_count: Int) -> Condition<Int> {
+  :negate(:any_of(List.filled_by(size, number => comparison(number, field_count))))
+}
+
+// A parser makes this shape from a long chain of `or`.
+fn deep(size: Int, field_count: Int) -> Condition<Int> {
+  var chain = comparison(0, field_count)
+  for number in 1..size {
+    chain = :any_of([take chain, comparison(number, field_count)])
+  }
+
+  :negate(chain)
+}
+
+fn main() {
+  if not is_translated_flat(wide(200_000, 100_000), 200_000, 100_000) { panic("wide is wrong") }
+  if not is_translated_flat(deep(10_000, 20), 10_000, 20) { panic("deep is wrong") }
+}
