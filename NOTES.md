@@ -20,3 +20,10 @@
    its negation.
 4. No record that matches lacks a field that's listed as required.
 5. I get no presence check that could simply be removed, within the limits of the first question.
+
+## Other rules
+- An empty `all_of` is true, and an empty `any_of` is false.
+- Fields are told apart by their exact names, so `Age` isn't `age`.
+- Comparisons keep their order, and an added check comes just before the branch that it guards.
+- Between two systems of one convention no check is added, but the result is still tidied.
+- A condition that folds to `false` lists only the always-present fields as required.
