@@ -14,13 +14,14 @@ const schema = """
 
   """
 
+// allow(may-not-terminate): each level lowers `depth`, and at 0 only leaves are chosen.
 fn random_condition(edit rng: random.Rng, depth: Int) -> Condition<Text> {
   fields = ["a", "b", "c", "d"]
   field = fields[rng.below(4)]
   other = fields[rng.below(4)]
   operators = ["=", "<>", "<", ">=", "like"]
   operator = operators[rng.below(5)]
-  match if depth == 0 { rng.below(12) } else { rng.below(40) } {
+  match if depth <= 0 { rng.below(12) } else { rng.below(40) } {
     0 => :constant(rng.below(2) == 0)
     1 => :compare_with_null
     2 => :present(field)
