@@ -127,3 +127,66 @@ fn grown(edit rng: random.Rng, first: Int, count: Int) -> Condition<Text> {
 
   if rng.below(2) == 0 { :negate(condition) } else { condition }
 }
+
+pub const many_fields: List<Text> = ["a", "b", "c", "d", "e", "f"]
+
+// Grows a condition with too many comparisons to try every row. They all differ, and about a
+// quarter of the leaves are the condition's own checks of `checked`, if that's given.
+pub fn large_condition(seed: Int, checked: Str? = none) -> Condition<Text> {
+  var rng = random.new(seed)
+
+  // With fewer fields, one of them more often decides a whole group.
+  fields = many_fields[..1 + rng.below(many_fields.size)]
+  count = 1 + rng.below(40)
+  grown_large(edit rng, fields, checked, 0, count)
+}
+
+fn grown_large(
+  edit rng: random.Rng,
+  fields: [Text],
+  checked: Str?,
+  first: Int,
+  count: Int,
+) -> Condition<Text> {
+  var condition: Condition<Text> = :constant(true)
+  if count > 1 or rng.below(10) == 0 {
+    var parts = List<Condition<Text>>(), done = 0
+    while done < count {
+      size = 1 + rng.below(count - done)
+      parts.push(grown_large(edit rng, fields, checked, first + done, size))
+      done += size
+    }
+
+    condition = if rng.below(2) == 0 { :all_of(parts) } else { :any_of(parts) }
+  } else if checked is some(field) and rng.below(4) == 0 {
+    condition = if rng.below(2) == 0 { :present(field) } else { :missing(field) }
+  } else {
+    operands = List.filled_by(1 + rng.below(3), _ => fields[rng.below(fields.size)])
+    condition = comparison("{operands.join(" + ")} < {first}")
+  }
+
+  if rng.below(2) == 0 { :negate(condition) } else { condition }
+}
+
+// Returns the tests that a row should pass to push the condition toward `aim`.
+pub fn tests_toward(condition: Condition<Text>, aim: Bool) -> List<Text> {
+  match condition {
+    :compare(found) if aim => [found.test]
+    :negate(inner) => tests_toward(inner, not aim)
+    :all_of(parts) | :any_of(parts) => parts.flat_map(part => tests_toward(part, aim))
+    else => []
+  }
+}
+
+pub fn row_without(field: Str, passed: [Text]) -> Row {
+  Row { fields: many_fields.filter(other => other != field), passed }
+}
+
+pub fn is_subsequence(few: [Condition<Text>], all: [Condition<Text>]) -> Bool {
+  var found = 0
+  for item in all {
+    if found < few.size and few[found] == item { found += 1 }
+  }
+
+  found == few.size
+}
