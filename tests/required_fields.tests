@@ -50,3 +50,46 @@ test "a field that every match has is listed" {
     }
   }
 }
+
+test "a field of a large condition is listed unless there's a match without it" {
+  for seed in 0..1000 {
+    // A condition's own checks of `a` may hide another field, but not `a` itself.
+    has_checks = seed % 2 == 0
+    condition = model.large_condition(seed, if has_checks { "a" } else { none })
+    passed = model.tests_toward(condition, true)
+    for source in Convention.all {
+      listed = required(condition, source)
+      for field in if has_checks { ["a"] } else { model.many_fields } {
+        expect listed.has(field) != selects(condition, source, model.row_without(field, passed))
+      }
+    }
+  }
+}
+
+test "the user's own check of one field can hide that another is required" {
+  condition: Condition<Text> = :all_of([
+    :any_of([:negate(comparison("b = c")), :negate(comparison("a = 1"))]),
+    :any_of([:missing("b"), :negate(comparison("a = 2"))]),
+  ])
+
+  // Without a, the first part needs b to be present, and the second needs it to be missing.
+  matches = model.rows_for(condition).filter(row => selects(condition, :gives_unknown, row))
+  expect not matches.is_empty() and matches.all(row => row.fields.has("a"))
+  expect required(condition, :gives_unknown) == []
+}
+
+test "the list is sorted, with no repeats" (read: List<List<Text>>, always_present: List<Text>) {
+  condition: Condition<Text> = :all_of(read.map(fields => unknowns.compare(fields, Text("test"))))
+  var expected = (read.flat_map(fields => fields) + always_present).sorted()
+  expected.dedup()
+  expect required(condition, :gives_unknown, always_present) == expected
+}
+
+test "a condition that folds to false lists only the fields that are always present" {
+  condition: Condition<Text> = :all_of([comparison("a < 1"), :compare_with_null])
+  expect required(condition, :gives_unknown, ["c", "b"]) == ["b", "c"]
+}
+
+test "fields are told apart by their exact names" {
+  expect required(comparison("age = Age"), :gives_unknown, ["age "]) == ["Age", "age", "age "]
+}
