@@ -1,5 +1,6 @@
 // A generic function is proved for the types that it's called with, so this file calls the package.
-import ./unknowns { Condition, Convention, Translation }
+import ./unknowns { Condition, Convention, Translation, Truth }
+import ./meaning { Record, truth_of }
 
 pub fn translate_text(
   condition: Condition<Text>,
@@ -8,4 +9,19 @@ pub fn translate_text(
   always_present: [Text],
 ) -> Translation<Text> {
   unknowns.translate(condition, source, target, always_present)
+}
+
+// `evaluate` gives just the value that `truth_of` defines.
+pub fn evaluate_record(
+  condition: Condition<Text>,
+  convention: Convention,
+  record: Record<Text>,
+) -> Truth {
+  claim result == truth_of(condition, convention, record)
+
+  condition.evaluate(
+    convention,
+    field => record.fields.has(field),
+    comparison => record.passed.has(comparison),
+  )
 }
