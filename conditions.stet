@@ -117,21 +117,36 @@ fn combine(parts: [Truth], deciding: Truth) -> Truth {
 // This text is for people to read. Nothing in it is escaped, so it isn't a query.
 pub Condition<Test: Owned + Shown> is Shown {
   fn text(self) -> Text {
-    match self {
-      :constant(value) => "{value}"
-      :compare(comparison) => "{comparison.test}"
-      :compare_with_null => "comparison with null"
-      :present(field) => "{field} is present"
-      :missing(field) => "{field} is missing"
-      :negate(inner) => "not ({inner})"
-      :all_of([]) => "true"
-      :any_of([]) => "false"
-      :all_of(parts) => parts.map(part => part.operand_text()).join(" and ")
-      :any_of(parts) => parts.map(part => part.operand_text()).join(" or ")
+    var walk = Walk<Test, ()>.new(self), written = ""
+    loop {
+      decreases walk.steps_left()
+
+      written.add(text_after(walk.current.condition, walk.current.values.size))
+      if not walk.enter_part() and walk.leave(()) is not none { return written }
     }
   }
 }
 
-fn Condition.operand_text<Test: Owned + Shown>(self) -> Text {
-  if self is :all_of(_) | :any_of(_) { "({self})" } else { "{self}" }
+// Returns the condition's own text that comes after its first `done` parts, and before the next.
+fn text_after<Test: Owned + Shown>(condition: Condition<Test>, done: Size) -> Text {
+  match condition {
+    :constant(value) => "{value}"
+    :compare(comparison) => "{comparison.test}"
+    :compare_with_null => "comparison with null"
+    :present(field) => "{field} is present"
+    :missing(field) => "{field} is missing"
+    :negate(_) => if done == 0 { "not (" } else { ")" }
+    :all_of([]) => "true"
+    :any_of([]) => "false"
+    :all_of(parts) => text_between(parts, done, " and ")
+    :any_of(parts) => text_between(parts, done, " or ")
+  }
+}
+
+fn text_between<Test: Owned>(parts: [Condition<Test>], done: Size, separator: Str) -> Text {
+  var between = ""
+  if parts.get(done - 1) is some(:all_of(_) | :any_of(_)) { between.add(")") }
+  if 0 < done < parts.size { between.add(separator) }
+  if parts.get(done) is some(:all_of(_) | :any_of(_)) { between.add("(") }
+  between
 }

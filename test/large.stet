@@ -32,6 +32,8 @@ fn deep(size: Int, field_count: Int) -> Condition<Int> {
 fn main() {
   if not is_translated_flat(wide(200_000, 100_000), 200_000, 100_000) { panic("wide is wrong") }
   if not is_translated_flat(deep(10_000, 20), 10_000, 20) { panic("deep is wrong") }
-  truth = deep(1_000_000, 20).evaluate(:gives_unknown, field => field != "field 0", _ => false)
+  deepest = deep(1_000_000, 20)
+  if "{deepest}".count(" or ") != 999_999 { panic("the deep condition's text is wrong") }
+  truth = deepest.evaluate(:gives_unknown, field => field != "field 0", _ => false)
   if truth != :unknown { panic("the deep condition's value is wrong") }
 }

@@ -40,3 +40,29 @@ test "a condition's text shows how it's grouped" {
   whole: Condition<Text> = :all_of([:present("b"), either, :any_of([]), :constant(true)])
   expect "{whole}" == "b is present and (a is missing or not (a < 1)) and (false) and true"
 }
+
+fn plain_text(condition: Condition<Text>) -> Text {
+  match condition {
+    :constant(value) => "{value}"
+    :compare(found) => found.test
+    :compare_with_null => "comparison with null"
+    :present(field) => "{field} is present"
+    :missing(field) => "{field} is missing"
+    :negate(inner) => "not ({plain_text(inner)})"
+    :all_of(parts) => if parts.is_empty() { "true" } else { operands(parts).join(" and ") }
+    :any_of(parts) => if parts.is_empty() { "false" } else { operands(parts).join(" or ") }
+  }
+}
+
+fn operands(parts: [Condition<Text>]) -> List<Text> {
+  parts.map(part => if part is :all_of(_) | :any_of(_) {
+    "({plain_text(part)})"
+  } else {
+    plain_text(part)
+  })
+}
+
+test "a condition's text agrees with a recursive version" (sketch: Sketch) {
+  condition = sketch.condition()
+  expect "{condition}" == plain_text(condition)
+}
