@@ -2,6 +2,7 @@
 
 import ./conditions { Comparison, Condition, Convention, Truth }
 import ./meaning { Record, truth_of }
+import ./walking { Walk, parts_of }
 
 // Something that either holds for a record or doesn't. It has no negations above its comparisons,
 // so there's no longer any need to tell unknown from false.
@@ -36,8 +37,53 @@ pub fn derive<Test: Owned + Copy>(
   source: Convention,
   always_present: Set<Text>,
 ) -> Branch<Test> {
-  claim result.shape.stands_for(condition, wanted, source, always_present)
-  claim every field in always_present { not result.shape.checks(field) }
+  claim result.shape.is_derived(condition, wanted, source, always_present)
+
+  var walk = Walk<Test, Branch<Test>>.new(condition)
+  loop {
+    decreases walk.steps_left()
+    invariant walk.is_sound(
+      condition,
+      (part, is_negated, branch) => branch.shape.is_derived(
+        part,
+        wanted != is_negated,
+        source,
+        always_present,
+      ),
+    )
+
+    if walk.enter_part() { continue }
+    parts = replace(edit walk.current.values, [])
+    branch = derive_from_parts(
+      walk.current.condition,
+      wanted != walk.current.is_negated,
+      parts,
+      source,
+      always_present,
+    )
+    if walk.leave(branch) is some(whole) { return whole }
+  }
+}
+
+// The branch of a negation's part is the one for the opposite value.
+fn derive_from_parts<Test: Owned + Copy>(
+  condition: Condition<Test>,
+  wanted: Bool,
+  take parts: List<Branch<Test>>,
+  source: Convention,
+  always_present: Set<Text>,
+) -> Branch<Test> {
+  proved require parts.size == parts_of(condition).size
+  proved require every at, part in parts {
+    part.shape.is_derived(
+      parts_of(condition)[at],
+      wanted != (condition is :negate(_)),
+      source,
+      always_present,
+    )
+  }
+
+  claim result.shape.is_derived(condition, wanted, source, always_present)
 
   match condition {
     :constant(value) => constant(value == wanted)
@@ -45,38 +91,10 @@ pub fn derive<Test: Owned + Copy>(
     :compare_with_null => constant(holds_without_value(wanted, source))
     :present(field) => presence(field, wanted, always_present)
     :missing(field) => presence(field, not wanted, always_present)
-    :negate(inner) => derive(inner, not wanted, source, always_present)
-    :all_of(parts) =>
-      derive_group(if wanted { :all_of } else { :any_of }, parts, wanted, source, always_present)
-    :any_of(parts) =>
-      derive_group(if wanted { :any_of } else { :all_of }, parts, wanted, source, always_present)
+    :negate(_) => parts.remove(0)
+    :all_of(_) => group(if wanted { :all_of } else { :any_of }, parts)
+    :any_of(_) => group(if wanted { :any_of } else { :all_of }, parts)
   }
-}
-
-fn derive_group<Test: Owned + Copy>(
-  join: Join,
-  parts: [Condition<Test>],
-  wanted: Bool,
-  source: Convention,
-  always_present: Set<Text>,
-) -> Branch<Test> {
-  claim every record: Record<Test> {
-    if record.has_set(always_present) {
-      result.shape.holds(source, record) == match join {
-        :all_of => every part in parts { truth_of(part, source, record) == definite(wanted) }
-        :any_of => any part in parts { truth_of(part, source, record) == definite(wanted) }
-      }
-    }
-  }
-
-  claim every field in always_present { not result.shape.checks(field) }
-
-  derived = parts.map(part => derive(part, wanted, source, always_present))
-  prove every at, part in parts {
-    derived[at].shape.stands_for(part, wanted, source, always_present)
-  }
-
-  group(join, derived)
 }
 
 // A comparison with a missing value is never true, and only one convention calls it false.
@@ -218,7 +236,21 @@ pub spec fn Shape.has_outcomes(self, outcomes: Outcomes, convention: Convention)
   }
 }
 
-pub spec fn Shape.stands_for(
+// All that's claimed of the branch that's derived from a condition.
+pub spec fn Shape.is_derived(
+  self,
+  condition: Condition<Test>,
+  wanted: Bool,
+  source: Convention,
+  always_present: Set<Text>,
+) -> Bool {
+  opaque
+
+  @stands_for(condition, wanted, source, always_present)
+    and every field in always_present { not @checks(field) }
+}
+
+spec fn Shape.stands_for(
   self,
   condition: Condition<Test>,
   wanted: Bool,
