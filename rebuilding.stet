@@ -2,6 +2,7 @@
 
 import ./branches { Branch, Join, Shape }
 import ./conditions { Condition, Convention }
+import ./joining { joined }
 import ./meaning { Record, checks, selects }
 
 // Returns a condition that the target selects just when the branch holds at the source, for any
@@ -130,58 +131,6 @@ fn presence_check<Test: Owned>(field: Str, wanted: Bool) -> Condition<Test> {
   if wanted { :present(field) } else { :missing(field) }
 }
 
-// Makes a group without needless nesting, as `a and b and c` is made from `a` and `b and c`.
-fn joined<Test: Owned>(join: Join, take parts: List<Condition<Test>>) -> Condition<Test> {
-  claim every convention: Convention {
-    every record: Record<Test> {
-      selects(result, convention, record) == group_selects(join, old parts, convention, record)
-    }
-  }
-
-  claim every field: Text {
-    if checks(result, field) {
-      any part in old parts { checks(part, field) }
-    }
-  }
-
-  var flat = List<Condition<Test>>()
-  for at, part in take parts {
-    invariant every convention: Convention {
-      every record: Record<Test> {
-        group_selects(join, flat, convention, record)
-          == group_selects(join, (old parts)[..at], convention, record)
-      }
-    }
-
-    flat.append(members(join, part))
-  }
-
-  match join {
-    :all_of => :all_of(flat)
-    :any_of => :any_of(flat)
-  }
-}
-
-fn members<Test: Owned>(join: Join, take part: Condition<Test>) -> List<Condition<Test>> {
-  claim every convention: Convention {
-    every record: Record<Test> {
-      group_selects(join, result, convention, record) == selects(old part, convention, record)
-    }
-  }
-
-  claim every field: Text {
-    every member in result {
-      if checks(member, field) { checks(old part, field) }
-    }
-  }
-
-  match take part {
-    :all_of(inner) if join == :all_of => inner
-    :any_of(inner) if join == :any_of => inner
-    other => [other]
-  }
-}
-
 // A rebuilt branch gives the source's answer. If a settled field is missing, it may instead give
 // the answer that the target would have given with no checks at all.
 pub spec fn is_faithful<Test: Owned>(
@@ -195,16 +144,4 @@ pub spec fn is_faithful<Test: Owned>(
   selected = selects(rebuilt, target, record)
   selected == shape.holds(source, record)
     or (not record.has_set(settled) and selected == shape.holds(target, record))
-}
-
-spec fn group_selects<Test: Owned>(
-  join: Join,
-  parts: [Condition<Test>],
-  convention: Convention,
-  record: Record<Test>,
-) -> Bool {
-  match join {
-    :all_of => every part in parts { selects(part, convention, record) }
-    :any_of => any part in parts { selects(part, convention, record) }
-  }
 }

@@ -5,6 +5,7 @@ pub module
 
 import ./branches { Branch }
 import ./conditions
+import ./joining { flattened }
 import ./meaning { Record, checks, selects, truth_of }
 import ./rebuilding
 
@@ -74,8 +75,8 @@ pub fn translate<Test: Owned + Copy>(
   when_true = branches.derive(condition, true, source, declared)
   when_false = branches.derive(condition, false, source, declared)
   Translation {
-    condition: rebuilding.rebuild(when_true, source, target, edit declared),
-    negation: rebuilding.rebuild(when_false, source, target, edit declared),
+    condition: flattened(rebuilding.rebuild(when_true, source, target, edit declared)),
+    negation: flattened(rebuilding.rebuild(when_false, source, target, edit declared)),
     required_fields: required_fields(when_true, source, always_present),
   }
 }

@@ -82,7 +82,7 @@ pub spec fn Walk.steps_left(self) -> Int {
 }
 
 // Each condition takes one step to enter, and one to leave.
-spec fn steps<Test: Owned>(condition: Condition<Test>) -> Int {
+pub spec fn steps<Test: Owned>(condition: Condition<Test>) -> Int {
   claim result >= 2
 
   match condition {

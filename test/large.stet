@@ -29,9 +29,23 @@ fn deep(size: Int, field_count: Int) -> Condition<Int> {
   :negate(chain)
 }
 
+// The same chain, nested on the right.
+fn deep_on_right(size: Int, field_count: Int) -> Condition<Int> {
+  var chain = comparison(0, field_count)
+  for number in 1..size {
+    chain = :any_of([comparison(number, field_count), take chain])
+  }
+
+  :negate(chain)
+}
+
 fn main() {
   if not is_translated_flat(wide(200_000, 100_000), 200_000, 100_000) { panic("wide is wrong") }
-  if not is_translated_flat(deep(10_000, 20), 10_000, 20) { panic("deep is wrong") }
+  if not is_translated_flat(deep(50_000, 20), 50_000, 20) { panic("deep is wrong") }
+  if not is_translated_flat(deep_on_right(50_000, 20), 50_000, 20) {
+    panic("deep_on_right is wrong")
+  }
+
   deepest = deep(1_000_000, 20)
   if "{deepest}".count(" or ") != 999_999 { panic("the deep condition's text is wrong") }
   truth = deepest.evaluate(:gives_unknown, field => field != "field 0", _ => false)

@@ -1,0 +1,97 @@
+// Joins conditions into groups without needless nesting, as `a and b and c` is made from `a` and
+// `b and c`.
+
+import ./branches { Join }
+import ./conditions { Condition, Convention }
+import ./meaning { Record, checks, selects }
+import ./walking
+
+// Makes a group, which has to be `flattened` in the end. Parts of its own kind stay nested until
+// then, since merging them at each level of a long chain would take quadratic time.
+pub fn joined<Test: Owned>(join: Join, take parts: List<Condition<Test>>) -> Condition<Test> {
+  claim acts_as_group(result, join, old parts)
+
+  for at in 0..parts.size {
+    invariant parts.size == (old parts).size
+    invariant every done in 0..at { is_alike(parts[done], (old parts)[done]) }
+    invariant every left in at..parts.size { identical(parts[left], (old parts)[left]) }
+
+    if join_of(parts[at]) != join {
+      parts[at] = flattened(replace(edit parts[at], :compare_with_null))
+    }
+  }
+
+  group_of(join, parts)
+}
+
+// Merges into a group all the groups of its own kind that are nested directly in it.
+pub fn flattened<Test: Owned>(take condition: Condition<Test>) -> Condition<Test> {
+  claim is_alike(result, old condition)
+
+  join = join_of(condition) else return condition
+  var pending: List<Condition<Test>> = [condition], backward = List<Condition<Test>>()
+  while not pending.is_empty() {
+    decreases pending.sum(part => walking.steps(part))
+    invariant acts_as_group(old condition, join, pending + backward.reversed())
+
+    match pending.remove(pending.size - 1) {
+      :all_of(inner) if join == :all_of => pending.append(inner)
+      :any_of(inner) if join == :any_of => pending.append(inner)
+      other => backward.push(other)
+    }
+  }
+
+  backward.reverse()
+  group_of(join, backward)
+}
+
+fn join_of<Test: Owned>(condition: Condition<Test>) -> Join? {
+  match condition {
+    :all_of(_) => :all_of
+    :any_of(_) => :any_of
+    else => none
+  }
+}
+
+fn group_of<Test: Owned>(join: Join, take parts: List<Condition<Test>>) -> Condition<Test> {
+  match join {
+    :all_of => :all_of(parts)
+    :any_of => :any_of(parts)
+  }
+}
+
+// No claim can tell the two apart.
+pub spec fn is_alike<Test: Owned>(one: Condition<Test>, other: Condition<Test>) -> Bool {
+  (every convention: Convention {
+    every record: Record<Test> {
+      selects(one, convention, record) == selects(other, convention, record)
+    }
+  }) and every field: Text { checks(one, field) == checks(other, field) }
+}
+
+pub spec fn acts_as_group<Test: Owned>(
+  condition: Condition<Test>,
+  join: Join,
+  parts: [Condition<Test>],
+) -> Bool {
+  (every convention: Convention {
+    every record: Record<Test> {
+      selects(condition, convention, record) == group_selects(join, parts, convention, record)
+    }
+  })
+    and every field: Text {
+      checks(condition, field) == any part in parts { checks(part, field) }
+    }
+}
+
+spec fn group_selects<Test: Owned>(
+  join: Join,
+  parts: [Condition<Test>],
+  convention: Convention,
+  record: Record<Test>,
+) -> Bool {
+  match join {
+    :all_of => every part in parts { selects(part, convention, record) }
+    :any_of => any part in parts { selects(part, convention, record) }
+  }
+}
