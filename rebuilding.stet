@@ -2,70 +2,122 @@
 
 import ./branches { Branch, Join, Shape }
 import ./conditions { Condition, Convention }
-import ./joining { joined }
+import ./joining { flattened, joined }
 import ./meaning { Record, checks, selects }
 
+// A branch that's being rebuilt, with the parts that are done.
+type Visit<Test: Owned> {
+  branch: read Branch<Test>,
+  // The fields that are settled around this branch, and those that it settles itself.
+  around: ProofOnly<List<Text>>,
+  deciding: List<Text>,
+  rebuilt: List<Condition<Test>> = [],
+}
+
 // Returns a condition that the target selects just when the branch holds at the source, for any
-// record that has all the `settled` fields.
+// record that has the fields that are always present.
 //
 // A field is settled at the outermost branch that its absence decides. That branch gets a check for
 // it, unless the target would reach the same outcome without one. Either way, nothing inside the
-// branch has to check the field again. `settled` is left as it was found.
+// branch has to check the field again.
 pub fn rebuild<Test: Owned + Copy>(
-  branch: Branch<Test>,
+  root: Branch<Test>,
   source: Convention,
   target: Convention,
-  edit settled: Set<Text>,
+  always_present: [Text],
 ) -> Condition<Test> {
-  claim every record: Record<Test> {
-    is_faithful(result, branch.shape, source, target, old settled, record)
-  }
+  claim is_rebuilt(result, root.shape, source, target, always_present)
 
-  claim every field in old settled {
-    if checks(result, field) { branch.shape.checks(field) }
-  }
+  var settled = Set.of(always_present)
 
-  claim every field: Text { settled.has(field) == (old settled).has(field) }
+  // The path is kept in a list, and not on the stack, so that no branch is too deep.
+  var outer = List<Visit<Test>>()
+  var current = enter(root, source, proof_only(always_present), edit settled)
+  loop {
+    decreases outer.sum(visit => steps_after(visit.branch, visit.rebuilt.size + 1))
+      + steps_after(current.branch, current.rebuilt.size)
+
+    spec path = outer + [current]
+
+    invariant identical(path[0].branch, root) and path[0].around == always_present
+    invariant every at in 0..outer.size { path[at].leads_to(path[at + 1]) }
+    invariant every visit in path { visit.is_sound(source, target) }
+    invariant every field: Text { settled.has(field) == current.inside().has(field) }
+
+    if current.branch.shape is :group(_, parts) and parts.get(current.rebuilt.size) is some(part) {
+      inner = enter(part, source, proof_only(current.inside()), edit settled)
+      outer.push(replace(edit current, inner))
+    } else {
+      unsettle(edit settled, current.deciding)
+      rebuilt = current.finish(source, target)
+      current = outer.pop() else return flattened(rebuilt)
+      current.rebuilt.push(rebuilt)
+    }
+  }
+}
+
+fn enter<Test: Owned>(
+  branch: Branch<Test>,
+  source: Convention,
+  take around: ProofOnly<List<Text>>,
+  edit settled: Set<Text>,
+) -> Visit<Test> {
+  from branch
 
   deciding = branch.outcomes(source).keys().filter(field => not settled.has(field))
   settled.extend(deciding)
-  inner = rebuild_shape(branch.shape, source, target, edit settled)
-  for at, field in deciding {
+  Visit { branch, around, deciding }
+}
+
+fn unsettle(edit settled: Set<Text>, fields: [Text]) {
+  claim every field: Text {
+    settled.has(field) == ((old settled).has(field) and not fields.has(field))
+  }
+
+  for at, field in fields {
     invariant every other: Text {
-      settled.has(other)
-        == ((old settled).has(other) or (deciding.has(other) and not deciding[..at].has(other)))
+      settled.has(other) == ((old settled).has(other) and not fields[..at].has(other))
     }
 
     settled.swap_remove(field)
   }
+}
 
-  differing = deciding.filter(
-    field => branch.outcomes(source).get(field) != branch.outcomes(target).get(field)
-  )
-  accepting = differing.filter(field => branch.outcomes(source).get(field) == true)
-  rejecting = differing.filter(field => branch.outcomes(source).get(field) == false)
-  with_checks(:all_of, rejecting, with_checks(:any_of, accepting, inner))
+fn Visit.finish<Test: Owned + Copy>(
+  take self,
+  source: Convention,
+  target: Convention,
+) -> Condition<Test> {
+  proved require @is_sound(source, target) and @rebuilt.size == parts_of(@branch.shape).size
+
+  claim is_rebuilt(result, (old self).branch.shape, source, target, (old self).around)
+
+  inside: ProofOnly<List<Text>> = proof_only(@inside())
+  inner = rebuild_shape(@branch.shape, take @rebuilt, source, target, inside)
+  add_checks(inner, @branch, @deciding, source, target, @around)
 }
 
 fn rebuild_shape<Test: Owned + Copy>(
   shape: Shape<Test>,
-  source: Convention,
-  target: Convention,
-  edit settled: Set<Text>,
+  take rebuilt: List<Condition<Test>>,
+  _source: Convention,
+  _target: Convention,
+  _settled: ProofOnly<List<Text>>,
 ) -> Condition<Test> {
   proved require if shape is :compare(comparison, _) {
-    every field in comparison.fields { settled.has(field) }
+    every field in comparison.fields { _settled.has(field) }
+  }
+
+  proved require rebuilt.size == parts_of(shape).size
+  proved require every at, part in parts_of(shape) {
+    is_rebuilt(rebuilt[at], part.shape, _source, _target, _settled)
   }
 
   claim every record: Record<Test> {
-    is_faithful(result, shape, source, target, old settled, record)
+    is_faithful(result, shape, _source, _target, _settled, record)
   }
 
-  claim every field in old settled {
-    if checks(result, field) { shape.checks(field) }
-  }
-
-  claim every field: Text { settled.has(field) == (old settled).has(field) }
+  claim adds_no_check_of(_settled, result, shape)
 
   match shape {
     :constant(value) => :constant(value)
@@ -73,25 +125,6 @@ fn rebuild_shape<Test: Owned + Copy>(
     :compare(comparison, false) => :negate(:compare(comparison))
     :presence(field, wanted) => presence_check(field, wanted)
     :group(join, parts) => {
-      var rebuilt = List<Condition<Test>>()
-      for at, part in parts {
-        invariant rebuilt.size == at
-        invariant every field: Text { settled.has(field) == (old settled).has(field) }
-        invariant every done in 0..at {
-          every record: Record<Test> {
-            is_faithful(rebuilt[done], parts[done].shape, source, target, old settled, record)
-          }
-        }
-
-        invariant every done in 0..at {
-          every field in old settled {
-            if checks(rebuilt[done], field) { parts[done].shape.checks(field) }
-          }
-        }
-
-        rebuilt.push(rebuild(part, source, target, edit settled))
-      }
-
       prove every part in parts { part.shape.is_monotonic() } by {
         branches.false_selects_more(part.shape)
       }
@@ -99,6 +132,34 @@ fn rebuild_shape<Test: Owned + Copy>(
       joined(join, rebuilt)
     }
   }
+}
+
+fn add_checks<Test: Owned>(
+  take inner: Condition<Test>,
+  branch: Branch<Test>,
+  deciding: [Text],
+  source: Convention,
+  target: Convention,
+  _around: ProofOnly<List<Text>>,
+) -> Condition<Test> {
+  proved require every field: Text {
+    deciding.has(field) == (branch.outcomes(source).has(field) and not _around.has(field))
+  }
+
+  proved require is_rebuilt(inner, branch.shape, source, target, _around + deciding)
+
+  claim every record: Record<Test> {
+    is_faithful(result, branch.shape, source, target, _around, record)
+  }
+
+  claim adds_no_check_of(_around, result, branch.shape)
+
+  differing = deciding.filter(
+    field => branch.outcomes(source).get(field) != branch.outcomes(target).get(field)
+  )
+  accepting = differing.filter(field => branch.outcomes(source).get(field) == true)
+  rejecting = differing.filter(field => branch.outcomes(source).get(field) == false)
+  with_checks(:all_of, rejecting, with_checks(:any_of, accepting, inner))
 }
 
 // Makes `a is present and inner`, or `a is missing or inner`. The checks come first, for a target
@@ -133,15 +194,75 @@ fn presence_check<Test: Owned>(field: Str, wanted: Bool) -> Condition<Test> {
 
 // A rebuilt branch gives the source's answer. If a settled field is missing, it may instead give
 // the answer that the target would have given with no checks at all.
-pub spec fn is_faithful<Test: Owned>(
+spec fn is_faithful<Test: Owned>(
   rebuilt: Condition<Test>,
   shape: Shape<Test>,
   source: Convention,
   target: Convention,
-  settled: Set<Text>,
+  settled: [Text],
   record: Record<Test>,
 ) -> Bool {
   selected = selects(rebuilt, target, record)
   selected == shape.holds(source, record)
-    or (not record.has_set(settled) and selected == shape.holds(target, record))
+    or (not record.has_all(settled) and selected == shape.holds(target, record))
+}
+
+// All that's claimed of the condition that's rebuilt from a branch.
+pub spec fn is_rebuilt<Test: Owned>(
+  rebuilt: Condition<Test>,
+  shape: Shape<Test>,
+  source: Convention,
+  target: Convention,
+  settled: [Text],
+) -> Bool {
+  opaque
+
+  (every record: Record<Test> { is_faithful(rebuilt, shape, source, target, settled, record) })
+    and adds_no_check_of(settled, rebuilt, shape)
+}
+
+spec fn adds_no_check_of<Test: Owned>(
+  fields: [Text],
+  rebuilt: Condition<Test>,
+  shape: Shape<Test>,
+) -> Bool {
+  every field: Text {
+    if fields.has(field) and checks(rebuilt, field) { shape.checks(field) }
+  }
+}
+
+spec fn Visit.inside(self) -> [Text] { @around + @deciding }
+
+spec fn Visit.is_sound(self, source: Convention, target: Convention) -> Bool {
+  parts = parts_of(@branch.shape)
+  (every field: Text {
+    @deciding.has(field) == (@branch.outcomes(source).has(field) and not @around.has(field))
+  })
+    and @rebuilt.size <= parts.size
+    and every at, done in @rebuilt { is_rebuilt(done, parts[at].shape, source, target, @inside()) }
+}
+
+spec fn Visit.leads_to(self, inner: Visit<Test>) -> Bool {
+  parts = parts_of(@branch.shape)
+  @rebuilt.size < parts.size
+    and identical(inner.branch, parts[@rebuilt.size])
+    and inner.around == @inside()
+}
+
+spec fn parts_of<Test: Owned>(shape: Shape<Test>) -> [Branch<Test>] {
+  if shape is :group(_, parts) { parts } else { [] }
+}
+
+// Each branch takes one step to enter, and one to leave.
+spec fn steps<Test: Owned>(branch: Branch<Test>) -> Int {
+  claim result >= 2
+
+  if branch.shape is :group(_, parts) { 2 + parts.sum(part => steps(part)) } else { 2 }
+}
+
+spec fn steps_after<Test: Owned>(branch: Branch<Test>, done: Int) -> Int {
+  claim result >= 1
+
+  parts = parts_of(branch.shape)
+  if 0 <= done <= parts.size { 1 + parts[done..].sum(part => steps(part)) } else { 1 }
 }

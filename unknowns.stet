@@ -5,7 +5,6 @@ pub module
 
 import ./branches { Branch }
 import ./conditions
-import ./joining { flattened }
 import ./meaning { Record, checks, selects, truth_of }
 import ./rebuilding
 
@@ -71,12 +70,12 @@ pub fn translate<Test: Owned + Copy>(
     }
   }
 
-  var declared = Set.of(always_present)
+  declared = Set.of(always_present)
   when_true = branches.derive(condition, true, source, declared)
   when_false = branches.derive(condition, false, source, declared)
   Translation {
-    condition: flattened(rebuilding.rebuild(when_true, source, target, edit declared)),
-    negation: flattened(rebuilding.rebuild(when_false, source, target, edit declared)),
+    condition: rebuilding.rebuild(when_true, source, target, always_present),
+    negation: rebuilding.rebuild(when_false, source, target, always_present),
     required_fields: required_fields(when_true, source, always_present),
   }
 }

@@ -39,13 +39,42 @@ fn deep_on_right(size: Int, field_count: Int) -> Condition<Int> {
   :negate(chain)
 }
 
-fn main() {
-  if not is_translated_flat(wide(200_000, 100_000), 200_000, 100_000) { panic("wide is wrong") }
-  if not is_translated_flat(deep(50_000, 20), 50_000, 20) { panic("deep is wrong") }
-  if not is_translated_flat(deep_on_right(50_000, 20), 50_000, 20) {
-    panic("deep_on_right is wrong")
+// An odd number of negations is as good as one.
+fn negations(count: Int) -> Condition<Int> {
+  var chain = comparison(0, 1)
+  for _ in 0..count { chain = :negate(take chain) }
+  chain
+}
+
+// Has `and` and `or` in turn, so that its translation is as deep as it is.
+fn alternating(size: Int) -> Condition<Int> {
+  var chain = comparison(0, 1)
+  for number in 1..size {
+    parts: List<Condition<Int>> = [take chain, comparison(number, 1)]
+    chain = if number % 2 == 0 { :any_of(parts) } else { :all_of(parts) }
   }
 
+  :negate(chain)
+}
+
+fn is_translated_deep(size: Int) -> Bool {
+  translated = translate(alternating(size), :gives_unknown, :gives_false).condition
+  text = "{translated}"
+  text.count("is present") == 1
+    and text.count("not (") == size
+    and translated.evaluate(:gives_false, _ => true, _ => false) == :yes
+    and translated.evaluate(:gives_false, _ => false, _ => false) == :no
+}
+
+// Recursion ran out of stack at less than half of this.
+const depth = 250_000
+
+fn main() {
+  if not is_translated_flat(wide(200_000, 100_000), 200_000, 100_000) { panic("wide is wrong") }
+  if not is_translated_flat(deep(depth, 5), depth, 5) { panic("deep is wrong") }
+  if not is_translated_flat(deep_on_right(depth, 5), depth, 5) { panic("deep_on_right is wrong") }
+  if not is_translated_flat(negations(depth + 1), 1, 1) { panic("negations is wrong") }
+  if not is_translated_deep(depth) { panic("alternating is wrong") }
   deepest = deep(1_000_000, 20)
   if "{deepest}".count(" or ") != 999_999 { panic("the deep condition's text is wrong") }
   truth = deepest.evaluate(:gives_unknown, field => field != "field 0", _ => false)
