@@ -37,6 +37,7 @@ pub fn derive<Test: Owned + Copy>(
   source: Convention,
   always_present: Set<Text>,
 ) -> Branch<Test> {
+  claim terminates
   claim result.shape.is_derived(condition, wanted, source, always_present)
 
   var walk = Walk<Test, Branch<Test>>.new(condition)
@@ -91,7 +92,7 @@ fn derive_from_parts<Test: Owned + Copy>(
     :compare_with_null => constant(holds_without_value(wanted, source))
     :present(field) => presence(field, wanted, always_present)
     :missing(field) => presence(field, not wanted, always_present)
-    :negate(_) => parts.remove(0)
+    :negate(_) => group(:all_of, parts)  // It has one part, which this gives back.
     :all_of(_) => group(if wanted { :all_of } else { :any_of }, parts)
     :any_of(_) => group(if wanted { :any_of } else { :all_of }, parts)
   }

@@ -54,7 +54,7 @@ pub fn Condition.evaluate(
       :compare_with_null => convention.missing_result()
       :present(field) => known(has_field(field))
       :missing(field) => known(not has_field(field))
-      :negate(_) => opposite(parts[0])
+      :negate(_) => opposite(combine(parts, :no))  // It has one part, which this gives back.
       :all_of(_) => combine(parts, :no)
       :any_of(_) => combine(parts, :yes)
     }
@@ -117,6 +117,8 @@ fn combine(parts: [Truth], deciding: Truth) -> Truth {
 // This text is for people to read. Nothing in it is escaped, so it isn't a query.
 pub Condition<Test: Owned + Shown> is Shown {
   fn text(self) -> Text {
+    claim terminates
+
     var walk = Walk<Test, ()>.new(self), written = ""
     loop {
       decreases walk.steps_left()

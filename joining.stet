@@ -26,6 +26,7 @@ pub fn joined<Test: Owned>(join: Join, take parts: List<Condition<Test>>) -> Con
 
 // Merges into a group all the groups of its own kind that are nested directly in it.
 pub fn flattened<Test: Owned>(take condition: Condition<Test>) -> Condition<Test> {
+  claim terminates
   claim is_alike(result, old condition)
 
   join = join_of(condition) else return condition

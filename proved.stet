@@ -25,3 +25,5 @@ pub fn evaluate_record(
     comparison => record.passed.has(comparison),
   )
 }
+
+pub fn text_of(condition: Condition<Text>) -> Text { "{condition}" }

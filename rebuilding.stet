@@ -26,6 +26,7 @@ pub fn rebuild<Test: Owned + Copy>(
   target: Convention,
   always_present: [Text],
 ) -> Condition<Test> {
+  claim terminates
   claim is_rebuilt(result, root.shape, source, target, always_present)
 
   var settled = Set.of(always_present)

@@ -3,6 +3,10 @@
 
 pub module
 
+// No condition can make the package panic or run forever, however deep it is.
+must not panic
+must terminate
+
 import ./branches { Branch }
 import ./conditions
 import ./meaning { Record, checks, selects, truth_of }
