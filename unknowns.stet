@@ -74,6 +74,10 @@ pub fn translate<Test: Owned + Copy>(
     }
   }
 
+  // The required fields are in order with no repeats, and include those always present.
+  claim is_ascending(result.required_fields)
+  claim every field in always_present { result.required_fields.has(field) }
+
   declared = Set.of(always_present)
   when_true = branches.derive(condition, true, source, declared)
   when_false = branches.derive(condition, false, source, declared)
@@ -93,8 +97,15 @@ fn required_fields<Test: Owned>(
     always_present.has(field) or branch.outcomes(source).get(field) == false
   }
 
+  claim every field in always_present { result.has(field) }
+  claim is_ascending(result)
+
   outcomes = branch.outcomes(source)
   var required = Set.of(always_present)
   required.extend(outcomes.keys().filter(field => outcomes.get(field) == false))
   required.keys().sorted()
+}
+
+spec fn is_ascending(fields: [Text]) -> Bool {
+  every at in 1..fields.size { fields[at - 1] < fields[at] }
 }
