@@ -1,7 +1,7 @@
 // Derives when each branch of a condition is true, or when it's false.
 
 import ./conditions { Comparison, Condition, Convention, Truth }
-import ./meaning { Record, truth_of }
+import ./meaning { Record, can_be, truth_of }
 import ./walking { Walk, parts_of }
 
 // Something that either holds for a record or doesn't. It has no negations above its comparisons,
@@ -13,6 +13,8 @@ pub type Branch<Test: Owned> {
 }
   claim @shape.has_outcomes(@if_unknown, :gives_unknown)
   claim @shape.has_outcomes(@if_false, :gives_false)
+  claim @shape.has_all_outcomes(@if_unknown, :gives_unknown)
+  claim @shape.has_all_outcomes(@if_false, :gives_false)
 
 // The fields whose absence decides a branch by itself, each with whether the branch then holds.
 pub type Outcomes = Map<Text, Bool>
@@ -84,7 +86,14 @@ fn derive_from_parts<Test: Owned + Copy>(
     )
   }
 
-  claim result.shape.is_derived(condition, wanted, source, always_present)
+  claim result.shape.stands_for(condition, wanted, source, always_present)
+  claim result.shape.has_checks_of(condition, always_present)
+  claim result.shape.can_give_as(condition, wanted, source, always_present)
+
+  spec wanted_of_parts = wanted != (condition is :negate(_))
+  prove every at, part in parts {
+    part.shape.can_give_as(parts_of(condition)[at], wanted_of_parts, source, always_present)
+  }
 
   match condition {
     :constant(value) => constant(value == wanted)
@@ -124,6 +133,15 @@ fn group<Test: Owned>(join: Join, take parts: List<Branch<Test>>) -> Branch<Test
     }
   }
 
+  claim every convention: Convention {
+    every field: Text {
+      every outcome: Bool {
+        result.shape.can_give(outcome, convention, field)
+          == join.can_give(old parts, outcome, convention, field)
+      }
+    }
+  }
+
   if parts.any(part => part.is_constant(join.deciding)) { return constant(join.deciding) }
   parts.retain(part => not part.is_constant(not join.deciding))
   if parts.size <= 1 { return parts.pop() else constant(not join.deciding) }
@@ -133,6 +151,8 @@ fn group<Test: Owned>(join: Join, take parts: List<Branch<Test>>) -> Branch<Test
 fn Branch.is_constant(self, value: Bool) -> Bool { @shape is :constant(held) and held == value }
 
 fn branch_of<Test: Owned>(take shape: Shape<Test>) -> Branch<Test> {
+  proved require shape.is_folded()
+
   if_unknown = shape.find_outcomes(:gives_unknown)
   if_false = shape.find_outcomes(:gives_false)
   Branch { shape, if_unknown, if_false }
@@ -140,6 +160,7 @@ fn branch_of<Test: Owned>(take shape: Shape<Test>) -> Branch<Test> {
 
 pub fn Branch.outcomes(self, convention: Convention) -> read Outcomes {
   claim @shape.has_outcomes(result, convention)
+  claim @shape.has_all_outcomes(result, convention)
 
   match convention {
     :gives_unknown => @if_unknown
@@ -148,7 +169,10 @@ pub fn Branch.outcomes(self, convention: Convention) -> read Outcomes {
 }
 
 fn Shape.find_outcomes(self, convention: Convention) -> Outcomes {
+  proved require @is_folded()
+
   claim @has_outcomes(result, convention)
+  claim @has_all_outcomes(result, convention)
 
   match self {
     :constant(_) => Outcomes()
@@ -176,8 +200,27 @@ fn group_outcomes<Test: Owned>(
     }
   }
 
+  claim every field: Text {
+    if any part in parts { part.outcomes(convention).get(field) == join.deciding } {
+      result.get(field) == join.deciding
+    }
+  }
+
+  claim every field: Text {
+    if parts.size > 0
+        and every part in parts { part.outcomes(convention).get(field) == not join.deciding } {
+      result.get(field) == not join.deciding
+    }
+  }
+
   var found = Outcomes()
   for at, part in parts {
+    invariant every shared: Text {
+      if at > 0 and all_give(parts, convention, shared, not join.deciding) {
+        found.get(shared) == not join.deciding
+      }
+    }
+
     for field, outcome in part.outcomes(convention) {
       // What all the parts share, the first one has, so the others needn't search for it again.
       if outcome == join.deciding or (at == 0 and all_give(parts, convention, field, outcome)) {
@@ -237,6 +280,58 @@ pub spec fn Shape.has_outcomes(self, outcomes: Outcomes, convention: Convention)
   }
 }
 
+// Whether the branch can have this outcome for a record that lacks just this field.
+pub spec fn Shape.can_give(self, outcome: Bool, convention: Convention, absent: Text) -> Bool {
+  match self {
+    :constant(value) => value == outcome
+    :compare(comparison, wanted) =>
+      not comparison.fields.has(absent) or (not wanted and convention == :gives_false) == outcome
+    :presence(field, wanted) => ((field != absent) == wanted) == outcome
+    :group(join, parts) => join.can_give(parts, outcome, convention, absent)
+  }
+}
+
+pub spec fn Join.can_give<Test: Owned>(
+  self,
+  parts: [Branch<Test>],
+  outcome: Bool,
+  convention: Convention,
+  absent: Text,
+) -> Bool {
+  if (self == :all_of) == outcome {
+    every part in parts { part.shape.can_give(outcome, convention, absent) }
+  } else {
+    any part in parts { part.shape.can_give(outcome, convention, absent) }
+  }
+}
+
+// A field has an outcome just when its absence rules out the other one. A constant has none, and a
+// check of another field may hide one.
+pub spec fn Shape.has_all_outcomes(self, outcomes: Outcomes, convention: Convention) -> Bool {
+  if self is :constant(_) { return outcomes.is_empty() }
+  every field: Text {
+    every outcome: Bool {
+      if @checks_only(field) {
+        (outcomes.get(field) == outcome) == not @can_give(not outcome, convention, field)
+      }
+    }
+  }
+}
+
+pub spec fn Shape.checks_only(self, field: Text) -> Bool {
+  every other: Text {
+    if @checks(other) { other == field }
+  }
+}
+
+spec fn Shape.is_folded(self) -> Bool {
+  if self is :group(_, parts) {
+    parts.size > 0 and every part in parts { part.shape is not :constant(_) }
+  } else {
+    true
+  }
+}
+
 // All that's claimed of the branch that's derived from a condition.
 pub spec fn Shape.is_derived(
   self,
@@ -248,7 +343,31 @@ pub spec fn Shape.is_derived(
   opaque
 
   @stands_for(condition, wanted, source, always_present)
-    and every field in always_present { not @checks(field) }
+    and @has_checks_of(condition, always_present)
+    and @can_give_as(condition, wanted, source, always_present)
+}
+
+spec fn Shape.has_checks_of(self, condition: Condition<Test>, always_present: Set<Text>) -> Bool {
+  every field: Text {
+    if @checks(field) {
+      meaning.checks(condition, field) and not always_present.has(field)
+    }
+  }
+}
+
+spec fn Shape.can_give_as(
+  self,
+  condition: Condition<Test>,
+  wanted: Bool,
+  source: Convention,
+  always_present: Set<Text>,
+) -> Bool {
+  every field: Text {
+    every outcome: Bool {
+      always_present.has(field)
+        or @can_give(outcome, source, field) == can_be(condition, wanted, outcome, source, field)
+    }
+  }
 }
 
 spec fn Shape.stands_for(

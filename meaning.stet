@@ -68,3 +68,107 @@ pub spec fn checks<Test: Owned>(condition: Condition<Test>, field: Text) -> Bool
     :all_of(parts) | :any_of(parts) => any part in parts { checks(part, field) }
   }
 }
+
+// Whether any presence check that the condition has is of this field, or of one always present.
+pub spec fn checks_only<Test: Owned>(
+  condition: Condition<Test>,
+  field: Text,
+  always_present: [Text],
+) -> Bool {
+  every other: Text {
+    if checks(condition, other) { other == field or always_present.has(other) }
+  }
+}
+
+// Whether any record at all is selected.
+pub spec fn can_match<Test: Owned>(
+  condition: Condition<Test>,
+  source: Convention,
+  always_present: [Text],
+) -> Bool {
+  any record: Record<Test> {
+    record.has_all(always_present) and selects(condition, source, record)
+  }
+}
+
+// Whether a record that lacks just this field can be selected, or be skipped if `outcome` is false.
+// Each comparison that doesn't read the field is free to pass or fail, apart from all the others.
+pub spec fn can_select<Test: Owned>(
+  condition: Condition<Test>,
+  outcome: Bool,
+  convention: Convention,
+  absent: Text,
+) -> Bool {
+  can_be(condition, true, outcome, convention, absent)
+}
+
+// The same, where `outcome` is whether the condition has the wanted value.
+pub spec fn can_be<Test: Owned>(
+  condition: Condition<Test>,
+  wanted: Bool,
+  outcome: Bool,
+  convention: Convention,
+  absent: Text,
+) -> Bool {
+  without_value = not wanted and convention == :gives_false
+  match condition {
+    :constant(value) => (value == wanted) == outcome
+    :compare(comparison) => not comparison.fields.has(absent) or without_value == outcome
+    :compare_with_null => without_value == outcome
+    :present(field) => ((field != absent) == wanted) == outcome
+    :missing(field) => ((field == absent) == wanted) == outcome
+    :negate(inner) => can_be(inner, not wanted, outcome, convention, absent)
+    :all_of(parts) | :any_of(parts) => if (condition is :all_of(_)) == (wanted == outcome) {
+      every part in parts { can_be(part, wanted, outcome, convention, absent) }
+    } else {
+      any part in parts { can_be(part, wanted, outcome, convention, absent) }
+    }
+  }
+}
+
+// Whether the record has the condition's fields, apart from the absent one, and each comparison
+// that doesn't read that one pushes the condition toward `aim`. There's such a record unless some
+// comparison is both negated and not, or the comparisons depend on each other.
+pub spec fn pushes<Test: Owned>(
+  record: Record<Test>,
+  condition: Condition<Test>,
+  aim: Bool,
+  absent: Text,
+) -> Bool {
+  match condition {
+    :constant(_) | :compare_with_null => true
+    :compare(comparison) => comparison.fields.has(absent)
+      or (record.has_all(comparison.fields) and record.passes(comparison) == aim)
+    :present(field) | :missing(field) => field == absent or record.fields.has(field)
+    :negate(inner) => pushes(record, inner, not aim, absent)
+    :all_of(parts) | :any_of(parts) => every part in parts { pushes(record, part, aim, absent) }
+  }
+}
+
+// What `can_be` calls possible really happens, for a record that pushes the condition that way.
+pub proof fn can_be_is_real<Test: Owned>(
+  condition: Condition<Test>,
+  wanted: Bool,
+  outcome: Bool,
+  convention: Convention,
+  absent: Text,
+  record: Record<Test>,
+) {
+  require not record.fields.has(absent), pushes(record, condition, wanted == outcome, absent)
+
+  claim can_be(condition, wanted, outcome, convention, absent)
+    == ((truth_of(condition, convention, record) == if wanted { :yes } else { :no }) == outcome)
+
+  if condition is :negate(inner) {
+    can_be_is_real(inner, not wanted, outcome, convention, absent, record)
+  }
+
+  if condition is :all_of(parts) | :any_of(parts) {
+    prove every part in parts {
+      can_be(part, wanted, outcome, convention, absent)
+        == ((truth_of(part, convention, record) == if wanted { :yes } else { :no }) == outcome)
+    } by {
+      can_be_is_real(part, wanted, outcome, convention, absent, record)
+    }
+  }
+}

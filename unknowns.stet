@@ -9,7 +9,7 @@ must terminate
 
 import ./branches { Branch }
 import ./conditions
-import ./meaning { Record, checks, selects, truth_of }
+import ./meaning { Record, can_match, can_select, checks, checks_only, pushes, selects, truth_of }
 import ./rebuilding
 
 pub type Condition<Test: Owned> = conditions.Condition<Test>
@@ -74,6 +74,20 @@ pub fn translate<Test: Owned + Copy>(
     }
   }
 
+  // No required field is left out. If a field isn't listed, the best record without it matches,
+  // unless no record does, or the condition has its own check of some other field.
+  claim every field: Text {
+    every record: Record<Test> {
+      if not result.required_fields.has(field)
+          and checks_only(condition, field, always_present)
+          and can_match(condition, source, always_present)
+          and not record.fields.has(field)
+          and pushes(record, condition, true, field) {
+        selects(condition, source, record)
+      }
+    }
+  }
+
   // The required fields are in order with no repeats, and include those always present.
   claim is_ascending(result.required_fields)
   claim every field in always_present { result.required_fields.has(field) }
@@ -81,6 +95,16 @@ pub fn translate<Test: Owned + Copy>(
   declared = Set.of(always_present)
   when_true = branches.derive(condition, true, source, declared)
   when_false = branches.derive(condition, false, source, declared)
+  prove every field: Text {
+    every record: Record<Test> {
+      if not record.fields.has(field) and pushes(record, condition, true, field) {
+        selects(condition, source, record) == can_select(condition, true, source, field)
+      }
+    }
+  } by {
+    meaning.can_be_is_real(condition, true, true, source, field, record)
+  }
+
   Translation {
     condition: rebuilding.rebuild(when_true, source, target, always_present),
     negation: rebuilding.rebuild(when_false, source, target, always_present),
@@ -98,6 +122,10 @@ fn required_fields<Test: Owned>(
   }
 
   claim every field in always_present { result.has(field) }
+  claim every field: Text {
+    if branch.outcomes(source).get(field) == false { result.has(field) }
+  }
+
   claim is_ascending(result)
 
   outcomes = branch.outcomes(source)
