@@ -1,7 +1,8 @@
 // Derives when each branch of a condition is true, or when it's false.
 
 import ./conditions { Comparison, Condition, Convention, Truth }
-import ./meaning { Record, can_be, truth_of }
+import ./meaning { Record, can_be, comparisons, truth_of }
+import ./subsequences { is_subsequence }
 import ./walking { Walk, parts_of }
 
 // Something that either holds for a record or doesn't. It has no negations above its comparisons,
@@ -89,7 +90,14 @@ fn derive_from_parts<Test: Owned + Copy>(
   claim result.shape.stands_for(condition, wanted, source, always_present)
   claim result.shape.has_checks_of(condition, always_present)
   claim result.shape.can_give_as(condition, wanted, source, always_present)
+  claim is_subsequence(result.shape.comparisons(), comparisons(condition))
 
+  proof subsequences.flat_maps(
+    parts,
+    part => part.shape.comparisons(),
+    parts_of(condition),
+    part => comparisons(part),
+  )
   spec wanted_of_parts = wanted != (condition is :negate(_))
   prove every at, part in parts {
     part.shape.can_give_as(parts_of(condition)[at], wanted_of_parts, source, always_present)
@@ -142,6 +150,14 @@ fn group<Test: Owned>(join: Join, take parts: List<Branch<Test>>) -> Branch<Test
     }
   }
 
+  claim result.shape is :constant(_)
+    or identical(result.shape.comparisons(), (old parts).flat_map(part => part.shape.comparisons()))
+
+  proof filter_flat_map(
+    parts,
+    part => not part.is_constant(not join.deciding),
+    part => part.shape.comparisons(),
+  )
   if parts.any(part => part.is_constant(join.deciding)) { return constant(join.deciding) }
   parts.retain(part => not part.is_constant(not join.deciding))
   if parts.size <= 1 { return parts.pop() else constant(not join.deciding) }
@@ -344,6 +360,7 @@ pub spec fn Shape.is_derived(
 
   @stands_for(condition, wanted, source, always_present)
     and @has_checks_of(condition, always_present)
+    and is_subsequence(@comparisons(), comparisons(condition))
     and @can_give_as(condition, wanted, source, always_present)
 }
 
@@ -393,6 +410,14 @@ pub spec fn Shape.checks(self, field: Text) -> Bool {
     :constant(_) | :compare(_, _) => false
     :presence(checked, _) => checked == field
     :group(_, parts) => any part in parts { part.shape.checks(field) }
+  }
+}
+
+pub spec fn Shape.comparisons(self) -> [Comparison<Test>] {
+  match self {
+    :constant(_) | :presence(_, _) => []
+    :compare(comparison, _) => [comparison]
+    :group(_, parts) => parts.flat_map(part => part.shape.comparisons())
   }
 }
 

@@ -3,7 +3,7 @@
 
 import ./branches { Join }
 import ./conditions { Condition, Convention }
-import ./meaning { Record, checks, selects }
+import ./meaning { Record, checks, comparisons, selects }
 import ./walking
 
 // Makes a group, which has to be `flattened` in the end. Parts of its own kind stay nested until
@@ -21,6 +21,7 @@ pub fn joined<Test: Owned>(join: Join, take parts: List<Condition<Test>>) -> Con
     }
   }
 
+  proof flat_map_same(parts, part => comparisons(part), old parts, part => comparisons(part))
   group_of(join, parts)
 }
 
@@ -67,7 +68,9 @@ pub spec fn is_alike<Test: Owned>(one: Condition<Test>, other: Condition<Test>) 
     every record: Record<Test> {
       selects(one, convention, record) == selects(other, convention, record)
     }
-  }) and every field: Text { checks(one, field) == checks(other, field) }
+  })
+    and every field: Text { checks(one, field) == checks(other, field) }
+    and identical(comparisons(one), comparisons(other))
 }
 
 pub spec fn acts_as_group<Test: Owned>(
@@ -83,6 +86,7 @@ pub spec fn acts_as_group<Test: Owned>(
     and every field: Text {
       checks(condition, field) == any part in parts { checks(part, field) }
     }
+    and identical(comparisons(condition), parts.flat_map(part => comparisons(part)))
 }
 
 spec fn group_selects<Test: Owned>(

@@ -172,3 +172,13 @@ pub proof fn can_be_is_real<Test: Owned>(
     }
   }
 }
+
+// The condition's comparisons, from left to right.
+pub spec fn comparisons<Test: Owned>(condition: Condition<Test>) -> [Comparison<Test>] {
+  match condition {
+    :constant(_) | :compare_with_null | :present(_) | :missing(_) => []
+    :compare(comparison) => [comparison]
+    :negate(inner) => comparisons(inner)
+    :all_of(parts) | :any_of(parts) => parts.flat_map(part => comparisons(part))
+  }
+}

@@ -3,7 +3,7 @@
 import ./branches { Branch, Join, Shape }
 import ./conditions { Condition, Convention }
 import ./joining { flattened, joined }
-import ./meaning { Record, checks, selects }
+import ./meaning { Record, checks, comparisons, selects }
 
 // A branch that's being rebuilt, with the parts that are done.
 type Visit<Test: Owned> {
@@ -119,6 +119,7 @@ fn rebuild_shape<Test: Owned + Copy>(
   }
 
   claim adds_no_check_of(_settled, result, shape)
+  claim identical(comparisons(result), shape.comparisons())
 
   match shape {
     :constant(value) => :constant(value)
@@ -130,6 +131,12 @@ fn rebuild_shape<Test: Owned + Copy>(
         branches.false_selects_more(part.shape)
       }
 
+      proof flat_map_same(
+        rebuilt,
+        part => comparisons(part),
+        parts,
+        part => part.shape.comparisons(),
+      )
       joined(join, rebuilt)
     }
   }
@@ -154,6 +161,7 @@ fn add_checks<Test: Owned>(
   }
 
   claim adds_no_check_of(_around, result, branch.shape)
+  claim identical(comparisons(result), branch.shape.comparisons())
 
   differing = deciding.filter(
     field => branch.outcomes(source).get(field) != branch.outcomes(target).get(field)
@@ -182,6 +190,8 @@ fn with_checks<Test: Owned>(
   claim every field: Text {
     if checks(result, field) { fields.has(field) or checks(old inner, field) }
   }
+
+  claim identical(comparisons(result), comparisons(old inner))
 
   if fields.is_empty() { return inner }
   var parts = fields.map(field => presence_check<Test>(field, not join.deciding))
@@ -220,6 +230,7 @@ pub spec fn is_rebuilt<Test: Owned>(
 
   (every record: Record<Test> { is_faithful(rebuilt, shape, source, target, settled, record) })
     and adds_no_check_of(settled, rebuilt, shape)
+    and identical(comparisons(rebuilt), shape.comparisons())
 }
 
 spec fn adds_no_check_of<Test: Owned>(

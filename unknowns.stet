@@ -9,8 +9,11 @@ must terminate
 
 import ./branches { Branch }
 import ./conditions
-import ./meaning { Record, can_match, can_select, checks, checks_only, pushes, selects, truth_of }
+import ./meaning {
+  Record, can_match, can_select, checks, checks_only, comparisons, pushes, selects, truth_of,
+}
 import ./rebuilding
+import ./subsequences { is_subsequence }
 
 pub type Condition<Test: Owned> = conditions.Condition<Test>
 pub type Comparison<Test: Owned> = conditions.Comparison<Test>
@@ -66,6 +69,10 @@ pub fn translate<Test: Owned + Copy>(
   claim every field in always_present {
     not checks(result.condition, field) and not checks(result.negation, field)
   }
+
+  // Comparisons keep their order, and none is changed, repeated or made up.
+  claim is_subsequence(comparisons(result.condition), comparisons(condition))
+  claim is_subsequence(comparisons(result.negation), comparisons(condition))
 
   // Skipping the records that lack a required field loses no match.
   claim every record: Record<Test> {
