@@ -1,7 +1,7 @@
 // Derives when each branch of a condition is true, or when it's false.
 
 import ./conditions { Comparison, Condition, Convention, Truth }
-import ./meaning { Record, can_be, comparisons, truth_of }
+import ./meaning { Record, can_be, check_count, comparisons, negated_count, truth_of }
 import ./subsequences { is_subsequence }
 import ./walking { Walk, parts_of }
 
@@ -16,6 +16,10 @@ pub type Branch<Test: Owned> {
   claim @shape.has_outcomes(@if_false, :gives_false)
   claim @shape.has_all_outcomes(@if_unknown, :gives_unknown)
   claim @shape.has_all_outcomes(@if_false, :gives_false)
+  // The conventions only disagree about a field that a negated comparison reads.
+  claim every field: Text {
+    @if_unknown.get(field) == @if_false.get(field) or @shape.negated_count(field) > 0
+  }
 
 // The fields whose absence decides a branch by itself, each with whether the branch then holds.
 pub type Outcomes = Map<Text, Bool>
@@ -91,6 +95,7 @@ fn derive_from_parts<Test: Owned + Copy>(
   claim result.shape.has_checks_of(condition, always_present)
   claim result.shape.can_give_as(condition, wanted, source, always_present)
   claim is_subsequence(result.shape.comparisons(), comparisons(condition))
+  claim result.shape.has_counts_within(condition, wanted)
 
   proof subsequences.flat_maps(
     parts,
@@ -101,6 +106,20 @@ fn derive_from_parts<Test: Owned + Copy>(
   spec wanted_of_parts = wanted != (condition is :negate(_))
   prove every at, part in parts {
     part.shape.can_give_as(parts_of(condition)[at], wanted_of_parts, source, always_present)
+  }
+
+  prove every at, part in parts {
+    part.shape.has_counts_within(parts_of(condition)[at], wanted_of_parts)
+  }
+
+  prove every field: Text {
+    parts.sum(part => part.shape.check_count(field))
+      <= parts_of(condition).sum(part => check_count(part, field))
+  }
+
+  prove every field: Text {
+    parts.sum(part => part.shape.negated_count(field))
+      <= parts_of(condition).sum(part => negated_count(part, not wanted_of_parts, field))
   }
 
   match condition {
@@ -152,6 +171,12 @@ fn group<Test: Owned>(join: Join, take parts: List<Branch<Test>>) -> Branch<Test
 
   claim result.shape is :constant(_)
     or identical(result.shape.comparisons(), (old parts).flat_map(part => part.shape.comparisons()))
+
+  claim every field: Text {
+    result.shape.check_count(field) <= (old parts).sum(part => part.shape.check_count(field))
+      and result.shape.negated_count(field)
+        <= (old parts).sum(part => part.shape.negated_count(field))
+  }
 
   proof filter_flat_map(
     parts,
@@ -360,6 +385,7 @@ pub spec fn Shape.is_derived(
 
   @stands_for(condition, wanted, source, always_present)
     and @has_checks_of(condition, always_present)
+    and @has_counts_within(condition, wanted)
     and is_subsequence(@comparisons(), comparisons(condition))
     and @can_give_as(condition, wanted, source, always_present)
 }
@@ -369,6 +395,13 @@ spec fn Shape.has_checks_of(self, condition: Condition<Test>, always_present: Se
     if @checks(field) {
       meaning.checks(condition, field) and not always_present.has(field)
     }
+  }
+}
+
+spec fn Shape.has_counts_within(self, condition: Condition<Test>, wanted: Bool) -> Bool {
+  every field: Text {
+    @check_count(field) <= check_count(condition, field)
+      and @negated_count(field) <= negated_count(condition, not wanted, field)
   }
 }
 
@@ -410,6 +443,26 @@ pub spec fn Shape.checks(self, field: Text) -> Bool {
     :constant(_) | :compare(_, _) => false
     :presence(checked, _) => checked == field
     :group(_, parts) => any part in parts { part.shape.checks(field) }
+  }
+}
+
+pub spec fn Shape.check_count(self, field: Text) -> Int {
+  claim result >= 0
+
+  match self {
+    :constant(_) | :compare(_, _) => 0
+    :presence(checked, _) => if checked == field { 1 } else { 0 }
+    :group(_, parts) => parts.sum(part => part.shape.check_count(field))
+  }
+}
+
+pub spec fn Shape.negated_count(self, field: Text) -> Int {
+  claim result >= 0
+
+  match self {
+    :constant(_) | :presence(_, _) => 0
+    :compare(comparison, wanted) => if not wanted and comparison.fields.has(field) { 1 } else { 0 }
+    :group(_, parts) => parts.sum(part => part.shape.negated_count(field))
   }
 }
 

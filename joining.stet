@@ -3,8 +3,8 @@
 
 import ./branches { Join }
 import ./conditions { Condition, Convention }
-import ./meaning { Record, checks, comparisons, selects }
-import ./walking
+import ./meaning { Record, check_count, checks, comparisons, selects }
+import ./walking { parts_of }
 
 // Makes a group, which has to be `flattened` in the end. Parts of its own kind stay nested until
 // then, since merging them at each level of a long chain would take quadratic time.
@@ -35,6 +35,17 @@ pub fn flattened<Test: Owned>(take condition: Condition<Test>) -> Condition<Test
   while not pending.is_empty() {
     decreases pending.sum(part => walking.steps(part))
     invariant acts_as_group(old condition, join, pending + backward.reversed())
+
+    spec before = pending
+    proof if join_of(before[before.size - 1]) == join {
+      merges(
+        old condition,
+        join,
+        before[..before.size - 1],
+        before[before.size - 1],
+        backward.reversed(),
+      )
+    }
 
     match pending.remove(pending.size - 1) {
       :all_of(inner) if join == :all_of => pending.append(inner)
@@ -71,6 +82,7 @@ pub spec fn is_alike<Test: Owned>(one: Condition<Test>, other: Condition<Test>) 
   })
     and every field: Text { checks(one, field) == checks(other, field) }
     and identical(comparisons(one), comparisons(other))
+    and every field: Text { check_count(one, field) == check_count(other, field) }
 }
 
 pub spec fn acts_as_group<Test: Owned>(
@@ -78,6 +90,8 @@ pub spec fn acts_as_group<Test: Owned>(
   join: Join,
   parts: [Condition<Test>],
 ) -> Bool {
+  opaque
+
   (every convention: Convention {
     every record: Record<Test> {
       selects(condition, convention, record) == group_selects(join, parts, convention, record)
@@ -87,6 +101,9 @@ pub spec fn acts_as_group<Test: Owned>(
       checks(condition, field) == any part in parts { checks(part, field) }
     }
     and identical(comparisons(condition), parts.flat_map(part => comparisons(part)))
+    and every field: Text {
+      check_count(condition, field) == parts.sum(part => check_count(part, field))
+    }
 }
 
 spec fn group_selects<Test: Owned>(
@@ -99,4 +116,43 @@ spec fn group_selects<Test: Owned>(
     :all_of => every part in parts { selects(part, convention, record) }
     :any_of => any part in parts { selects(part, convention, record) }
   }
+}
+
+// A group of the same kind can be replaced by its members.
+proof fn merges<Test: Owned>(
+  whole: Condition<Test>,
+  join: Join,
+  front: [Condition<Test>],
+  group: Condition<Test>,
+  back: [Condition<Test>],
+) {
+  require acts_as_group(whole, join, front + [group] + back), join_of(group) == join
+
+  claim acts_as_group(whole, join, front + parts_of(group) + back)
+
+  prove every convention: Convention {
+    every record: Record<Test> {
+      group_selects(join, front + [group] + back, convention, record)
+        == group_selects(join, front + parts_of(group) + back, convention, record)
+    }
+  } by {
+    merging_selects(join, front, group, back, convention, record)
+  }
+}
+
+proof fn merging_selects<Test: Owned>(
+  join: Join,
+  front: [Condition<Test>],
+  group: Condition<Test>,
+  back: [Condition<Test>],
+  convention: Convention,
+  record: Record<Test>,
+) {
+  require join_of(group) == join
+
+  claim group_selects(join, front + [group] + back, convention, record)
+    == group_selects(join, front + parts_of(group) + back, convention, record)
+
+  prove selects(group, convention, record)
+    == group_selects(join, parts_of(group), convention, record)
 }

@@ -182,3 +182,30 @@ pub spec fn comparisons<Test: Owned>(condition: Condition<Test>) -> [Comparison<
     :all_of(parts) | :any_of(parts) => parts.flat_map(part => comparisons(part))
   }
 }
+
+pub spec fn check_count<Test: Owned>(condition: Condition<Test>, field: Text) -> Int {
+  claim result >= 0
+
+  match condition {
+    :constant(_) | :compare(_) | :compare_with_null => 0
+    :present(checked) | :missing(checked) => if checked == field { 1 } else { 0 }
+    :negate(inner) => check_count(inner, field)
+    :all_of(parts) | :any_of(parts) => parts.sum(part => check_count(part, field))
+  }
+}
+
+// How many comparisons read the field under an odd number of negations. `is_negated` counts as one.
+pub spec fn negated_count<Test: Owned>(
+  condition: Condition<Test>,
+  is_negated: Bool,
+  field: Text,
+) -> Int {
+  claim result >= 0
+
+  match condition {
+    :constant(_) | :compare_with_null | :present(_) | :missing(_) => 0
+    :compare(comparison) => if is_negated and comparison.fields.has(field) { 1 } else { 0 }
+    :negate(inner) => negated_count(inner, not is_negated, field)
+    :all_of(parts) | :any_of(parts) => parts.sum(part => negated_count(part, is_negated, field))
+  }
+}

@@ -3,7 +3,7 @@
 import ./branches { Branch, Join, Shape }
 import ./conditions { Condition, Convention }
 import ./joining { flattened, joined }
-import ./meaning { Record, checks, comparisons, selects }
+import ./meaning { Record, check_count, checks, comparisons, selects }
 
 // A branch that's being rebuilt, with the parts that are done.
 type Visit<Test: Owned> {
@@ -46,6 +46,8 @@ pub fn rebuild<Test: Owned + Copy>(
     invariant every field: Text { settled.has(field) == current.inside().has(field) }
 
     if current.branch.shape is :group(_, parts) and parts.get(current.rebuilt.size) is some(part) {
+      prove steps_after(current.branch, current.rebuilt.size)
+        == steps_after(current.branch, current.rebuilt.size + 1) + steps_after(part, 0) + 1
       inner = enter(part, source, proof_only(current.inside()), edit settled)
       outer.push(replace(edit current, inner))
     } else {
@@ -64,6 +66,18 @@ fn enter<Test: Owned>(
   edit settled: Set<Text>,
 ) -> Visit<Test> {
   from branch
+  claim identical(result.branch, branch)
+    and result.around == old around
+    and result.rebuilt.is_empty()
+  claim every field: Text {
+    result.deciding.has(field)
+      == (branch.outcomes(source).has(field) and not (old settled).has(field))
+  }
+
+  claim every field: Text { result.deciding.count_of(field) <= 1 }
+  claim every field: Text {
+    settled.has(field) == ((old settled).has(field) or result.deciding.has(field))
+  }
 
   deciding = branch.outcomes(source).keys().filter(field => not settled.has(field))
   settled.extend(deciding)
@@ -120,6 +134,7 @@ fn rebuild_shape<Test: Owned + Copy>(
 
   claim adds_no_check_of(_settled, result, shape)
   claim identical(comparisons(result), shape.comparisons())
+  claim has_few_checks(result, shape, _source != _target, _settled)
 
   match shape {
     :constant(value) => :constant(value)
@@ -137,6 +152,22 @@ fn rebuild_shape<Test: Owned + Copy>(
         parts,
         part => part.shape.comparisons(),
       )
+      prove every at, part in parts {
+        has_few_checks(rebuilt[at], part.shape, _source != _target, _settled)
+      }
+
+      prove every field: Text {
+        rebuilt.sum(part => check_count(part, field))
+          <= shape.check_count(field)
+            + if _source != _target and not _settled.has(field) {
+              shape.negated_count(field)
+            } else {
+              0
+            }
+      } by {
+        counts_add_up(rebuilt, parts, _source != _target and not _settled.has(field), field)
+      }
+
       joined(join, rebuilt)
     }
   }
@@ -154,6 +185,7 @@ fn add_checks<Test: Owned>(
     deciding.has(field) == (branch.outcomes(source).has(field) and not _around.has(field))
   }
 
+  proved require every field: Text { deciding.count_of(field) <= 1 }
   proved require is_rebuilt(inner, branch.shape, source, target, _around + deciding)
 
   claim every record: Record<Test> {
@@ -162,6 +194,7 @@ fn add_checks<Test: Owned>(
 
   claim adds_no_check_of(_around, result, branch.shape)
   claim identical(comparisons(result), branch.shape.comparisons())
+  claim has_few_checks(result, branch.shape, source != target, _around)
 
   differing = deciding.filter(
     field => branch.outcomes(source).get(field) != branch.outcomes(target).get(field)
@@ -192,9 +225,18 @@ fn with_checks<Test: Owned>(
   }
 
   claim identical(comparisons(result), comparisons(old inner))
+  claim every field: Text {
+    check_count(result, field) == check_count(old inner, field) + fields.count_of(field)
+  }
 
   if fields.is_empty() { return inner }
   var parts = fields.map(field => presence_check<Test>(field, not join.deciding))
+  prove every field: Text {
+    parts.sum(part => check_count(part, field)) == fields.count_of(field)
+  } by {
+    counts_checks(parts, fields, field)
+  }
+
   parts.push(inner)
   joined(join, parts)
 }
@@ -231,6 +273,7 @@ pub spec fn is_rebuilt<Test: Owned>(
   (every record: Record<Test> { is_faithful(rebuilt, shape, source, target, settled, record) })
     and adds_no_check_of(settled, rebuilt, shape)
     and identical(comparisons(rebuilt), shape.comparisons())
+    and has_few_checks(rebuilt, shape, source != target, settled)
 }
 
 spec fn adds_no_check_of<Test: Owned>(
@@ -243,6 +286,19 @@ spec fn adds_no_check_of<Test: Owned>(
   }
 }
 
+spec fn has_few_checks<Test: Owned>(
+  rebuilt: Condition<Test>,
+  shape: Shape<Test>,
+  may_add: Bool,
+  settled: [Text],
+) -> Bool {
+  every field: Text {
+    check_count(rebuilt, field)
+      <= shape.check_count(field)
+        + if may_add and not settled.has(field) { shape.negated_count(field) } else { 0 }
+  }
+}
+
 spec fn Visit.inside(self) -> [Text] { @around + @deciding }
 
 spec fn Visit.is_sound(self, source: Convention, target: Convention) -> Bool {
@@ -250,6 +306,7 @@ spec fn Visit.is_sound(self, source: Convention, target: Convention) -> Bool {
   (every field: Text {
     @deciding.has(field) == (@branch.outcomes(source).has(field) and not @around.has(field))
   })
+    and (every field: Text { @deciding.count_of(field) <= 1 })
     and @rebuilt.size <= parts.size
     and every at, done in @rebuilt { is_rebuilt(done, parts[at].shape, source, target, @inside()) }
 }
@@ -277,4 +334,42 @@ spec fn steps_after<Test: Owned>(branch: Branch<Test>, done: Int) -> Int {
 
   parts = parts_of(branch.shape)
   if 0 <= done <= parts.size { 1 + parts[done..].sum(part => steps(part)) } else { 1 }
+}
+
+proof fn counts_add_up<Test: Owned>(
+  rebuilt: [Condition<Test>],
+  parts: [Branch<Test>],
+  may_add: Bool,
+  field: Text,
+) {
+  require rebuilt.size == parts.size
+  require every at, part in parts {
+    check_count(rebuilt[at], field)
+      <= part.shape.check_count(field) + if may_add { part.shape.negated_count(field) } else { 0 }
+  }
+
+  decreases parts.size
+
+  claim rebuilt.sum(part => check_count(part, field))
+    <= parts.sum(part => part.shape.check_count(field))
+      + if may_add { parts.sum(part => part.shape.negated_count(field)) } else { 0 }
+
+  if parts.size > 0 {
+    counts_add_up(rebuilt[..parts.size - 1], parts[..parts.size - 1], may_add, field)
+  }
+}
+
+proof fn counts_checks<Test: Owned>(parts: [Condition<Test>], fields: [Text], field: Text) {
+  require parts.size == fields.size
+  require every at, part in parts {
+    check_count(part, field) == if fields[at] == field { 1 } else { 0 }
+  }
+
+  decreases parts.size
+
+  claim parts.sum(part => check_count(part, field)) == fields.count_of(field)
+
+  if parts.size > 0 {
+    counts_checks(parts[..parts.size - 1], fields[..parts.size - 1], field)
+  }
 }

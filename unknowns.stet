@@ -10,7 +10,8 @@ must terminate
 import ./branches { Branch }
 import ./conditions
 import ./meaning {
-  Record, can_match, can_select, checks, checks_only, comparisons, pushes, selects, truth_of,
+  Record, can_match, can_select, check_count, checks, checks_only, comparisons, negated_count,
+  pushes, selects, truth_of,
 }
 import ./rebuilding
 import ./subsequences { is_subsequence }
@@ -68,6 +69,18 @@ pub fn translate<Test: Owned + Copy>(
   // A field that's always present is never checked.
   claim every field in always_present {
     not checks(result.condition, field) and not checks(result.negation, field)
+  }
+
+  // A field gains at most one check for each negated comparison that reads it, and none if the
+  // conventions are the same.
+  claim every field: Text {
+    check_count(result.condition, field) - check_count(condition, field)
+      <= if source == target { 0 } else { negated_count(condition, false, field) }
+  }
+
+  claim every field: Text {
+    check_count(result.negation, field) - check_count(condition, field)
+      <= if source == target { 0 } else { negated_count(condition, true, field) }
   }
 
   // Comparisons keep their order, and none is changed, repeated or made up.
