@@ -3,7 +3,10 @@
 
 import ./branches { Join }
 import ./conditions { Condition, Convention }
-import ./meaning { Record, check_count, checks, comparisons, selects }
+import ./meaning {
+  Record, can_select, check_count, checks, comparisons, deciders, group_needs_checks,
+  is_deciding_check, needs_checks, selects,
+}
 import ./walking { parts_of }
 
 // Makes a group, which has to be `flattened` in the end. Parts of its own kind stay nested until
@@ -21,8 +24,10 @@ pub fn joined<Test: Owned>(join: Join, take parts: List<Condition<Test>>) -> Con
     }
   }
 
-  proof flat_map_same(parts, part => comparisons(part), old parts, part => comparisons(part))
-  group_of(join, parts)
+  spec members = parts
+  group = group_of(join, parts)
+  proof alike_parts_act_as_group(group, join, members, old parts)
+  group
 }
 
 // Merges into a group all the groups of its own kind that are nested directly in it.
@@ -82,6 +87,9 @@ pub spec fn is_alike<Test: Owned>(one: Condition<Test>, other: Condition<Test>) 
   })
     and every field: Text { checks(one, field) == checks(other, field) }
     and identical(comparisons(one), comparisons(other))
+    and (every convention: Convention {
+      every field: Text { is_alike_without(field, one, other, convention) }
+    })
     and every field: Text { check_count(one, field) == check_count(other, field) }
 }
 
@@ -101,12 +109,48 @@ pub spec fn acts_as_group<Test: Owned>(
       checks(condition, field) == any part in parts { checks(part, field) }
     }
     and identical(comparisons(condition), parts.flat_map(part => comparisons(part)))
+    and (every convention: Convention {
+      every field: Text {
+        acts_as_group_without(field, condition, join, parts, convention)
+      }
+    })
     and every field: Text {
       check_count(condition, field) == parts.sum(part => check_count(part, field))
     }
 }
 
-spec fn group_selects<Test: Owned>(
+pub spec fn is_alike_without<Test: Owned>(
+  field: Text,
+  one: Condition<Test>,
+  other: Condition<Test>,
+  convention: Convention,
+) -> Bool {
+  (every outcome: Bool {
+    can_select(one, outcome, convention, field) == can_select(other, outcome, convention, field)
+  })
+    and needs_checks(one, convention, field) == needs_checks(other, convention, field)
+    and every deciding: Bool {
+      is_deciding_check(one, deciding) == is_deciding_check(other, deciding)
+    }
+}
+
+pub spec fn acts_as_group_without<Test: Owned>(
+  field: Text,
+  condition: Condition<Test>,
+  join: Join,
+  parts: [Condition<Test>],
+  convention: Convention,
+) -> Bool {
+  join_of(condition) == join
+    and can_select(condition, join.deciding, convention, field)
+      == (any part in parts { can_select(part, join.deciding, convention, field) })
+    and can_select(condition, not join.deciding, convention, field)
+      == (every part in parts { can_select(part, not join.deciding, convention, field) })
+    and needs_checks(condition, convention, field)
+      == group_needs_checks(parts, join.deciding, convention, field)
+}
+
+pub spec fn group_selects<Test: Owned>(
   join: Join,
   parts: [Condition<Test>],
   convention: Convention,
@@ -138,6 +182,14 @@ proof fn merges<Test: Owned>(
   } by {
     merging_selects(join, front, group, back, convention, record)
   }
+
+  prove every convention: Convention {
+    every field: Text {
+      acts_as_group_without(field, whole, join, front + parts_of(group) + back, convention)
+    }
+  } by {
+    merging_keeps_needs(whole, join, front, group, back, convention, field)
+  }
 }
 
 proof fn merging_selects<Test: Owned>(
@@ -155,4 +207,93 @@ proof fn merging_selects<Test: Owned>(
 
   prove selects(group, convention, record)
     == group_selects(join, parts_of(group), convention, record)
+}
+
+proof fn alike_parts_act_as_group<Test: Owned>(
+  group: Condition<Test>,
+  join: Join,
+  parts: [Condition<Test>],
+  others: [Condition<Test>],
+) {
+  require join_of(group) == join, identical(parts_of(group), parts), parts.size == others.size
+  require every at, part in parts { is_alike(part, others[at]) }
+
+  claim acts_as_group(group, join, others)
+
+  flat_map_same(parts, part => comparisons(part), others, part => comparisons(part))
+  prove every convention: Convention {
+    every field: Text {
+      acts_as_group_without(field, group, join, others, convention)
+    }
+  } by {
+    alike_parts_keep_needs(group, join, parts, others, convention, field)
+  }
+}
+
+proof fn alike_parts_keep_needs<Test: Owned>(
+  group: Condition<Test>,
+  join: Join,
+  parts: [Condition<Test>],
+  others: [Condition<Test>],
+  convention: Convention,
+  field: Text,
+) {
+  require join_of(group) == join, identical(parts_of(group), parts), parts.size == others.size
+  require every at, part in parts {
+    is_alike_without(field, part, others[at], convention)
+      and checks(part, field) == checks(others[at], field)
+  }
+
+  claim acts_as_group_without(field, group, join, others, convention)
+
+  deciding = join.deciding
+  prove acts_as_group_without(field, group, join, parts, convention)
+  prove deciders(parts, deciding, convention, field)
+    == deciders(others, deciding, convention, field)
+  prove every at, part in parts {
+    deciders([part], deciding, convention, field)
+      == deciders([others[at]], deciding, convention, field)
+  }
+
+  prove group_needs_checks(parts, deciding, convention, field)
+    == group_needs_checks(others, deciding, convention, field)
+}
+
+proof fn merging_keeps_needs<Test: Owned>(
+  whole: Condition<Test>,
+  join: Join,
+  front: [Condition<Test>],
+  group: Condition<Test>,
+  back: [Condition<Test>],
+  convention: Convention,
+  field: Text,
+) {
+  require acts_as_group_without(field, whole, join, front + [group] + back, convention),
+    join_of(group) == join
+
+  claim acts_as_group_without(field, whole, join, front + parts_of(group) + back, convention)
+
+  members = parts_of(group)
+  deciding = join.deciding
+  prove acts_as_group_without(field, group, join, members, convention)
+  prove checks(group, field) == any part in members { checks(part, field) }
+  prove (deciders([group], deciding, convention, field) == 0)
+    == (deciders(members, deciding, convention, field) == 0)
+  rest = deciders(front, deciding, convention, field) + deciders(back, deciding, convention, field)
+  prove deciders(front + [group] + back, deciding, convention, field)
+    == rest + deciders([group], deciding, convention, field)
+  prove deciders(front + members + back, deciding, convention, field)
+    == rest + deciders(members, deciding, convention, field)
+  prove every part in members {
+    deciders([part], deciding, convention, field) <= deciders(members, deciding, convention, field)
+  }
+
+  prove every part in front + back { deciders([part], deciding, convention, field) <= rest }
+  prove if group_needs_checks(front + [group] + back, deciding, convention, field) {
+    group_needs_checks(front + members + back, deciding, convention, field)
+  }
+
+  prove if group_needs_checks(front + members + back, deciding, convention, field) {
+    group_needs_checks(front + [group] + back, deciding, convention, field)
+  }
 }

@@ -69,6 +69,13 @@ pub spec fn checks<Test: Owned>(condition: Condition<Test>, field: Text) -> Bool
   }
 }
 
+// Whether the condition has no presence checks, apart from those of fields that are always present.
+pub spec fn has_no_checks<Test: Owned>(condition: Condition<Test>, always_present: [Text]) -> Bool {
+  every field: Text {
+    if checks(condition, field) { always_present.has(field) }
+  }
+}
+
 // Whether any presence check that the condition has is of this field, or of one always present.
 pub spec fn checks_only<Test: Owned>(
   condition: Condition<Test>,
@@ -208,4 +215,50 @@ pub spec fn negated_count<Test: Owned>(
     :negate(inner) => negated_count(inner, not is_negated, field)
     :all_of(parts) | :any_of(parts) => parts.sum(part => negated_count(part, is_negated, field))
   }
+}
+
+// Whether each check of the field can decide the whole condition, for a record that lacks it.
+pub spec fn needs_checks<Test: Owned>(
+  condition: Condition<Test>,
+  convention: Convention,
+  field: Text,
+) -> Bool {
+  claim result or checks(condition, field)
+
+  match condition {
+    :all_of(parts) => group_needs_checks(parts, false, convention, field)
+    :any_of(parts) => group_needs_checks(parts, true, convention, field)
+    else => not checks(condition, field)
+  }
+}
+
+// A part that has a check is either a check that gives the group its deciding value, or needs its
+// own checks. And no other part is bound to give that value anyway.
+pub spec fn group_needs_checks<Test: Owned>(
+  parts: [Condition<Test>],
+  deciding: Bool,
+  convention: Convention,
+  field: Text,
+) -> Bool {
+  every part in parts {
+    if checks(part, field) {
+      (is_deciding_check(part, deciding) or needs_checks(part, convention, field))
+        and deciders(parts, deciding, convention, field)
+          == deciders([part], deciding, convention, field)
+    }
+  }
+}
+
+pub spec fn is_deciding_check<Test: Owned>(part: Condition<Test>, deciding: Bool) -> Bool {
+  if deciding { part is :missing(_) } else { part is :present(_) }
+}
+
+// How many of the parts always give the deciding value when the field is missing.
+pub spec fn deciders<Test: Owned>(
+  parts: [Condition<Test>],
+  deciding: Bool,
+  convention: Convention,
+  field: Text,
+) -> Int {
+  parts.count(part => not can_select(part, not deciding, convention, field))
 }

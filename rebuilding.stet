@@ -2,8 +2,10 @@
 
 import ./branches { Branch, Join, Shape }
 import ./conditions { Condition, Convention }
-import ./joining { flattened, joined }
-import ./meaning { Record, check_count, checks, comparisons, selects }
+import ./joining { acts_as_group, acts_as_group_without, flattened, is_alike, joined }
+import ./meaning {
+  Record, can_select, check_count, checks, comparisons, deciders, needs_checks, selects,
+}
 
 // A branch that's being rebuilt, with the parts that are done.
 type Visit<Test: Owned> {
@@ -53,7 +55,13 @@ pub fn rebuild<Test: Owned + Copy>(
     } else {
       unsettle(edit settled, current.deciding)
       rebuilt = current.finish(source, target)
-      current = outer.pop() else return flattened(rebuilt)
+      current = outer.pop() else {
+        spec nested = rebuilt
+        flat = flattened(rebuilt)
+        proof alike_is_rebuilt(flat, nested, root.shape, source, target, always_present)
+        return flat
+      }
+
       current.rebuilt.push(rebuilt)
     }
   }
@@ -108,67 +116,49 @@ fn Visit.finish<Test: Owned + Copy>(
   claim is_rebuilt(result, (old self).branch.shape, source, target, (old self).around)
 
   inside: ProofOnly<List<Text>> = proof_only(@inside())
-  inner = rebuild_shape(@branch.shape, take @rebuilt, source, target, inside)
+  inner = rebuild_shape(@branch, take @rebuilt, source, target, inside)
   add_checks(inner, @branch, @deciding, source, target, @around)
 }
 
 fn rebuild_shape<Test: Owned + Copy>(
-  shape: Shape<Test>,
+  branch: Branch<Test>,
   take rebuilt: List<Condition<Test>>,
   _source: Convention,
   _target: Convention,
   _settled: ProofOnly<List<Text>>,
 ) -> Condition<Test> {
-  proved require if shape is :compare(comparison, _) {
-    every field in comparison.fields { _settled.has(field) }
+  proved require every field: Text {
+    if branch.outcomes(_source).has(field) { _settled.has(field) }
   }
 
-  proved require rebuilt.size == parts_of(shape).size
-  proved require every at, part in parts_of(shape) {
-    is_rebuilt(rebuilt[at], part.shape, _source, _target, _settled)
-  }
+  proved require are_rebuilt(rebuilt, parts_of(branch.shape), _source, _target, _settled)
 
-  claim every record: Record<Test> {
-    is_faithful(result, shape, _source, _target, _settled, record)
-  }
+  claim is_rebuilt(result, branch.shape, _source, _target, _settled)
 
-  claim adds_no_check_of(_settled, result, shape)
-  claim identical(comparisons(result), shape.comparisons())
-  claim has_few_checks(result, shape, _source != _target, _settled)
-
-  match shape {
+  match branch.shape {
     :constant(value) => :constant(value)
     :compare(comparison, true) => :compare(comparison)
     :compare(comparison, false) => :negate(:compare(comparison))
     :presence(field, wanted) => presence_check(field, wanted)
     :group(join, parts) => {
-      prove every part in parts { part.shape.is_monotonic() } by {
-        branches.false_selects_more(part.shape)
-      }
-
-      proof flat_map_same(
-        rebuilt,
-        part => comparisons(part),
-        parts,
-        part => part.shape.comparisons(),
-      )
-      prove every at, part in parts {
-        has_few_checks(rebuilt[at], part.shape, _source != _target, _settled)
-      }
-
+      group = joined(join, rebuilt)
       prove every field: Text {
-        rebuilt.sum(part => check_count(part, field))
-          <= shape.check_count(field)
-            + if _source != _target and not _settled.has(field) {
-              shape.negated_count(field)
-            } else {
-              0
-            }
-      } by {
-        counts_add_up(rebuilt, parts, _source != _target and not _settled.has(field), field)
+        if not _settled.has(field) and has_no_checks(branch.shape) {
+          branch.shape.can_give(not join.deciding, _source, field)
+        }
       }
 
-      joined(join, rebuilt)
+      proof group_is_rebuilt(
+        group,
+        old rebuilt,
+        branch.shape,
+        join,
+        parts,
+        _source,
+        _target,
+        _settled,
+      )
+      group
     }
   }
 }
@@ -195,13 +185,46 @@ fn add_checks<Test: Owned>(
   claim adds_no_check_of(_around, result, branch.shape)
   claim identical(comparisons(result), branch.shape.comparisons())
   claim has_few_checks(result, branch.shape, source != target, _around)
+  claim has_needed_checks(result, branch.shape, source, target, _around)
 
   differing = deciding.filter(
     field => branch.outcomes(source).get(field) != branch.outcomes(target).get(field)
   )
   accepting = differing.filter(field => branch.outcomes(source).get(field) == true)
   rejecting = differing.filter(field => branch.outcomes(source).get(field) == false)
-  with_checks(:all_of, rejecting, with_checks(:any_of, accepting, inner))
+  prove has_needed_checks(inner, branch.shape, source, target, _around + deciding)
+  prove adds_no_check_of(_around + deciding, inner, branch.shape)
+  accepted = with_checks(:any_of, accepting, inner)
+  spec middle = accepted
+  checked = with_checks(:all_of, rejecting, accepted)
+  prove every field: Text {
+    if has_no_checks(branch.shape) {
+      is_tight(
+        checked,
+        branch.shape,
+        if _around.has(field) { target } else { source },
+        target,
+        field,
+      )
+    }
+  } by {
+    prove (_around + deciding).has(field) == (_around.has(field) or deciding.has(field))
+    prove accepting.count_of(field) <= 1 and rejecting.count_of(field) <= 1
+    prove accepting.has(field)
+      == (deciding.has(field)
+        and branch.outcomes(source).get(field) == true
+        and branch.outcomes(target).get(field) != true)
+    prove rejecting.has(field)
+      == (deciding.has(field)
+        and branch.outcomes(source).get(field) == false
+        and branch.outcomes(target).get(field) != false)
+    prove is_guarded(middle, :any_of, accepting, old inner, target, field)
+    prove is_guarded(checked, :all_of, rejecting, middle, target, field)
+    prove branch.shape.checks_only(field)
+    prove if deciding.has(field) { not checks(old inner, field) }
+  }
+
+  checked
 }
 
 // Makes `a is present and inner`, or `a is missing or inner`. The checks come first, for a target
@@ -229,8 +252,15 @@ fn with_checks<Test: Owned>(
     check_count(result, field) == check_count(old inner, field) + fields.count_of(field)
   }
 
+  claim every convention: Convention {
+    every field: Text {
+      is_guarded(result, join, fields, old inner, convention, field)
+    }
+  }
+
   if fields.is_empty() { return inner }
   var parts = fields.map(field => presence_check<Test>(field, not join.deciding))
+  spec added = parts
   prove every field: Text {
     parts.sum(part => check_count(part, field)) == fields.count_of(field)
   } by {
@@ -238,7 +268,16 @@ fn with_checks<Test: Owned>(
   }
 
   parts.push(inner)
-  joined(join, parts)
+  group = joined(join, parts)
+  prove every convention: Convention {
+    every field: Text {
+      is_guarded(group, join, fields, old inner, convention, field)
+    }
+  } by {
+    checks_guard(group, join, fields, added, old inner, convention, field)
+  }
+
+  group
 }
 
 fn presence_check<Test: Owned>(field: Str, wanted: Bool) -> Condition<Test> {
@@ -274,6 +313,7 @@ pub spec fn is_rebuilt<Test: Owned>(
     and adds_no_check_of(settled, rebuilt, shape)
     and identical(comparisons(rebuilt), shape.comparisons())
     and has_few_checks(rebuilt, shape, source != target, settled)
+    and has_needed_checks(rebuilt, shape, source, target, settled)
 }
 
 spec fn adds_no_check_of<Test: Owned>(
@@ -297,6 +337,75 @@ spec fn has_few_checks<Test: Owned>(
       <= shape.check_count(field)
         + if may_add and not settled.has(field) { shape.negated_count(field) } else { 0 }
   }
+}
+
+pub spec fn has_no_checks<Test: Owned>(shape: Shape<Test>) -> Bool {
+  every field: Text { not shape.checks(field) }
+}
+
+spec fn has_needed_checks<Test: Owned>(
+  rebuilt: Condition<Test>,
+  shape: Shape<Test>,
+  source: Convention,
+  target: Convention,
+  settled: [Text],
+) -> Bool {
+  every field: Text {
+    if has_no_checks(shape) {
+      is_tight(rebuilt, shape, if settled.has(field) { target } else { source }, target, field)
+    }
+  }
+}
+
+// Without the field, the rebuilt condition can do at the target just what the branch can under
+// this convention, and it needs all its checks of the field for that.
+spec fn is_tight<Test: Owned>(
+  rebuilt: Condition<Test>,
+  shape: Shape<Test>,
+  convention: Convention,
+  target: Convention,
+  field: Text,
+) -> Bool {
+  needs_checks(rebuilt, target, field)
+    and can_select(rebuilt, true, target, field) == shape.can_give(true, convention, field)
+    and can_select(rebuilt, false, target, field) == shape.can_give(false, convention, field)
+}
+
+// What the checks of `fields` around `inner` do for a record that lacks just this field.
+spec fn is_guarded<Test: Owned>(
+  whole: Condition<Test>,
+  join: Join,
+  fields: [Text],
+  inner: Condition<Test>,
+  convention: Convention,
+  field: Text,
+) -> Bool {
+  if not fields.has(field) {
+    return can_select(whole, true, convention, field) == can_select(inner, true, convention, field)
+      and can_select(whole, false, convention, field) == can_select(inner, false, convention, field)
+      and (needs_checks(whole, convention, field) or not needs_checks(inner, convention, field))
+  }
+
+  can_select(whole, join.deciding, convention, field)
+    and not can_select(whole, not join.deciding, convention, field)
+    and if fields.count_of(field) <= 1
+        and not checks(inner, field)
+        and can_select(inner, not join.deciding, convention, field) {
+          needs_checks(whole, convention, field)
+        } else {
+          true
+        }
+}
+
+spec fn are_rebuilt<Test: Owned>(
+  rebuilt: [Condition<Test>],
+  parts: [Branch<Test>],
+  source: Convention,
+  target: Convention,
+  settled: [Text],
+) -> Bool {
+  rebuilt.size == parts.size
+    and every at, part in parts { is_rebuilt(rebuilt[at], part.shape, source, target, settled) }
 }
 
 spec fn Visit.inside(self) -> [Text] { @around + @deciding }
@@ -372,4 +481,170 @@ proof fn counts_checks<Test: Owned>(parts: [Condition<Test>], fields: [Text], fi
   if parts.size > 0 {
     counts_checks(parts[..parts.size - 1], fields[..parts.size - 1], field)
   }
+}
+
+proof fn alike_is_rebuilt<Test: Owned>(
+  one: Condition<Test>,
+  other: Condition<Test>,
+  shape: Shape<Test>,
+  source: Convention,
+  target: Convention,
+  settled: [Text],
+) {
+  require is_alike(one, other), is_rebuilt(other, shape, source, target, settled)
+
+  claim is_rebuilt(one, shape, source, target, settled)
+}
+
+proof fn group_is_rebuilt<Test: Owned>(
+  group: Condition<Test>,
+  rebuilt: [Condition<Test>],
+  shape: Shape<Test>,
+  join: Join,
+  parts: [Branch<Test>],
+  source: Convention,
+  target: Convention,
+  settled: [Text],
+) {
+  require shape is :group(its_join, its_parts) and its_join == join and identical(its_parts, parts)
+  require acts_as_group(group, join, rebuilt), are_rebuilt(rebuilt, parts, source, target, settled)
+  require every field: Text {
+    if not settled.has(field) and has_no_checks(shape) {
+      shape.can_give(not join.deciding, source, field)
+    }
+  }
+
+  claim is_rebuilt(group, shape, source, target, settled)
+
+  prove every record: Record<Test> {
+    is_faithful(group, shape, source, target, settled, record)
+  } by {
+    prove every at, part in parts {
+      is_faithful(rebuilt[at], part.shape, source, target, settled, record)
+    }
+
+    prove selects(group, target, record) == joining.group_selects(join, rebuilt, target, record)
+    group_is_faithful(group, rebuilt, shape, join, parts, source, target, settled, record)
+  }
+
+  prove every at, part in parts { adds_no_check_of(settled, rebuilt[at], part.shape) }
+  prove adds_no_check_of(settled, group, shape)
+
+  flat_map_same(rebuilt, part => comparisons(part), parts, part => part.shape.comparisons())
+  prove identical(comparisons(group), shape.comparisons())
+  prove every at, part in parts {
+    has_few_checks(rebuilt[at], part.shape, source != target, settled)
+  }
+
+  prove every field: Text {
+    rebuilt.sum(part => check_count(part, field))
+      <= shape.check_count(field)
+        + if source != target and not settled.has(field) { shape.negated_count(field) } else { 0 }
+  } by {
+    counts_add_up(rebuilt, parts, source != target and not settled.has(field), field)
+  }
+
+  prove has_few_checks(group, shape, source != target, settled)
+  prove every at, part in parts {
+    has_needed_checks(rebuilt[at], part.shape, source, target, settled)
+  }
+
+  prove every field: Text {
+    if has_no_checks(shape) {
+      is_tight(group, shape, if settled.has(field) { target } else { source }, target, field)
+    }
+  } by {
+    prove every part in parts { has_no_checks(part.shape) }
+    group_is_tight(
+      group,
+      rebuilt,
+      shape,
+      join,
+      parts,
+      if settled.has(field) { target } else { source },
+      target,
+      field,
+    )
+  }
+}
+
+proof fn group_is_faithful<Test: Owned>(
+  group: Condition<Test>,
+  rebuilt: [Condition<Test>],
+  shape: Shape<Test>,
+  join: Join,
+  parts: [Branch<Test>],
+  source: Convention,
+  target: Convention,
+  settled: [Text],
+  record: Record<Test>,
+) {
+  require shape is :group(its_join, its_parts) and its_join == join and identical(its_parts, parts)
+  require rebuilt.size == parts.size,
+    selects(group, target, record) == joining.group_selects(join, rebuilt, target, record)
+  require every at, part in parts {
+    is_faithful(rebuilt[at], part.shape, source, target, settled, record)
+  }
+
+  claim is_faithful(group, shape, source, target, settled, record)
+
+  prove every part in parts { part.shape.is_monotonic() } by {
+    branches.false_selects_more(part.shape)
+  }
+}
+
+proof fn group_is_tight<Test: Owned>(
+  group: Condition<Test>,
+  rebuilt: [Condition<Test>],
+  shape: Shape<Test>,
+  join: Join,
+  parts: [Branch<Test>],
+  convention: Convention,
+  target: Convention,
+  field: Text,
+) {
+  require shape is :group(its_join, its_parts) and its_join == join and identical(its_parts, parts)
+  require rebuilt.size == parts.size, acts_as_group_without(field, group, join, rebuilt, target)
+  require every at, part in parts { is_tight(rebuilt[at], part.shape, convention, target, field) }
+  require not checks(group, field) or shape.can_give(not join.deciding, convention, field)
+
+  claim is_tight(group, shape, convention, target, field)
+
+  prove if checks(group, field) {
+    every part in rebuilt { can_select(part, not join.deciding, target, field) }
+  }
+
+  prove if checks(group, field) { deciders(rebuilt, join.deciding, target, field) == 0 }
+}
+
+proof fn checks_guard<Test: Owned>(
+  whole: Condition<Test>,
+  join: Join,
+  fields: [Text],
+  added: [Condition<Test>],
+  inner: Condition<Test>,
+  convention: Convention,
+  field: Text,
+) {
+  require acts_as_group_without(field, whole, join, added + [inner], convention),
+    added.size == fields.size
+  require every at, check in added {
+    meaning.is_deciding_check(check, join.deciding)
+      and check is :present(checked) | :missing(checked)
+      and checked == fields[at]
+  }
+
+  claim is_guarded(whole, join, fields, inner, convention, field)
+
+  deciding = join.deciding
+  prove every at, check in added {
+    checks(check, field) == (fields[at] == field)
+      and can_select(check, deciding, convention, field) == (fields[at] == field)
+      and can_select(check, not deciding, convention, field) == (fields[at] != field)
+  }
+
+  prove deciders(added, deciding, convention, field) == fields.count_of(field)
+  count_of_positive(fields, field)
+  prove deciders(added + [inner], deciding, convention, field)
+    == fields.count_of(field) + deciders([inner], deciding, convention, field)
 }

@@ -10,8 +10,8 @@ must terminate
 import ./branches { Branch }
 import ./conditions
 import ./meaning {
-  Record, can_match, can_select, check_count, checks, checks_only, comparisons, negated_count,
-  pushes, selects, truth_of,
+  Record, can_match, can_select, check_count, checks, checks_only, has_no_checks, comparisons,
+  negated_count, needs_checks, pushes, selects, truth_of,
 }
 import ./rebuilding
 import ./subsequences { is_subsequence }
@@ -81,6 +81,13 @@ pub fn translate<Test: Owned + Copy>(
   claim every field: Text {
     check_count(result.negation, field) - check_count(condition, field)
       <= if source == target { 0 } else { negated_count(condition, true, field) }
+  }
+
+  // No added check can be removed, if the condition has none of its own.
+  claim every field: Text {
+    if has_no_checks(condition, always_present) {
+      needs_checks(result.condition, target, field) and needs_checks(result.negation, target, field)
+    }
   }
 
   // Comparisons keep their order, and none is changed, repeated or made up.
