@@ -262,3 +262,130 @@ pub spec fn deciders<Test: Owned>(
 ) -> Int {
   parts.count(part => not can_select(part, not deciding, convention, field))
 }
+
+// Whether `path` leads to a check of the field, by a position in each group, and the record pushes
+// all the other parts on the way not to decide their groups.
+pub spec fn singles_out<Test: Owned>(
+  record: Record<Test>,
+  condition: Condition<Test>,
+  path: [Int],
+  field: Text,
+) -> Bool {
+  decreases path.size
+
+  if path.size == 0 {
+    return condition is :present(checked) | :missing(checked) and checked == field
+  }
+
+  (:all_of(parts) | :any_of(parts)) = condition else return false
+  0 <= path[0] < parts.size
+    and singles_out(record, parts[path[0]], path[1..], field)
+    and every at, part in parts {
+      at == path[0] or pushes(record, part, condition is :all_of(_), field)
+    }
+}
+
+// Whether the record would be selected if the part at `path` were taken out of its group.
+pub spec fn selects_without<Test: Owned>(
+  condition: Condition<Test>,
+  path: [Int],
+  convention: Convention,
+  record: Record<Test>,
+) -> Bool {
+  decreases path.size
+
+  first = path.first() else return selects(condition, convention, record)
+  match condition {
+    :all_of(parts) => every at, part in parts {
+      if at != first {
+        selects(part, convention, record)
+      } else {
+        path.size == 1 or selects_without(part, path[1..], convention, record)
+      }
+    }
+    :any_of(parts) => any at, part in parts {
+      if at != first {
+        selects(part, convention, record)
+      } else {
+        path.size > 1 and selects_without(part, path[1..], convention, record)
+      }
+    }
+    else => selects(condition, convention, record)
+  }
+}
+
+// Taking out any one check of the field changes the answer for each record that lacks the field and
+// singles that check out.
+pub spec fn has_no_spare_check<Test: Owned>(
+  condition: Condition<Test>,
+  convention: Convention,
+  field: Text,
+) -> Bool {
+  every path: List<Int> {
+    every record: Record<Test> {
+      if not record.fields.has(field) and singles_out(record, condition, path, field) {
+        selects_without(condition, path, convention, record)
+          != selects(condition, convention, record)
+      }
+    }
+  }
+}
+
+pub proof fn needed_is_not_spare<Test: Owned>(
+  condition: Condition<Test>,
+  convention: Convention,
+  field: Text,
+) {
+  about has_no_spare_check
+
+  claim if needs_checks(condition, convention, field) {
+    has_no_spare_check(condition, convention, field)
+  }
+
+  prove every path: List<Int> {
+    every record: Record<Test> {
+      if needs_checks(condition, convention, field)
+          and not record.fields.has(field)
+          and singles_out(record, condition, path, field) {
+        selects_without(condition, path, convention, record)
+          != selects(condition, convention, record)
+      }
+    }
+  } by {
+    removal_shows(condition, path, convention, field, record)
+  }
+}
+
+proof fn removal_shows<Test: Owned>(
+  condition: Condition<Test>,
+  path: [Int],
+  convention: Convention,
+  field: Text,
+  record: Record<Test>,
+) {
+  require not record.fields.has(field), singles_out(record, condition, path, field)
+  decreases path.size
+
+  claim checks(condition, field)
+  claim if needs_checks(condition, convention, field) {
+    selects_without(condition, path, convention, record) != selects(condition, convention, record)
+  }
+
+  if path.size > 0 and condition is :all_of(parts) | :any_of(parts) {
+    chosen = parts[path[0]]
+    deciding = condition is :any_of(_)
+    removal_shows(chosen, path[1..], convention, field, record)
+    if needs_checks(condition, convention, field) {
+      prove deciders(parts, deciding, convention, field)
+        == deciders([chosen], deciding, convention, field)
+      prove deciders(parts.without(path[0]), deciding, convention, field) == 0
+      prove every at, part in parts {
+        if at != path[0] { selects(part, convention, record) != deciding }
+      } by {
+        prove identical(parts.without(path[0])[if at < path[0] { at } else { at - 1 }], part)
+        prove can_select(part, not deciding, convention, field)
+        can_be_is_real(part, true, not deciding, convention, field, record)
+      }
+    }
+  }
+}

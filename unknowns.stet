@@ -11,7 +11,7 @@ import ./branches { Branch }
 import ./conditions
 import ./meaning {
   Record, can_match, can_select, check_count, checks, checks_only, has_no_checks, comparisons,
-  negated_count, needs_checks, pushes, selects, truth_of,
+  negated_count, has_no_spare_check, pushes, selects, truth_of,
 }
 import ./rebuilding
 import ./subsequences { is_subsequence }
@@ -86,7 +86,8 @@ pub fn translate<Test: Owned + Copy>(
   // No added check can be removed, if the condition has none of its own.
   claim every field: Text {
     if has_no_checks(condition, always_present) {
-      needs_checks(result.condition, target, field) and needs_checks(result.negation, target, field)
+      has_no_spare_check(result.condition, target, field)
+        and has_no_spare_check(result.negation, target, field)
     }
   }
 
