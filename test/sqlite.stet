@@ -1,9 +1,10 @@
-// Has SQLite run random conditions and their translations, so that the package's idea of unknown is
-// checked against a real database. A program's comparison is written as `coalesce(test, 0)`.
+// Has SQLite run random conditions and their translations, so that the package's idea of unknown,
+// which `evaluate` is proved to follow, is checked against a real database. A program's comparison
+// is written as `coalesce(test, 0)`.
 import exec
 import io
 import random
-import unknowns { Condition, Convention, compare, translate }
+import unknowns { Comparison, Condition, Convention, compare, translate }
 
 const rounds = 2000
 
@@ -74,16 +75,69 @@ fn count_of_faults(condition: Condition<Text>, source: Convention, target: Conve
   "select count(*) from t where {faults.join(" or ")};"
 }
 
+// A row's values, without those that are missing.
+type Row = Map<Text, Int>
+
+fn all_rows() -> List<Row> {
+  var rows: List<Row> = [Row()]
+  for field in ["a", "b", "c", "d"] {
+    var longer = List<Row>()
+    for row in rows {
+      if field != "d" { longer.push(row) }
+      for value in 0..3 {
+        var extended = row
+        extended[field] = value
+        longer.push(extended)
+      }
+    }
+
+    rows = longer
+  }
+
+  rows
+}
+
+// The package's `must not panic` covers this too. A test that it can't read gives false, which
+// would soon show as a disagreement.
+fn passes(row: Row, comparison: Comparison<Text>) -> Bool {
+  [field, operator, operand, ..] = comparison.test.words().list() else return false
+  left = row.get(field) else return false
+  if operator == "not" { return left != 0 and left != 2 }
+  right = operand.to_int() else row.get(operand) else return false
+  match operator {
+    "=" | "like" => left == right
+    "<>" => left != right
+    "<" => left < right
+    else => left >= right
+  }
+}
+
+// Returns a query that counts the rows for which SQLite and `evaluate` disagree. Each row finds
+// its expected value by its position, where 0 is false, 1 is unknown and 2 is true.
+fn count_of_disagreements(condition: Condition<Text>, convention: Convention, rows: [Row]) -> Text {
+  var expected = ""
+  for row in rows {
+    truth = condition.evaluate(convention, field => row.has(field), found => passes(row, found))
+    expected.add_int(Int(truth))
+  }
+
+  position = "coalesce(a + 1, 0) * 48 + coalesce(b + 1, 0) * 12 + coalesce(c + 1, 0) * 3 + d + 1"
+  actual = "coalesce(2 * ({sql(condition, convention)}), 1)"
+  "select count(*) from t where {actual} <> substr('{expected}', {position}, 1) + 0;"
+}
+
 fn main() -> u8 {
   if exec.which("sqlite3") is none {
     io.save("{Env.get("SKIP_FILE") else return 1}", "sqlite3 isn't installed")
     return 0
   }
 
+  rows = all_rows()
   var rng = random.new(1), queries = List<Text>()
   for _ in 0..rounds {
     condition = random_condition(edit rng, 4)
     for source in Convention.all {
+      queries.push(count_of_disagreements(condition, source, rows))
       for target in Convention.all { queries.push(count_of_faults(condition, source, target)) }
     }
   }
