@@ -1,5 +1,7 @@
 // Derives when each branch of a condition is true, or when it's false.
 
+part proofs/branches
+
 import ./conditions { Comparison, Condition, Convention, Truth }
 import ./meaning { Record, can_be, check_count, comparisons, negated_count, truth_of }
 import ./subsequences { is_subsequence }
@@ -91,47 +93,22 @@ fn derive_from_parts<Test: Owned + Copy>(
     )
   }
 
-  claim result.shape.stands_for(condition, wanted, source, always_present)
-  claim result.shape.has_checks_of(condition, always_present)
-  claim result.shape.can_give_as(condition, wanted, source, always_present)
-  claim is_subsequence(result.shape.comparisons(), comparisons(condition))
-  claim result.shape.has_counts_within(condition, wanted)
+  claim result.shape.is_derived(condition, wanted, source, always_present)
 
-  proof subsequences.flat_maps(
-    parts,
-    part => part.shape.comparisons(),
-    parts_of(condition),
-    part => comparisons(part),
-  )
-  spec wanted_of_parts = wanted != (condition is :negate(_))
-  prove every at, part in parts {
-    part.shape.can_give_as(parts_of(condition)[at], wanted_of_parts, source, always_present)
+  join: Join = match condition {
+    :constant(value) => return constant(value == wanted)
+    :compare(comparison) => return branch_of(:compare(comparison, wanted))
+    :compare_with_null => return constant(holds_without_value(wanted, source))
+    :present(field) => return presence(field, wanted, always_present)
+    :missing(field) => return presence(field, not wanted, always_present)
+    :negate(_) => :all_of  // A group of one part is just that part.
+    :all_of(_) => if wanted { :all_of } else { :any_of }
+    :any_of(_) => if wanted { :any_of } else { :all_of }
   }
 
-  prove every at, part in parts {
-    part.shape.has_counts_within(parts_of(condition)[at], wanted_of_parts)
-  }
-
-  prove every field: Text {
-    parts.sum(part => part.shape.check_count(field))
-      <= parts_of(condition).sum(part => check_count(part, field))
-  }
-
-  prove every field: Text {
-    parts.sum(part => part.shape.negated_count(field))
-      <= parts_of(condition).sum(part => negated_count(part, not wanted_of_parts, field))
-  }
-
-  match condition {
-    :constant(value) => constant(value == wanted)
-    :compare(comparison) => branch_of(:compare(comparison, wanted))
-    :compare_with_null => constant(holds_without_value(wanted, source))
-    :present(field) => presence(field, wanted, always_present)
-    :missing(field) => presence(field, not wanted, always_present)
-    :negate(_) => group(:all_of, parts)  // It has one part, which this gives back.
-    :all_of(_) => group(if wanted { :all_of } else { :any_of }, parts)
-    :any_of(_) => group(if wanted { :any_of } else { :all_of }, parts)
-  }
+  whole = group(join, parts)
+  proof group_is_derived(whole.shape, join, old parts, condition, wanted, source, always_present)
+  whole
 }
 
 // A comparison with a missing value is never true, and only one convention calls it false.
@@ -148,35 +125,9 @@ fn presence<Test: Owned>(field: Str, wanted: Bool, always_present: Set<Text>) ->
 
 // Constants are folded away, since one that stayed in a group would hide the group's outcomes.
 fn group<Test: Owned>(join: Join, take parts: List<Branch<Test>>) -> Branch<Test> {
-  claim every convention: Convention {
-    every record: Record<Test> {
-      result.shape.holds(convention, record) == join.holds(old parts, convention, record)
-    }
-  }
-
-  claim every field: Text {
-    if result.shape.checks(field) {
-      any part in old parts { part.shape.checks(field) }
-    }
-  }
-
-  claim every convention: Convention {
-    every field: Text {
-      every outcome: Bool {
-        result.shape.can_give(outcome, convention, field)
-          == join.can_give(old parts, outcome, convention, field)
-      }
-    }
-  }
-
-  claim result.shape is :constant(_)
-    or identical(result.shape.comparisons(), (old parts).flat_map(part => part.shape.comparisons()))
-
-  claim every field: Text {
-    result.shape.check_count(field) <= (old parts).sum(part => part.shape.check_count(field))
-      and result.shape.negated_count(field)
-        <= (old parts).sum(part => part.shape.negated_count(field))
-  }
+  claim result.shape.holds_as_group(join, old parts)
+  claim result.shape.can_give_as_group(join, old parts)
+  claim result.shape.has_leaves_of(old parts)
 
   proof filter_flat_map(
     parts,
@@ -222,7 +173,11 @@ fn Shape.find_outcomes(self, convention: Convention) -> Outcomes {
       Map.of(comparison.fields, field => (field, outcome))
     }
     :presence(field, wanted) => Map.of_pairs([(field, not wanted)])
-    :group(join, parts) => group_outcomes(join, parts, convention)
+    :group(join, parts) => {
+      outcomes = group_outcomes(join, parts, convention)
+      proof group_has_all_outcomes(self, join, parts, outcomes, convention)
+      outcomes
+    }
   }
 }
 
@@ -233,25 +188,15 @@ fn group_outcomes<Test: Owned>(
   parts: [Branch<Test>],
   convention: Convention,
 ) -> Outcomes {
-  claim every field, outcome in result {
-    if outcome == join.deciding {
-      any part in parts { part.outcomes(convention).get(field) == outcome }
-    } else {
-      every part in parts { part.outcomes(convention).get(field) == outcome }
-    }
+  claim every field: Text {
+    (result.get(field) == join.deciding)
+      == any part in parts { part.outcomes(convention).get(field) == join.deciding }
   }
 
   claim every field: Text {
-    if any part in parts { part.outcomes(convention).get(field) == join.deciding } {
-      result.get(field) == join.deciding
-    }
-  }
-
-  claim every field: Text {
-    if parts.size > 0
-        and every part in parts { part.outcomes(convention).get(field) == not join.deciding } {
-      result.get(field) == not join.deciding
-    }
+    (result.get(field) == not join.deciding)
+      == (parts.size > 0
+        and every part in parts { part.outcomes(convention).get(field) == not join.deciding })
   }
 
   var found = Outcomes()
@@ -434,6 +379,35 @@ spec fn Shape.stands_for(
   }
 }
 
+spec fn Shape.holds_as_group(self, join: Join, parts: [Branch<Test>]) -> Bool {
+  every convention: Convention {
+    every record: Record<Test> {
+      @holds(convention, record) == join.holds(parts, convention, record)
+    }
+  }
+}
+
+spec fn Shape.can_give_as_group(self, join: Join, parts: [Branch<Test>]) -> Bool {
+  every convention: Convention {
+    every field: Text {
+      every outcome: Bool {
+        @can_give(outcome, convention, field) == join.can_give(parts, outcome, convention, field)
+      }
+    }
+  }
+}
+
+// It has no check or comparison that the parts don't, and its comparisons are in their order.
+spec fn Shape.has_leaves_of(self, parts: [Branch<Test>]) -> Bool {
+  (self is :constant(_)
+      or identical(@comparisons(), parts.flat_map(part => part.shape.comparisons())))
+    and every field: Text {
+      (not @checks(field) or any part in parts { part.shape.checks(field) })
+        and @check_count(field) <= parts.sum(part => part.shape.check_count(field))
+        and @negated_count(field) <= parts.sum(part => part.shape.negated_count(field))
+    }
+}
+
 spec fn definite(value: Bool) -> Truth {
   if value { :yes } else { :no }
 }
@@ -478,13 +452,5 @@ pub spec fn Shape.comparisons(self) -> [Comparison<Test>] {
 pub spec fn Shape.is_monotonic(self) -> Bool {
   every record: Record<Test> {
     if @holds(:gives_unknown, record) { @holds(:gives_false, record) }
-  }
-}
-
-pub proof fn false_selects_more<Test: Owned>(shape: Shape<Test>) {
-  claim shape.is_monotonic()
-
-  if shape is :group(_, parts) {
-    prove every part in parts { part.shape.is_monotonic() } by { false_selects_more(part.shape) }
   }
 }

@@ -173,32 +173,50 @@ fn add_checks<Test: Owned>(
   target: Convention,
   _around: ProofOnly<List<Text>>,
 ) -> Condition<Test> {
-  proved require every field: Text {
-    deciding.has(field) == (branch.outcomes(source).has(field) and not _around.has(field))
-  }
-
-  proved require every field: Text { deciding.count_of(field) <= 1 }
+  proved require settles(branch, deciding, source, _around)
   proved require is_rebuilt(inner, branch.shape, source, target, _around + deciding)
 
-  claim every record: Record<Test> {
-    is_faithful(result, branch.shape, source, target, _around, record)
-  }
-
-  claim adds_no_check_of(_around, result, branch.shape)
-  claim identical(comparisons(result), branch.shape.comparisons())
-  claim has_few_checks(result, branch.shape, source != target, _around)
-  claim has_needed_checks(result, branch.shape, source, target, _around)
+  claim is_rebuilt(result, branch.shape, source, target, _around)
 
   differing = deciding.filter(
     field => branch.outcomes(source).get(field) != branch.outcomes(target).get(field)
   )
   accepting = differing.filter(field => branch.outcomes(source).get(field) == true)
   rejecting = differing.filter(field => branch.outcomes(source).get(field) == false)
-  prove has_needed_checks(inner, branch.shape, source, target, _around + deciding)
-  prove adds_no_check_of(_around + deciding, inner, branch.shape)
+  prove are_differing(accepting, true, branch, deciding, source, target)
+  prove are_differing(rejecting, false, branch, deciding, source, target)
   accepted = with_checks(:any_of, accepting, inner)
   spec middle = accepted
   checked = with_checks(:all_of, rejecting, accepted)
+  prove every field: Text {
+    (_around + deciding).has(field) == (_around.has(field) or deciding.has(field))
+  }
+
+  prove every record: Record<Test> {
+    is_faithful(checked, branch.shape, source, target, _around, record)
+  } by {
+    prove is_faithful(old inner, branch.shape, source, target, _around + deciding, record)
+    prove record.has_all(_around + deciding)
+      == (record.has_all(_around) and record.has_all(deciding))
+    checks_decide(
+      checked,
+      middle,
+      old inner,
+      accepting,
+      rejecting,
+      branch,
+      deciding,
+      source,
+      target,
+      record,
+    )
+  }
+
+  prove adds_no_check_of(_around + deciding, old inner, branch.shape)
+  prove adds_no_check_of(_around, checked, branch.shape)
+  prove has_few_checks(old inner, branch.shape, source != target, _around + deciding)
+  prove has_few_checks(checked, branch.shape, source != target, _around)
+  prove has_needed_checks(old inner, branch.shape, source, target, _around + deciding)
   prove every field: Text {
     if has_no_checks(branch.shape) {
       is_tight(
@@ -210,16 +228,6 @@ fn add_checks<Test: Owned>(
       )
     }
   } by {
-    prove (_around + deciding).has(field) == (_around.has(field) or deciding.has(field))
-    prove accepting.count_of(field) <= 1 and rejecting.count_of(field) <= 1
-    prove accepting.has(field)
-      == (deciding.has(field)
-        and branch.outcomes(source).get(field) == true
-        and branch.outcomes(target).get(field) != true)
-    prove rejecting.has(field)
-      == (deciding.has(field)
-        and branch.outcomes(source).get(field) == false
-        and branch.outcomes(target).get(field) != false)
     prove is_guarded(middle, :any_of, accepting, old inner, target, field)
     prove is_guarded(checked, :all_of, rejecting, middle, target, field)
     prove branch.shape.checks_only(field)
@@ -236,24 +244,8 @@ fn with_checks<Test: Owned>(
   fields: [Text],
   take inner: Condition<Test>,
 ) -> Condition<Test> {
-  claim every convention: Convention {
-    every record: Record<Test> {
-      selects(result, convention, record) == match join {
-        :all_of => record.has_all(fields) and selects(old inner, convention, record)
-        :any_of => not record.has_all(fields) or selects(old inner, convention, record)
-      }
-    }
-  }
-
-  claim every field: Text {
-    if checks(result, field) { fields.has(field) or checks(old inner, field) }
-  }
-
-  claim identical(comparisons(result), comparisons(old inner))
-  claim every field: Text {
-    check_count(result, field) == check_count(old inner, field) + fields.count_of(field)
-  }
-
+  claim selects_with_checks(result, join, fields, old inner)
+  claim has_leaves_with_checks(result, fields, old inner)
   claim every convention: Convention {
     every field: Text {
       is_guarded(result, join, fields, old inner, convention, field)
@@ -263,22 +255,9 @@ fn with_checks<Test: Owned>(
   if fields.is_empty() { return inner }
   var parts = fields.map(field => presence_check<Test>(field, not join.deciding))
   spec added = parts
-  prove every field: Text {
-    parts.sum(part => check_count(part, field)) == fields.count_of(field)
-  } by {
-    counts_checks(parts, fields, field)
-  }
-
   parts.push(inner)
   group = joined(join, parts)
-  prove every convention: Convention {
-    every field: Text {
-      is_guarded(group, join, fields, old inner, convention, field)
-    }
-  } by {
-    checks_guard(group, join, fields, added, old inner, convention, field)
-  }
-
+  proof group_has_checks(group, join, fields, added, old inner)
   group
 }
 
@@ -373,6 +352,64 @@ spec fn is_tight<Test: Owned>(
     and can_select(rebuilt, false, target, field) == shape.can_give(false, convention, field)
 }
 
+// The branch settles, once each, the fields that decide it and aren't settled around it.
+spec fn settles<Test: Owned>(
+  branch: Branch<Test>,
+  deciding: [Text],
+  source: Convention,
+  around: [Text],
+) -> Bool {
+  every field: Text {
+    deciding.count_of(field) <= 1
+      and deciding.has(field) == (branch.outcomes(source).has(field) and not around.has(field))
+  }
+}
+
+// They're the deciding fields that have this outcome at the source, and not at the target.
+spec fn are_differing<Test: Owned>(
+  fields: [Text],
+  outcome: Bool,
+  branch: Branch<Test>,
+  deciding: [Text],
+  source: Convention,
+  target: Convention,
+) -> Bool {
+  every field: Text {
+    fields.count_of(field) <= 1
+      and fields.has(field)
+        == (deciding.has(field)
+          and branch.outcomes(source).get(field) == outcome
+          and branch.outcomes(target).get(field) != outcome)
+  }
+}
+
+spec fn selects_with_checks<Test: Owned>(
+  whole: Condition<Test>,
+  join: Join,
+  fields: [Text],
+  inner: Condition<Test>,
+) -> Bool {
+  every convention: Convention {
+    every record: Record<Test> {
+      selects(whole, convention, record) == match join {
+        :all_of => record.has_all(fields) and selects(inner, convention, record)
+        :any_of => not record.has_all(fields) or selects(inner, convention, record)
+      }
+    }
+  }
+}
+
+spec fn has_leaves_with_checks<Test: Owned>(
+  whole: Condition<Test>,
+  fields: [Text],
+  inner: Condition<Test>,
+) -> Bool {
+  identical(comparisons(whole), comparisons(inner)) and every field: Text {
+    check_count(whole, field) == check_count(inner, field) + fields.count_of(field)
+      and (not checks(whole, field) or fields.has(field) or checks(inner, field))
+  }
+}
+
 // What the checks of `fields` around `inner` do for a record that lacks just this field.
 spec fn is_guarded<Test: Owned>(
   whole: Condition<Test>,
@@ -414,10 +451,7 @@ spec fn Visit.inside(self) -> [Text] { @around + @deciding }
 
 spec fn Visit.is_sound(self, source: Convention, target: Convention) -> Bool {
   parts = parts_of(@branch.shape)
-  (every field: Text {
-    @deciding.has(field) == (@branch.outcomes(source).has(field) and not @around.has(field))
-  })
-    and (every field: Text { @deciding.count_of(field) <= 1 })
+  settles(@branch, @deciding, source, @around)
     and @rebuilt.size <= parts.size
     and every at, done in @rebuilt { is_rebuilt(done, parts[at].shape, source, target, @inside()) }
 }

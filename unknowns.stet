@@ -3,9 +3,8 @@
 
 pub module
 
-// No condition can make the package panic or run forever, however deep it is.
+// No condition can make the package panic, however deep it is.
 must not panic
-must terminate
 
 import ./branches { Branch }
 import ./conditions

@@ -205,3 +205,79 @@ proof fn checks_guard<Test: Owned>(
   prove deciders(added + [inner], deciding, convention, field)
     == fields.count_of(field) + deciders([inner], deciding, convention, field)
 }
+
+proof fn group_has_checks<Test: Owned>(
+  group: Condition<Test>,
+  join: Join,
+  fields: [Text],
+  added: [Condition<Test>],
+  inner: Condition<Test>,
+) {
+  require acts_as_group(group, join, added + [inner]), added.size == fields.size
+  require every at, check in added {
+    meaning.is_deciding_check(check, join.deciding)
+      and check is :present(checked) | :missing(checked)
+      and checked == fields[at]
+  }
+
+  claim selects_with_checks(group, join, fields, inner)
+  claim has_leaves_with_checks(group, fields, inner)
+  claim every convention: Convention {
+    every field: Text { is_guarded(group, join, fields, inner, convention, field) }
+  } by {
+    checks_guard(group, join, fields, added, inner, convention, field)
+  }
+
+  prove every record: Record<Test> {
+    every convention: Convention {
+      selects(group, convention, record) == match join {
+        :all_of => record.has_all(fields) and selects(inner, convention, record)
+        :any_of => not record.has_all(fields) or selects(inner, convention, record)
+      }
+    }
+  } by {
+    prove selects(group, convention, record)
+      == joining.group_selects(join, added + [inner], convention, record)
+    prove every at, field in fields {
+      identical((added + [inner])[at], added[at])
+        and selects(added[at], convention, record) == (record.fields.has(field) != join.deciding)
+    }
+
+    prove identical((added + [inner])[added.size], inner)
+  }
+
+  prove every check in added { comparisons(check).size == 0 }
+  prove added.flat_map(part => comparisons(part)).size == 0
+
+  flat_map_join(added, [inner], part => comparisons(part))
+  prove every field: Text {
+    added.sum(part => check_count(part, field)) == fields.count_of(field)
+  } by {
+    counts_checks(added, fields, field)
+  }
+}
+
+// If a deciding field is missing, either its check or the target itself gives the source's answer.
+proof fn checks_decide<Test: Owned>(
+  checked: Condition<Test>,
+  middle: Condition<Test>,
+  inner: Condition<Test>,
+  accepting: [Text],
+  rejecting: [Text],
+  branch: Branch<Test>,
+  deciding: [Text],
+  source: Convention,
+  target: Convention,
+  record: Record<Test>,
+) {
+  require every field in deciding { branch.outcomes(source).has(field) }
+  require are_differing(accepting, true, branch, deciding, source, target)
+  require are_differing(rejecting, false, branch, deciding, source, target)
+  require selects_with_checks(middle, :any_of, accepting, inner),
+    selects_with_checks(checked, :all_of, rejecting, middle)
+
+  claim selects(checked, target, record) == branch.shape.holds(source, record)
+    or (selects(checked, target, record) == selects(inner, target, record)
+      and (record.has_all(deciding)
+        or branch.shape.holds(source, record) == branch.shape.holds(target, record)))
+}

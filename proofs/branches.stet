@@ -1,0 +1,203 @@
+// Shows that a group of derived parts is derived too.
+
+part of branches
+
+// Whether the condition has the wanted value when its parts, joined this way, have theirs.
+spec fn Join.suits<Test: Owned>(self, condition: Condition<Test>, wanted: Bool) -> Bool {
+  match condition {
+    :negate(_) => true
+    :all_of(_) => (self == :all_of) == wanted
+    :any_of(_) => (self == :any_of) == wanted
+    else => false
+  }
+}
+
+spec fn wanted_of_parts<Test: Owned>(condition: Condition<Test>, wanted: Bool) -> Bool {
+  wanted != (condition is :negate(_))
+}
+
+proof fn group_is_derived<Test: Owned>(
+  shape: Shape<Test>,
+  join: Join,
+  parts: [Branch<Test>],
+  condition: Condition<Test>,
+  wanted: Bool,
+  source: Convention,
+  always_present: Set<Text>,
+) {
+  require join.suits(condition, wanted), parts.size == parts_of(condition).size
+  require shape.holds_as_group(join, parts),
+    shape.can_give_as_group(join, parts),
+    shape.has_leaves_of(parts)
+  require every at, part in parts {
+    part.shape.is_derived(
+      parts_of(condition)[at],
+      wanted_of_parts(condition, wanted),
+      source,
+      always_present,
+    )
+  }
+
+  claim shape.is_derived(condition, wanted, source, always_present)
+
+  group_stands_for(shape, join, parts, condition, wanted, source, always_present)
+  group_can_give_as(shape, join, parts, condition, wanted, source, always_present)
+  group_has_leaves_of(shape, parts, condition, wanted, always_present)
+}
+
+proof fn group_stands_for<Test: Owned>(
+  shape: Shape<Test>,
+  join: Join,
+  parts: [Branch<Test>],
+  condition: Condition<Test>,
+  wanted: Bool,
+  source: Convention,
+  always_present: Set<Text>,
+) {
+  require join.suits(condition, wanted),
+    parts.size == parts_of(condition).size,
+    shape.holds_as_group(join, parts)
+  require every at, part in parts {
+    part.shape.stands_for(
+      parts_of(condition)[at],
+      wanted_of_parts(condition, wanted),
+      source,
+      always_present,
+    )
+  }
+
+  claim shape.stands_for(condition, wanted, source, always_present)
+}
+
+proof fn group_can_give_as<Test: Owned>(
+  shape: Shape<Test>,
+  join: Join,
+  parts: [Branch<Test>],
+  condition: Condition<Test>,
+  wanted: Bool,
+  source: Convention,
+  always_present: Set<Text>,
+) {
+  require join.suits(condition, wanted),
+    parts.size == parts_of(condition).size,
+    shape.can_give_as_group(join, parts)
+  require every at, part in parts {
+    part.shape.can_give_as(
+      parts_of(condition)[at],
+      wanted_of_parts(condition, wanted),
+      source,
+      always_present,
+    )
+  }
+
+  claim shape.can_give_as(condition, wanted, source, always_present)
+
+  prove every field: Text {
+    every outcome: Bool {
+      if not always_present.has(field) {
+        join.can_give(parts, outcome, source, field)
+          == can_be(condition, wanted, outcome, source, field)
+      }
+    }
+  } by {
+    prove every at, part in parts {
+      part.shape.can_give(outcome, source, field) == can_be(
+        parts_of(condition)[at],
+        wanted_of_parts(condition, wanted),
+        outcome,
+        source,
+        field,
+      )
+    }
+
+    if condition is :negate(inner) {
+      prove parts[0].shape.can_give(outcome, source, field)
+        == can_be(inner, not wanted, outcome, source, field)
+    }
+  }
+}
+
+proof fn group_has_leaves_of<Test: Owned>(
+  shape: Shape<Test>,
+  parts: [Branch<Test>],
+  condition: Condition<Test>,
+  wanted: Bool,
+  always_present: Set<Text>,
+) {
+  require parts.size == parts_of(condition).size, shape.has_leaves_of(parts)
+  require every at, part in parts {
+    part.shape.has_checks_of(parts_of(condition)[at], always_present)
+      and part.shape.has_counts_within(parts_of(condition)[at], wanted_of_parts(condition, wanted))
+      and is_subsequence(part.shape.comparisons(), comparisons(parts_of(condition)[at]))
+  }
+
+  claim shape.has_checks_of(condition, always_present)
+  claim shape.has_counts_within(condition, wanted)
+  claim is_subsequence(shape.comparisons(), comparisons(condition))
+
+  subsequences.flat_maps(
+    parts,
+    part => part.shape.comparisons(),
+    parts_of(condition),
+    part => comparisons(part),
+  )
+  prove every field: Text {
+    parts.sum(part => part.shape.check_count(field))
+      <= parts_of(condition).sum(part => check_count(part, field))
+  }
+
+  prove every field: Text {
+    parts.sum(part => part.shape.negated_count(field)) <= parts_of(condition)
+      .sum(part => negated_count(part, not wanted_of_parts(condition, wanted), field))
+  }
+}
+
+proof fn group_has_all_outcomes<Test: Owned>(
+  shape: Shape<Test>,
+  join: Join,
+  parts: [Branch<Test>],
+  outcomes: Outcomes,
+  convention: Convention,
+) {
+  require shape is :group(its_join, its_parts) and its_join == join and identical(its_parts, parts)
+  require shape.is_folded()
+  require every field: Text {
+    (outcomes.get(field) == join.deciding)
+      == any part in parts { part.outcomes(convention).get(field) == join.deciding }
+  }
+
+  require every field: Text {
+    (outcomes.get(field) == not join.deciding)
+      == every part in parts { part.outcomes(convention).get(field) == not join.deciding }
+  }
+
+  claim shape.has_all_outcomes(outcomes, convention)
+
+  prove every field: Text {
+    if shape.checks_only(field) {
+      (outcomes.get(field) == join.deciding)
+          == not shape.can_give(not join.deciding, convention, field)
+        and (outcomes.get(field) == not join.deciding)
+          == not shape.can_give(join.deciding, convention, field)
+    }
+  } by {
+    prove every part in parts { part.shape.checks_only(field) }
+    prove every part in parts {
+      (part.outcomes(convention).get(field) == join.deciding)
+        == not part.shape.can_give(not join.deciding, convention, field)
+    }
+
+    prove every part in parts {
+      (part.outcomes(convention).get(field) == not join.deciding)
+        == not part.shape.can_give(join.deciding, convention, field)
+    }
+  }
+}
+
+pub proof fn false_selects_more<Test: Owned>(shape: Shape<Test>) {
+  claim shape.is_monotonic()
+
+  if shape is :group(_, parts) {
+    prove every part in parts { part.shape.is_monotonic() } by { false_selects_more(part.shape) }
+  }
+}
