@@ -17,10 +17,6 @@ pub fn joined<Test: Owned>(join: Join, take parts: List<Condition<Test>>) -> Con
   claim acts_as_group(result, join, old parts)
 
   for at in 0..parts.size {
-    invariant parts.size == (old parts).size
-    invariant every done in 0..at { is_alike(parts[done], (old parts)[done]) }
-    invariant every left in at..parts.size { identical(parts[left], (old parts)[left]) }
-
     if join_of(parts[at]) != join {
       parts[at] = flattened(replace(edit parts[at], :compare_with_null))
     }

@@ -99,13 +99,7 @@ fn unsettle(edit settled: Set<Text>, fields: [Text]) {
     settled.has(field) == ((old settled).has(field) and not fields.has(field))
   }
 
-  for at, field in fields {
-    invariant every other: Text {
-      settled.has(other) == ((old settled).has(other) and not fields[..at].has(other))
-    }
-
-    settled.swap_remove(field)
-  }
+  for field in fields { settled.swap_remove(field) }
 }
 
 fn Visit.finish<Test: Owned + Copy>(
@@ -144,11 +138,6 @@ fn rebuild_shape<Test: Owned + Copy>(
     :presence(field, wanted) => presence_check(field, wanted)
     :group(join, parts) => {
       group = joined(join, rebuilt)
-      prove every field: Text {
-        if not _settled.has(field) and has_no_checks(branch.shape) {
-          branch.shape.can_give(not join.deciding, _source, field)
-        }
-      }
 
       proof group_is_rebuilt(
         group,

@@ -99,21 +99,6 @@ proof fn group_can_give_as<Test: Owned>(
           == can_be(condition, wanted, outcome, source, field)
       }
     }
-  } by {
-    prove every at, part in parts {
-      part.shape.can_give(outcome, source, field) == can_be(
-        parts_of(condition)[at],
-        wanted_of_parts(condition, wanted),
-        outcome,
-        source,
-        field,
-      )
-    }
-
-    if condition is :negate(inner) {
-      prove parts[0].shape.can_give(outcome, source, field)
-        == can_be(inner, not wanted, outcome, source, field)
-    }
   }
 }
 
@@ -185,11 +170,6 @@ proof fn group_has_all_outcomes<Test: Owned>(
     prove every part in parts {
       (part.outcomes(convention).get(field) == join.deciding)
         == not part.shape.can_give(not join.deciding, convention, field)
-    }
-
-    prove every part in parts {
-      (part.outcomes(convention).get(field) == not join.deciding)
-        == not part.shape.can_give(join.deciding, convention, field)
     }
   }
 }

@@ -44,9 +44,6 @@ proof fn merging_selects<Test: Owned>(
 
   claim group_selects(join, front + [group] + back, convention, record)
     == group_selects(join, front + parts_of(group) + back, convention, record)
-
-  prove selects(group, convention, record)
-    == group_selects(join, parts_of(group), convention, record)
 }
 
 proof fn alike_parts_act_as_group<Test: Owned>(
@@ -87,7 +84,6 @@ proof fn alike_parts_keep_needs<Test: Owned>(
   claim acts_as_group_without(field, group, join, others, convention)
 
   deciding = join.deciding
-  prove acts_as_group_without(field, group, join, parts, convention)
   prove deciders(parts, deciding, convention, field)
     == deciders(others, deciding, convention, field)
   prove every at, part in parts {
@@ -129,11 +125,4 @@ proof fn merging_keeps_needs<Test: Owned>(
   }
 
   prove every part in front + back { deciders([part], deciding, convention, field) <= rest }
-  prove if group_needs_checks(front + [group] + back, deciding, convention, field) {
-    group_needs_checks(front + members + back, deciding, convention, field)
-  }
-
-  prove if group_needs_checks(front + members + back, deciding, convention, field) {
-    group_needs_checks(front + [group] + back, deciding, convention, field)
-  }
 }

@@ -75,14 +75,9 @@ proof fn removal_shows<Test: Owned>(
     deciding = condition is :any_of(_)
     removal_shows(chosen, path[1..], convention, field, record)
     if needs_checks(condition, convention, field) {
-      prove deciders(parts, deciding, convention, field)
-        == deciders([chosen], deciding, convention, field)
-      prove deciders(parts.without(path[0]), deciding, convention, field) == 0
       prove every at, part in parts {
         if at != path[0] { selects(part, convention, record) != deciding }
       } by {
-        prove identical(parts.without(path[0])[if at < path[0] { at } else { at - 1 }], part)
-        prove can_select(part, not deciding, convention, field)
         can_be_is_real(part, true, not deciding, convention, field, record)
       }
     }

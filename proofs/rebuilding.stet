@@ -76,22 +76,12 @@ proof fn group_is_rebuilt<Test: Owned>(
   prove every record: Record<Test> {
     is_faithful(group, shape, source, target, settled, record)
   } by {
-    prove every at, part in parts {
-      is_faithful(rebuilt[at], part.shape, source, target, settled, record)
-    }
-
-    prove selects(group, target, record) == joining.group_selects(join, rebuilt, target, record)
     group_is_faithful(group, rebuilt, shape, join, parts, source, target, settled, record)
   }
 
   prove every at, part in parts { adds_no_check_of(settled, rebuilt[at], part.shape) }
-  prove adds_no_check_of(settled, group, shape)
 
   flat_map_same(rebuilt, part => comparisons(part), parts, part => part.shape.comparisons())
-  prove identical(comparisons(group), shape.comparisons())
-  prove every at, part in parts {
-    has_few_checks(rebuilt[at], part.shape, source != target, settled)
-  }
 
   prove every field: Text {
     rebuilt.sum(part => check_count(part, field))
@@ -99,11 +89,6 @@ proof fn group_is_rebuilt<Test: Owned>(
         + if source != target and not settled.has(field) { shape.negated_count(field) } else { 0 }
   } by {
     counts_add_up(rebuilt, parts, source != target and not settled.has(field), field)
-  }
-
-  prove has_few_checks(group, shape, source != target, settled)
-  prove every at, part in parts {
-    has_needed_checks(rebuilt[at], part.shape, source, target, settled)
   }
 
   prove every field: Text {
@@ -166,12 +151,6 @@ proof fn group_is_tight<Test: Owned>(
   require not checks(group, field) or shape.can_give(not join.deciding, convention, field)
 
   claim is_tight(group, shape, convention, target, field)
-
-  prove if checks(group, field) {
-    every part in rebuilt { can_select(part, not join.deciding, target, field) }
-  }
-
-  prove if checks(group, field) { deciders(rebuilt, join.deciding, target, field) == 0 }
 }
 
 proof fn checks_guard<Test: Owned>(
@@ -200,8 +179,6 @@ proof fn checks_guard<Test: Owned>(
       and can_select(check, not deciding, convention, field) == (fields[at] != field)
   }
 
-  prove deciders(added, deciding, convention, field) == fields.count_of(field)
-  count_of_positive(fields, field)
   prove deciders(added + [inner], deciding, convention, field)
     == fields.count_of(field) + deciders([inner], deciding, convention, field)
 }
@@ -242,14 +219,10 @@ proof fn group_has_checks<Test: Owned>(
       identical((added + [inner])[at], added[at])
         and selects(added[at], convention, record) == (record.fields.has(field) != join.deciding)
     }
-
-    prove identical((added + [inner])[added.size], inner)
   }
 
-  prove every check in added { comparisons(check).size == 0 }
   prove added.flat_map(part => comparisons(part)).size == 0
 
-  flat_map_join(added, [inner], part => comparisons(part))
   prove every field: Text {
     added.sum(part => check_count(part, field)) == fields.count_of(field)
   } by {
