@@ -172,7 +172,11 @@ fn Shape.find_outcomes(self, convention: Convention) -> Outcomes {
       outcome = holds_without_value(wanted, convention)
       Map.of(comparison.fields, field => (field, outcome))
     }
-    :presence(field, wanted) => Map.of_pairs([(field, not wanted)])
+    :presence(field, wanted) => {
+      // An importer's proof needs this, to see that `checks_only` fails for every other field.
+      prove @checks(field)
+      Map.of_pairs([(field, not wanted)])
+    }
     :group(join, parts) => {
       outcomes = group_outcomes(join, parts, convention)
       proof group_has_all_outcomes(self, join, parts, outcomes, convention)
