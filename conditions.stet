@@ -1,5 +1,6 @@
 // The condition tree, and what it gives for a record under each convention.
 
+import ./evaluating
 import ./meaning { Record, truth_of }
 import ./walking { Walk }
 
@@ -32,86 +33,14 @@ pub fn Condition.evaluate(
   has_field: fn(Str) -> Bool,
   passes: fn(Comparison<Test>) -> Bool,
 ) -> Truth {
-  claim terminates
-
   // This gives the value that the claims about a translation speak of.
-  claim is_truth_of(result, self, convention, has_field, passes)
-
-  var walk = Walk<Test, Truth>.new(self)
-  loop {
-    decreases walk.steps_left()
-    invariant has_truths(walk, self, convention, has_field, passes)
-
-    if walk.enter_part() { continue }
-    parts = walk.current.values
-    truth = match walk.current.condition {
-      :constant(value) => known(value)
-      :compare(comparison) => if comparison.fields.all(field => has_field(field)) {
-        known(passes(comparison))
-      } else {
-        convention.missing_result()
-      }
-      :compare_with_null => convention.missing_result()
-      :present(field) => known(has_field(field))
-      :missing(field) => known(not has_field(field))
-      :negate(_) => opposite(combine(parts, :no))  // It has one part, which this gives back.
-      :all_of(_) => combine(parts, :no)
-      :any_of(_) => combine(parts, :yes)
-    }
-
-    if walk.leave(truth) is some(whole) { return whole }
-  }
-}
-
-// It's the value for any record that the two functions describe.
-spec fn is_truth_of<Test: Owned>(
-  truth: Truth,
-  condition: Condition<Test>,
-  convention: Convention,
-  has_field: fn(Str) -> Bool,
-  passes: fn(Comparison<Test>) -> Bool,
-) -> Bool {
-  every record: Record<Test> {
-    if (every field: Text { has_field(field) == record.fields.has(field) })
-        and (every comparison: Comparison<Test> {
-          if record.has_all(comparison.fields) { passes(comparison) == record.passes(comparison) }
-        }) {
-      truth == truth_of(condition, convention, record)
+  claim every record: Record<Test> {
+    if evaluating.describe(has_field, passes, record) {
+      result == truth_of(self, convention, record)
     }
   }
-}
 
-spec fn has_truths<Test: Owned>(
-  walk: Walk<Test, Truth>,
-  root: Condition<Test>,
-  convention: Convention,
-  has_field: fn(Str) -> Bool,
-  passes: fn(Comparison<Test>) -> Bool,
-) -> Bool {
-  walk.is_sound(root, (part, _, truth) => is_truth_of(truth, part, convention, has_field, passes))
-}
-
-fn Convention.missing_result(self) -> Truth {
-  match self {
-    :gives_unknown => :unknown
-    :gives_false => :no
-  }
-}
-
-fn known(value: Bool) -> Truth {
-  if value { :yes } else { :no }
-}
-
-table opposite(truth: Truth) -> Truth {
-  :no      => :yes
-  :unknown => :unknown
-  :yes     => :no
-}
-
-// One `deciding` part decides a group, even if others are unknown.
-fn combine(parts: [Truth], deciding: Truth) -> Truth {
-  if parts.has(deciding) { return deciding }
-  if parts.has(:unknown) { :unknown } else { opposite(deciding) }
+  evaluating.evaluate(self, convention, has_field, passes)
 }
 
 // This text is for people to read. Nothing in it is escaped, so it isn't a query.

@@ -34,6 +34,8 @@ pub fn flattened<Test: Owned>(take condition: Condition<Test>) -> Condition<Test
   claim is_alike(result, old condition)
 
   join = join_of(condition) else return condition
+  (:all_of(parts) | :any_of(parts)) = condition else return condition
+  if parts.all(part => join_of(part) != join) { return condition }
   var pending: List<Condition<Test>> = [condition], backward = List<Condition<Test>>()
   while not pending.is_empty() {
     decreases pending.sum(part => walking.steps(part))

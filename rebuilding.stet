@@ -15,7 +15,7 @@ type Visit<Test: Owned> {
   // The fields that are settled around this branch, and those that it settles itself.
   around: ProofOnly<List<Text>>,
   deciding: List<Text>,
-  rebuilt: List<Condition<Test>> = [],
+  rebuilt: List<Condition<Test>>,
 }
 
 // Returns a condition that the target selects just when the branch holds at the source, for any
@@ -89,9 +89,24 @@ fn enter<Test: Owned>(
     settled.has(field) == ((old settled).has(field) or result.deciding.has(field))
   }
 
-  deciding = branch.outcomes(source).keys().filter(field => not settled.has(field))
-  settled.extend(deciding)
-  Visit { branch, around, deciding }
+  var deciding = List<Text>()
+  for field, _ in branch.outcomes(source) {
+    invariant every other: Text {
+      if deciding.has(other) {
+        branch.outcomes(source).has(other) and not (old settled).has(other)
+      }
+    }
+
+    invariant every other: Text {
+      settled.has(other) == ((old settled).has(other) or deciding.has(other))
+    }
+
+    if settled.add(field) { deciding.push(field) }
+  }
+
+  var rebuilt = List<Condition<Test>>()
+  if branch.shape is :group(_, parts) { rebuilt.reserve(parts.size) }
+  Visit { branch, around, deciding, rebuilt }
 }
 
 fn unsettle(edit settled: Set<Text>, fields: [Text]) {

@@ -21,15 +21,17 @@ pub fn Walk.new(root: Condition<Test>) -> Walk<Test, Value> {
 }
 
 // Moves into the next part of the current condition. Returns false if they're all done.
-pub fn Walk.enter_part(edit self) -> Bool {
+pub inline fn Walk.enter_part(edit self) -> Bool {
   part = part_at(@current.condition, @current.values.size) else return false
-  inner = Visit<Test, Value> { condition: part, is_negated: @current.negates_parts(), values: [] }
+  var values = List<Value>()
+  values.reserve(if part is :all_of(parts) | :any_of(parts) { parts.size } else { 0 })
+  inner = Visit { condition: part, is_negated: @current.negates_parts(), values }
   @outer.push(replace(edit @current, inner))
   true
 }
 
 // Moves back out of the current condition, which has this value. Returns it if that was the root.
-pub fn Walk.leave(edit self, take value: Value) -> Value? {
+pub inline fn Walk.leave(edit self, take value: Value) -> Value? {
   @current = @outer.pop() else return value
   @current.values.push(value)
   none
