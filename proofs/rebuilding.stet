@@ -25,21 +25,6 @@ proof fn counts_add_up<Test: Owned>(
   }
 }
 
-proof fn counts_checks<Test: Owned>(parts: [Condition<Test>], fields: [Text], field: Text) {
-  require parts.size == fields.size
-  require every at, part in parts {
-    check_count(part, field) == if fields[at] == field { 1 } else { 0 }
-  }
-
-  decreases parts.size
-
-  claim parts.sum(part => check_count(part, field)) == fields.count_of(field)
-
-  if parts.size > 0 {
-    counts_checks(parts[..parts.size - 1], fields[..parts.size - 1], field)
-  }
-}
-
 proof fn alike_is_rebuilt<Test: Owned>(
   one: Condition<Test>,
   other: Condition<Test>,
@@ -225,8 +210,6 @@ proof fn group_has_checks<Test: Owned>(
 
   prove every field: Text {
     added.sum(part => check_count(part, field)) == fields.count_of(field)
-  } by {
-    counts_checks(added, fields, field)
   }
 }
 
