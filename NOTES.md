@@ -1,10 +1,14 @@
 # Notes
 
 ## Open questions about the spec
-- **How few checks are "only the checks needed"?** Finding the fewest is as hard as Boolean
-  satisfiability. The package works out what each missing field does to each branch, one field at a
-  time. That leaves no check that could be removed, unless the condition repeats a comparison, has
-  presence checks of its own on some other field, or has comparisons that depend on each other.
+- **How few checks are "only the checks needed", and how full is the list of required fields?** The
+  exact answer to either is as hard as Boolean satisfiability. The package works out what each
+  missing field does to each branch, one field at a time. That adds no check that could be removed,
+  and leaves out no required field, unless the condition repeats a comparison, has presence checks of
+  its own on some other field, or has comparisons that depend on each other.
+- **Should the user's own spare checks be removed?** The spec only speaks of those that are added, so
+  they're kept. `not (a = b or (a is missing and b is missing))` from a database keeps
+  `(a is present or b is present)`, though the two added checks make it spare.
 - **May a comparison be rewritten?** Turning `not (a < 5)` into `a >= 5` would save a check, but it's
   wrong for NaN, and `like` has no such opposite. Comparisons are left as the user wrote them.
 - **What does `a != 5` give in a program when `a` is missing?** The spec says that comparing with a
@@ -19,7 +23,10 @@
 3. A record for which my condition is unknown matches neither its translation nor the translation of
    its negation.
 4. No record that matches lacks a field that's listed as required.
-5. I get no presence check that could simply be removed, within the limits of the first question.
+5. No presence check is added that could simply be removed, within the limits of the first question.
+6. If anything matches, a field that every match has is listed, within the same limits.
+7. `evaluate` selects the records that these rules speak of.
+8. No condition makes the package panic or run forever, however deep it is.
 
 ## Other rules
 - An empty `all_of` is true, and an empty `any_of` is false.

@@ -54,12 +54,28 @@ To make a query from a condition, `match` on it. `"{condition}"` is for people, 
 - `required_fields`, the fields that a match must have, sorted. They include those always present.
 
 In the result, negations are moved down to the comparisons, groups are flattened, and constants are
-folded away. So are your own checks of a field that's always present.
+folded away. So are your own checks of a field that's always present. Your other checks are kept,
+even if they're spare, and a negation turns `is missing` into `is present`.
 
-A million comparisons in one group take about 3 s and 1.2 GB. Each level of nesting keeps its own
-list of fields, so a chain 5,000 deep with a different field at each level takes 1.2 GB too. The
-package recurses, and has been run 100,000 levels deep. Limit the depth of trees from strangers, since
-running out of stack is a panic.
+### Where the result isn't the shortest
+The package looks at one missing field at a time, and never inside a comparison (NOTES.md says why).
+So it may add a spare check of a field, or leave the field off the required list, if the condition:
+
+- has its own check of some *other* field. From a database,
+  `not (a = b) and (b is missing or a < 1)` gets a spare `a is present`. And
+  `(not (b = c) or not (a = 1)) and (b is missing or not (a = 2))` doesn't list `a`, though every
+  match has it.
+- repeats a comparison, or has comparisons that depend on each other, such as `b < 1` and `b > 9`.
+- can never match, in which case the list may have only the fields that are always present.
+
+The right records are still selected, and each listed field really is required.
+
+### Size
+Nothing in the package recurses, so only memory limits a condition's depth. test/large.stet
+translates four shapes 250,000 levels deep. A million comparisons in one group take about 1 s and
+1 GB, and a chain of `or` 100,000 deep over 20 fields takes about 0.3 s and 400 MB. Each level of
+nesting keeps its own list of fields, so a chain 5,000 deep with a different field at each level
+takes 1.2 GB. Limit the size of trees from strangers. Your own `==` on a condition does recurse.
 
 ## What's proved
 For every condition and each pair of conventions, and every record that has the fields declared
@@ -69,14 +85,45 @@ always present:
 - If the original is unknown for the record, neither the translation nor the negation selects it.
 - If the record matches, it has every required field.
 
-It's also proved that neither result checks a field that's declared always present, and that
-`translate` doesn't run forever. meaning.stet defines what a condition means in these claims. They're
-checked for tests of type Text, and the code has no way to look inside a test of any type.
+For every condition, and for both the translation and the negation:
+
+- No field that's declared always present is checked.
+- A field gains at most one check for each negated comparison that reads it, and none if the two
+  conventions are the same.
+- The comparisons are the original's, unchanged and in the same order, though some may be gone.
+
+These are proved too:
+
+- `evaluate` gives just the value that the claims above speak of.
+- The required fields are sorted, have no repeats, and include those always present.
+- **No added check can be removed,** if the condition has no checks of its own, apart from those of
+  fields that are always present. Without the check, the answer is wrong for any record that lacks
+  just that field and whose other comparisons leave the decision to it.
+- **No required field is left out,** if the condition can match at all, and its own checks are only
+  of that field or of those always present. If a field isn't listed, a record that lacks just that
+  field matches whenever the other comparisons all go its way.
+- No condition makes the package panic or run forever, unless memory runs out.
+
+### Where the proofs stop
+- The two in bold don't say that there *is* such a record. There may not be, if a comparison is
+  repeated or comparisons depend on each other.
+- meaning.stet defines what a condition means in the claims. It takes a comparison to be true or
+  false when its fields are present, which is up to you.
+- The claims are checked for tests of type Text, and the code has no way to look inside a test of any
+  type. They don't cover a panic or an endless loop in the functions that you give `evaluate`, or in
+  the code that shows your tests.
+- `stet add` says that five loops may not terminate, since it doesn't run the proofs that they do.
+  `stet prove deps` runs them. A program that says `must not panic` can use the package, but Stet
+  won't release one that says `must terminate` and calls `translate`.
+
+Nothing is left to a check at run time.
 
 ## What's only tested
-- That no added check can be removed, and that no required field is left out. This is tested on
-  random conditions whose comparisons all differ, with no presence checks of their own, and on common
-  forms that do have them. It isn't true of every condition (NOTES.md says why): one that repeats or
-  contradicts itself may get a spare check or a shorter list, but still selects the right records.
-- That SQLite agrees about the records that are selected, on 2,000 random conditions.
-- `evaluate`, a condition's text, and the form and order of the results.
+- That the records in the two bold claims exist when the comparisons all differ. Each is built and
+  tried, on random conditions with up to 40 comparisons and 6 fields.
+- That an added check is needed when the condition has its own checks of that same field.
+- That SQLite agrees with `evaluate`, and about the records that are selected, on 2,000 random
+  conditions. The script skips itself if sqlite3 isn't installed.
+- That a condition with no constants keeps all its comparisons, and that the result is tidied.
+- That `evaluate` doesn't run a comparison with a missing field, a condition's text, and where an
+  added check is put.
