@@ -4,13 +4,13 @@
 - **How few checks are "only the checks needed", and how full is the list of required fields?** The
   exact answer to either is as hard as Boolean satisfiability. The package works out what each
   missing field does to each branch, one field at a time. That adds no check that could be removed,
-  and leaves out no required field, unless the condition repeats a comparison, has presence checks of
-  its own on some other field, or has comparisons that depend on each other.
-- **Should the user's own spare checks be removed?** The spec only speaks of those that are added, so
-  they're kept. `not (a = b or (a is missing and b is missing))` from a database keeps
+  and leaves out no required field, unless the condition repeats a comparison, has presence checks
+  of its own on some other field, or has comparisons that depend on each other.
+- **Should the user's own spare checks be removed?** The spec only speaks of those that are added,
+  so they're kept. `not (a = b or (a is missing and b is missing))` from a database keeps
   `(a is present or b is present)`, though the two added checks make it spare.
-- **May a comparison be rewritten?** Turning `not (a < 5)` into `a >= 5` would save a check, but it's
-  wrong for NaN, and `like` has no such opposite. Comparisons are left as the user wrote them.
+- **May a comparison be rewritten?** Turning `not (a < 5)` into `a >= 5` would save a check, but
+  it's wrong for NaN, and `like` has no such opposite. Comparisons are left as the user wrote them.
 - **What does `a != 5` give in a program when `a` is missing?** The spec says that comparing with a
   missing value gives false, so that goes for `!=` too. Where it gives true, as in JavaScript, the
   user has to write it as `not (a == 5)`.

@@ -97,7 +97,7 @@ These are proved too:
 - `evaluate` gives just the value that the claims above speak of.
 - The required fields are sorted, have no repeats, and include those always present.
 - **No added check can be removed,** if the condition has no checks of its own, apart from those of
-  fields that are always present. Without the check, the answer is wrong for any record that lacks
+  fields that are always present. Without the check, the answer changes for any record that lacks
   just that field and whose other comparisons leave the decision to it.
 - **No required field is left out,** if the condition can match at all, and its own checks are only
   of that field or of those always present. If a field isn't listed, a record that lacks just that
@@ -109,9 +109,9 @@ These are proved too:
   repeated or comparisons depend on each other.
 - meaning.stet defines what a condition means in the claims. It takes a comparison to be true or
   false when its fields are present, which is up to you.
-- The claims are checked for tests of type Text, and the code has no way to look inside a test of any
-  type. They don't cover a panic or an endless loop in the functions that you give `evaluate`, or in
-  the code that shows your tests.
+- The claims are checked for tests of type Text, and the code has no way to look inside a test of
+  any type. They don't cover a panic or an endless loop in the functions that you give `evaluate`,
+  or in the code that shows your tests.
 - `stet add` says that five loops may not terminate, since it doesn't run the proofs that they do.
   `stet prove deps` runs them. A program that says `must not panic` can use the package, but Stet
   won't release one that says `must terminate` and calls `translate`.
