@@ -1,5 +1,5 @@
 #!/bin/sh
-# Adds the package to a new program that's as strict as it can be, and proves it as a release would.
+# Adds the package to a new program that's as strict as it can be, and releases that.
 # Stet checks an added package differently, so a program in this project wouldn't show as much.
 set -e
 package=$PWD
@@ -9,14 +9,24 @@ stet new "$folder/strict" tool empty
 cd "$folder/strict"
 stet add "$package" logic/unknowns
 cat > src/main.stet <<'END'
+must not panic
 must terminate
 
 import logic/unknowns { Condition, compare, translate }
 
+data Below { limit: F64 }
+
+Below is Shown {
+  fn text(self) -> Text { "age < {@limit}" }
+}
+
+// This calls every public function, so add each new one.
 fn main() -> u8 {
-  filter: Condition<Text> = :negate(compare(["age"], "age < 18"))
-  translation = translate(filter, :gives_unknown, :gives_false)
-  if translation.required_fields == ["age"] { 0 } else { 1 }
+  filter: Condition<Below> = :negate(compare(["age"], Below { limit: 18.0 }))
+  condition = translate(filter, :gives_unknown, :gives_false, ["id"]).condition
+  truth = condition.evaluate(:gives_false, _ => true, found => 36.0 < found.test.limit)
+  if truth == :yes and "{condition}" == "age is present and not (age < 18)" { 0 } else { 1 }
 }
 END
-stet prove --thorough
+stet release
+out/main
