@@ -113,8 +113,8 @@ These are proved too:
   any type. They don't cover a panic or an endless loop in the functions that you give `evaluate`,
   or in the code that shows your tests.
 - `stet add` says that five loops may not terminate, since it doesn't run the proofs that they do.
-  `stet prove deps` runs them. A program that says `must not panic` can use the package, but Stet
-  won't release one that says `must terminate` and calls `translate`.
+  `stet prove deps` runs them. A program that says `must not panic` and `must terminate` can use
+  the package, and test/importer.sh releases one.
 
 Nothing is left to a check at run time.
 

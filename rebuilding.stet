@@ -117,14 +117,16 @@ fn unsettle(edit settled: Set<Text>, fields: [Text]) {
   for field in fields { settled.swap_remove(field) }
 }
 
+// What this and its helpers need is in their claims. A `proved require` that reads a ProofOnly
+// value would keep an importer that says `must terminate` from being released.
 fn Visit.finish<Test: Owned + Copy>(
   take self,
   source: Convention,
   target: Convention,
 ) -> Condition<Test> {
-  proved require @is_sound(source, target) and @rebuilt.size == parts_of(@branch.shape).size
-
-  claim is_rebuilt(result, (old self).branch.shape, source, target, (old self).around)
+  claim if (old self).is_sound(source, target) and (old self).is_done() {
+    is_rebuilt(result, (old self).branch.shape, source, target, (old self).around)
+  }
 
   inside: ProofOnly<List<Text>> = proof_only(@inside())
   inner = rebuild_shape(@branch, take @rebuilt, source, target, inside)
@@ -138,13 +140,10 @@ fn rebuild_shape<Test: Owned + Copy>(
   _target: Convention,
   _settled: ProofOnly<List<Text>>,
 ) -> Condition<Test> {
-  proved require every field: Text {
-    if branch.outcomes(_source).has(field) { _settled.has(field) }
+  claim if are_rebuilt(old rebuilt, parts_of(branch.shape), _source, _target, _settled)
+      and is_settled(branch, _source, _settled) {
+    is_rebuilt(result, branch.shape, _source, _target, _settled)
   }
-
-  proved require are_rebuilt(rebuilt, parts_of(branch.shape), _source, _target, _settled)
-
-  claim is_rebuilt(result, branch.shape, _source, _target, _settled)
 
   match branch.shape {
     :constant(value) => :constant(value)
@@ -154,16 +153,11 @@ fn rebuild_shape<Test: Owned + Copy>(
     :group(join, parts) => {
       group = joined(join, rebuilt)
 
-      proof group_is_rebuilt(
-        group,
-        old rebuilt,
-        branch.shape,
-        join,
-        parts,
-        _source,
-        _target,
-        _settled,
-      )
+      proof if are_rebuilt(old rebuilt, parts, _source, _target, _settled)
+          and is_settled(branch, _source, _settled) {
+        group_is_rebuilt(group, old rebuilt, branch.shape, join, parts, _source, _target, _settled)
+      }
+
       group
     }
   }
@@ -177,65 +171,69 @@ fn add_checks<Test: Owned>(
   target: Convention,
   _around: ProofOnly<List<Text>>,
 ) -> Condition<Test> {
-  proved require settles(branch, deciding, source, _around)
-  proved require is_rebuilt(inner, branch.shape, source, target, _around + deciding)
-
-  claim is_rebuilt(result, branch.shape, source, target, _around)
+  claim if settles(branch, deciding, source, _around)
+      and is_rebuilt(old inner, branch.shape, source, target, _around + deciding) {
+    is_rebuilt(result, branch.shape, source, target, _around)
+  }
 
   differing = deciding.filter(
     field => branch.outcomes(source).get(field) != branch.outcomes(target).get(field)
   )
   accepting = differing.filter(field => branch.outcomes(source).get(field) == true)
   rejecting = differing.filter(field => branch.outcomes(source).get(field) == false)
-  prove are_differing(accepting, true, branch, deciding, source, target)
-  prove are_differing(rejecting, false, branch, deciding, source, target)
   accepted = with_checks(:any_of, accepting, inner)
   spec middle = accepted
   checked = with_checks(:all_of, rejecting, accepted)
-  prove every field: Text {
-    (_around + deciding).has(field) == (_around.has(field) or deciding.has(field))
-  }
+  proof if settles(branch, deciding, source, _around)
+      and is_rebuilt(old inner, branch.shape, source, target, _around + deciding) {
+    prove are_differing(accepting, true, branch, deciding, source, target)
+    prove are_differing(rejecting, false, branch, deciding, source, target)
+    prove every field in deciding { deciding.has(field) and branch.outcomes(source).has(field) }
+    prove every field: Text {
+      (_around + deciding).has(field) == (_around.has(field) or deciding.has(field))
+    }
 
-  prove every record: Record<Test> {
-    is_faithful(checked, branch.shape, source, target, _around, record)
-  } by {
-    prove is_faithful(old inner, branch.shape, source, target, _around + deciding, record)
-    prove record.has_all(_around + deciding)
-      == (record.has_all(_around) and record.has_all(deciding))
-    checks_decide(
-      checked,
-      middle,
-      old inner,
-      accepting,
-      rejecting,
-      branch,
-      deciding,
-      source,
-      target,
-      record,
-    )
-  }
-
-  prove adds_no_check_of(_around + deciding, old inner, branch.shape)
-  prove adds_no_check_of(_around, checked, branch.shape)
-  prove has_few_checks(old inner, branch.shape, source != target, _around + deciding)
-  prove has_few_checks(checked, branch.shape, source != target, _around)
-  prove has_needed_checks(old inner, branch.shape, source, target, _around + deciding)
-  prove every field: Text {
-    if has_no_checks(branch.shape) {
-      is_tight(
+    prove every record: Record<Test> {
+      is_faithful(checked, branch.shape, source, target, _around, record)
+    } by {
+      prove is_faithful(old inner, branch.shape, source, target, _around + deciding, record)
+      prove record.has_all(_around + deciding)
+        == (record.has_all(_around) and record.has_all(deciding))
+      checks_decide(
         checked,
-        branch.shape,
-        if _around.has(field) { target } else { source },
+        middle,
+        old inner,
+        accepting,
+        rejecting,
+        branch,
+        deciding,
+        source,
         target,
-        field,
+        record,
       )
     }
-  } by {
-    prove is_guarded(middle, :any_of, accepting, old inner, target, field)
-    prove is_guarded(checked, :all_of, rejecting, middle, target, field)
-    prove branch.shape.checks_only(field)
-    prove if deciding.has(field) { not checks(old inner, field) }
+
+    prove adds_no_check_of(_around + deciding, old inner, branch.shape)
+    prove adds_no_check_of(_around, checked, branch.shape)
+    prove has_few_checks(old inner, branch.shape, source != target, _around + deciding)
+    prove has_few_checks(checked, branch.shape, source != target, _around)
+    prove has_needed_checks(old inner, branch.shape, source, target, _around + deciding)
+    prove every field: Text {
+      if has_no_checks(branch.shape) {
+        is_tight(
+          checked,
+          branch.shape,
+          if _around.has(field) { target } else { source },
+          target,
+          field,
+        )
+      }
+    } by {
+      prove is_guarded(middle, :any_of, accepting, old inner, target, field)
+      prove is_guarded(checked, :all_of, rejecting, middle, target, field)
+      prove branch.shape.checks_only(field)
+      prove if deciding.has(field) { not checks(old inner, field) }
+    }
   }
 
   checked
@@ -356,6 +354,13 @@ spec fn is_tight<Test: Owned>(
     and can_select(rebuilt, false, target, field) == shape.can_give(false, convention, field)
 }
 
+// Every field that decides the branch is settled.
+spec fn is_settled<Test: Owned>(branch: Branch<Test>, source: Convention, settled: [Text]) -> Bool {
+  every field: Text {
+    if branch.outcomes(source).has(field) { settled.has(field) }
+  }
+}
+
 // The branch settles, once each, the fields that decide it and aren't settled around it.
 spec fn settles<Test: Owned>(
   branch: Branch<Test>,
@@ -452,6 +457,8 @@ spec fn are_rebuilt<Test: Owned>(
 }
 
 spec fn Visit.inside(self) -> [Text] { @around + @deciding }
+
+spec fn Visit.is_done(self) -> Bool { @rebuilt.size == parts_of(@branch.shape).size }
 
 spec fn Visit.is_sound(self, source: Convention, target: Convention) -> Bool {
   parts = parts_of(@branch.shape)
