@@ -1,4 +1,5 @@
 // Translates conditions that are far wider and deeper than people write.
+import tasks
 import unknowns { Condition, compare, translate }
 
 fn comparison(number: Int, field_count: Int) -> Condition<Int> {
@@ -66,6 +67,12 @@ fn is_translated_deep(size: Int) -> Bool {
     and translated.evaluate(:gives_false, _ => false, _ => false) == :no
 }
 
+// Work that grew with the depth times the number of fields would be far over these limits.
+fn is_translated_cheaply(condition: Condition<Int>, size: Int) -> Bool {
+  limits = tasks.Limits { cpu: :total(30s), memory: 2 << 30 }
+  tasks.isolated(limits: limits, () => is_translated_flat(condition, size, size))
+}
+
 // Recursion ran out of stack at less than half of this.
 const depth = 250_000
 
@@ -73,6 +80,11 @@ fn main() {
   if not is_translated_flat(wide(200_000, 100_000), 200_000, 100_000) { panic("wide is wrong") }
   if not is_translated_flat(deep(depth, 5), depth, 5) { panic("deep is wrong") }
   if not is_translated_flat(deep_on_right(depth, 5), depth, 5) { panic("deep_on_right is wrong") }
+  if not is_translated_cheaply(deep(depth, depth), depth) { panic("deep is wrong for many fields") }
+  if not is_translated_cheaply(deep_on_right(depth, depth), depth) {
+    panic("deep_on_right is wrong for many fields")
+  }
+
   if not is_translated_flat(negations(depth + 1), 1, 1) { panic("negations is wrong") }
   if not is_translated_deep(depth) { panic("alternating is wrong") }
   deepest = deep(1_000_000, 20)

@@ -1,6 +1,6 @@
 // A translation's time and memory have to grow no faster than the condition does.
 import tasks
-import unknowns { Condition, compare, translate }
+import unknowns { Condition, Convention, compare, translate }
 
 const size = 4000
 
@@ -20,4 +20,39 @@ test "a chain of `or` with a new field at each level is about as cheap as one gr
 
     expect required == size
   }
+}
+
+// One level of a chain: a negation, or a group of the level below and perhaps one more part.
+type Level = negate | group(is_all_of: Bool, other: Part?, is_other_first: Bool)
+type Part = constant(Bool) | new_field | negated_new_field | same_field | missing_new_field
+type Pattern = List<Level> where 1 <= it.size <= 3
+
+fn Part.condition(self, number: Int) -> Condition<Int> {
+  match self {
+    :constant(value) => :constant(value)
+    :new_field => comparison(number)
+    :negated_new_field => :negate(comparison(number))
+    :same_field => comparison(0)
+    :missing_new_field => :missing("field {number}")
+  }
+}
+
+fn Level.around(self, take below: Condition<Int>, number: Int) -> Condition<Int> {
+  :group(is_all_of, other, is_other_first) = self else return :negate(below)
+  var parts: List<Condition<Int>> = [below]
+  if other is some(part) {
+    parts.insert(if is_other_first { 0 } else { 1 }, part.condition(number))
+  }
+
+  if is_all_of { :all_of(parts) } else { :any_of(parts) }
+}
+
+test "no way of nesting is costly" (pattern: Pattern, source: Convention, target: Convention) {
+  // The innermost comparison has many fields, which no level should keep a copy of.
+  var chain = compare(List.filled_by(size, number => "field {-number}"), 0)
+  for number in 1..size {
+    chain = pattern[number % pattern.size].around(take chain, number)
+  }
+
+  tasks.isolated(limits: limits, () => { _ = translate(chain, source, target) })
 }
