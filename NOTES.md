@@ -27,6 +27,7 @@
 6. If anything matches, a field that every match has is listed, within the same limits.
 7. `evaluate` selects the records that these rules speak of.
 8. No condition makes the package panic or run forever, however deep it is.
+9. A translation's time and memory grow in step with the condition's size, however it's nested.
 
 ## Other rules
 - An empty `all_of` is true, and an empty `any_of` is false.

@@ -71,11 +71,10 @@ So it may add a spare check of a field, or leave the field off the required list
 The right records are still selected, and each listed field really is required.
 
 ### Size
-Nothing in the package recurses, so only memory limits a condition's depth. test/large.stet
-translates four shapes 250,000 levels deep. A million comparisons in one group take about 1 s and
-1 GB, and a chain of `or` 100,000 deep over 20 fields takes about 0.3 s and 400 MB. Each level of
-nesting keeps its own list of fields, so a chain 5,000 deep with a different field at each level
-takes 1.2 GB. Limit the size of trees from strangers. Your own `==` on a condition does recurse.
+Time and memory grow in step with a condition's size, however it's nested. A million comparisons
+take about 1 s and 1 GB, so limit the size of trees from strangers. Nothing in the package recurses,
+and test/large.stet translates four shapes 250,000 levels deep. Your own `==` on a condition does
+recurse.
 
 ## What's proved
 For every condition and each pair of conventions, and every record that has the fields declared
@@ -124,6 +123,7 @@ Nothing is left to a check at run time.
 - That an added check is needed when the condition has its own checks of that same field.
 - That SQLite agrees with `evaluate`, and about the records that are selected, on 2,000 random
   conditions. The script skips itself if sqlite3 isn't installed.
+- That time and memory grow in step with the size, on chains of many patterns.
 - That a condition with no constants keeps all its comparisons, and that the result is tidied.
 - That `evaluate` doesn't run a comparison with a missing field, a condition's text, and where an
   added check is put.

@@ -11,20 +11,20 @@ import ./walking { Walk, parts_of }
 // so there's no longer any need to tell unknown from false.
 pub type Branch<Test: Owned> {
   pub readonly shape: Shape<Test>,
-  if_unknown: Outcomes,
-  if_false: Outcomes,
+  // A group's shared fields, under each convention. Its other outcomes aren't stored, since each
+  // level of a long chain would repeat all those below it.
+  shared_if_unknown: List<Text>,
+  shared_if_false: List<Text>,
 }
-  claim @shape.has_outcomes(@if_unknown, :gives_unknown)
-  claim @shape.has_outcomes(@if_false, :gives_false)
-  claim @shape.has_all_outcomes(@if_unknown, :gives_unknown)
-  claim @shape.has_all_outcomes(@if_false, :gives_false)
+  claim @shape.has_shared(@shared_if_unknown, :gives_unknown)
+  claim @shape.has_shared(@shared_if_false, :gives_false)
+  claim every convention: Convention { @shape.has_right_outcomes(convention) }
+  claim every convention: Convention { @shape.has_all_outcomes(convention) }
   // The conventions only disagree about a field that a negated comparison reads.
   claim every field: Text {
-    @if_unknown.get(field) == @if_false.get(field) or @shape.negated_count(field) > 0
+    @shape.outcome(:gives_unknown, field) == @shape.outcome(:gives_false, field)
+      or @shape.negated_count(field) > 0
   }
-
-// The fields whose absence decides a branch by itself, each with whether the branch then holds.
-pub type Outcomes = Map<Text, Bool>
 
 pub type Shape<Test: Owned> =
   | constant(Bool)
@@ -145,90 +145,153 @@ fn Branch.is_constant(self, value: Bool) -> Bool { @shape is :constant(held) and
 fn branch_of<Test: Owned>(take shape: Shape<Test>) -> Branch<Test> {
   proved require shape.is_folded()
 
-  if_unknown = shape.find_outcomes(:gives_unknown)
-  if_false = shape.find_outcomes(:gives_false)
-  Branch { shape, if_unknown, if_false }
+  proof outcomes_are_right(shape, :gives_unknown)
+  proof outcomes_are_right(shape, :gives_false)
+  shared_if_unknown = shape.find_shared(:gives_unknown)
+  shared_if_false = shape.find_shared(:gives_false)
+  Branch { shape, shared_if_unknown, shared_if_false }
 }
 
-pub fn Branch.outcomes(self, convention: Convention) -> read Outcomes {
-  claim @shape.has_outcomes(result, convention)
-  claim @shape.has_all_outcomes(result, convention)
+fn Shape.find_shared(self, convention: Convention) -> List<Text> {
+  claim if @is_folded() { @has_shared(result, convention) }
 
-  match convention {
-    :gives_unknown => @if_unknown
-    :gives_false => @if_false
-  }
-}
-
-fn Shape.find_outcomes(self, convention: Convention) -> Outcomes {
-  proved require @is_folded()
-
-  claim @has_outcomes(result, convention)
-  claim @has_all_outcomes(result, convention)
-
-  match self {
-    :constant(_) => Outcomes()
-    :compare(comparison, wanted) => {
-      outcome = holds_without_value(wanted, convention)
-      Map.of(comparison.fields, field => (field, outcome))
-    }
-    :presence(field, wanted) => {
-      // An importer's proof needs this, to see that `checks_only` fails for every other field.
-      prove @checks(field)
-      Map.of_pairs([(field, not wanted)])
-    }
-    :group(join, parts) => {
-      outcomes = group_outcomes(join, parts, convention)
-      proof group_has_all_outcomes(self, join, parts, outcomes, convention)
-      outcomes
-    }
-  }
-}
-
-// A missing field decides a group if it gives one part the deciding value, or all of them the
-// other.
-fn group_outcomes<Test: Owned>(
-  join: Join,
-  parts: [Branch<Test>],
-  convention: Convention,
-) -> Outcomes {
-  claim every field: Text {
-    (result.get(field) == join.deciding)
-      == any part in parts { part.outcomes(convention).get(field) == join.deciding }
-  }
-
-  claim every field: Text {
-    (result.get(field) == not join.deciding)
-      == (parts.size > 0
-        and every part in parts { part.outcomes(convention).get(field) == not join.deciding })
-  }
-
-  var found = Outcomes()
+  :group(join, parts) = self else return []
+  var shared = List<Text>()
   for at, part in parts {
-    invariant every shared: Text {
-      if at > 0 and all_give(parts, convention, shared, not join.deciding) {
-        found.get(shared) == not join.deciding
-      }
+    invariant every field: Text {
+      shared.has(field) == (at > 0 and all_give(parts[..at], not join.deciding, convention, field))
     }
 
-    for field, outcome in part.outcomes(convention) {
-      // What all the parts share, the first one has, so the others needn't search for it again.
-      if outcome == join.deciding or (at == 0 and all_give(parts, convention, field, outcome)) {
-        found[field] = outcome
-      }
-    }
+    fields = part.fields_giving(not join.deciding, convention)
+    if at == 0 { shared = fields.into_list() } else { shared.retain(field => fields.has(field)) }
+    if shared.is_empty() { break }
   }
 
-  found
+  shared
 }
 
-fn all_give<Test: Owned>(
-  parts: [Branch<Test>],
-  convention: Convention,
-  field: Str,
+// Returns the fields whose absence gives the branch this outcome by itself, from left to right. For
+// a group's deciding value, it has to visit all the groups of that kind that are nested directly.
+pub fn Branch.fields_giving(self, outcome: Bool, convention: Convention) -> Set<Text> {
+  claim terminates
+  claim every field: Text {
+    result.has(field) == (@shape.outcome(convention, field) == outcome)
+  }
+
+  // The parts that are left to search, in the current group and in each one around it.
+  var found = Set<Text>()
+  var rest = @add_fields_giving(outcome, convention, edit found), outer = List<[Branch<Test>]>()
+  loop {
+    decreases steps_through(rest) + outer.sum(parts => steps_through(parts))
+    invariant every field: Text {
+      (@shape.outcome(convention, field) == outcome)
+        == (found.has(field)
+          or any_gives(rest, outcome, convention, field)
+          or any parts in outer { any_gives(parts, outcome, convention, field) })
+    }
+
+    if rest.is_empty() {
+      rest = outer.pop() else return found
+    } else {
+      outer.push(rest[1..])
+      rest = rest[0].add_fields_giving(outcome, convention, edit found)
+    }
+  }
+}
+
+// Adds the fields that give the branch this outcome, or else returns the parts to search for them.
+fn Branch.add_fields_giving(
+  self,
   outcome: Bool,
+  convention: Convention,
+  edit found: Set<Text>,
+) -> [Branch<Test>] {
+  from self
+  claim steps_through(result) < steps(self)
+  claim every field: Text {
+    ((old found).has(field) or @shape.outcome(convention, field) == outcome)
+      == (found.has(field) or any_gives(result, outcome, convention, field))
+  }
+
+  match @shape {
+    :constant(_) => {}
+    :compare(comparison, wanted) => if holds_without_value(wanted, convention) == outcome {
+      found.extend(comparison.fields)
+    }
+    :presence(field, wanted) => if wanted != outcome { found.add(field) }
+    :group(join, parts) if join.deciding == outcome => return parts
+    :group(_, _) => found.extend(@shared(convention))
+  }
+
+  []
+}
+
+fn Branch.shared(self, convention: Convention) -> [Text] {
+  match convention {
+    :gives_unknown => @shared_if_unknown
+    :gives_false => @shared_if_false
+  }
+}
+
+// Whether the branch holds, if the field's absence decides that by itself. It decides a group if it
+// gives one part the deciding value, or all of them the other.
+pub spec fn Shape.outcome(self, convention: Convention, absent: Text) -> Bool? {
+  match self {
+    :compare(comparison, wanted) if comparison.fields.has(absent) =>
+      not wanted and convention == :gives_false
+    :presence(field, wanted) if field == absent => not wanted
+    :group(join, parts) => {
+      if any part in parts { part.shape.outcome(convention, absent) == join.deciding } {
+        return join.deciding
+      }
+
+      if every part in parts { part.shape.outcome(convention, absent) == not join.deciding } {
+        not join.deciding
+      } else {
+        none
+      }
+    }
+    else => none
+  }
+}
+
+spec fn any_gives<Test: Owned>(
+  parts: [Branch<Test>],
+  outcome: Bool,
+  convention: Convention,
+  absent: Text,
 ) -> Bool {
-  parts.all(part => part.outcomes(convention).get(field) == outcome)
+  any part in parts { part.shape.outcome(convention, absent) == outcome }
+}
+
+spec fn all_give<Test: Owned>(
+  parts: [Branch<Test>],
+  outcome: Bool,
+  convention: Convention,
+  absent: Text,
+) -> Bool {
+  every part in parts { part.shape.outcome(convention, absent) == outcome }
+}
+
+// A group's shared fields are those whose absence keeps every part from deciding it.
+spec fn Shape.has_shared(self, shared: [Text], convention: Convention) -> Bool {
+  :group(join, parts) = self else return true
+  every field: Text {
+    shared.has(field) == all_give(parts, not join.deciding, convention, field)
+  }
+}
+
+// Each branch takes one step to enter, and one to leave.
+pub spec fn steps<Test: Owned>(branch: Branch<Test>) -> Int {
+  claim result >= 2
+
+  if branch.shape is :group(_, parts) { 2 + parts.sum(part => steps(part)) } else { 2 }
+}
+
+spec fn steps_through<Test: Owned>(parts: [Branch<Test>]) -> Int {
+  claim result >= 1
+
+  1 + parts.sum(part => steps(part))
 }
 
 // Whether the branch holds for a record, in a system with this convention.
@@ -257,15 +320,13 @@ pub spec fn Join.holds<Test: Owned>(
   }
 }
 
-// The outcomes are right for every record, and a comparison has one for each of its fields.
-pub spec fn Shape.has_outcomes(self, outcomes: Outcomes, convention: Convention) -> Bool {
-  if self is :compare(comparison, _) and not comparison.fields.all(field => outcomes.has(field)) {
-    return false
-  }
-
+// The outcomes are right for every record.
+spec fn Shape.has_right_outcomes(self, convention: Convention) -> Bool {
   every record: Record<Test> {
-    every field, outcome in outcomes {
-      record.fields.has(field) or @holds(convention, record) == outcome
+    every field: Text {
+      if @outcome(convention, field) is some(outcome) {
+        record.fields.has(field) or @holds(convention, record) == outcome
+      }
     }
   }
 }
@@ -297,12 +358,12 @@ pub spec fn Join.can_give<Test: Owned>(
 
 // A field has an outcome just when its absence rules out the other one. A constant has none, and a
 // check of another field may hide one.
-pub spec fn Shape.has_all_outcomes(self, outcomes: Outcomes, convention: Convention) -> Bool {
-  if self is :constant(_) { return outcomes.is_empty() }
+spec fn Shape.has_all_outcomes(self, convention: Convention) -> Bool {
+  if self is :constant(_) { return true }
   every field: Text {
     every outcome: Bool {
       if @checks_only(field) {
-        (outcomes.get(field) == outcome) == not @can_give(not outcome, convention, field)
+        (@outcome(convention, field) == outcome) == not @can_give(not outcome, convention, field)
       }
     }
   }

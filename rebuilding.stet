@@ -2,7 +2,7 @@
 
 part proofs/rebuilding
 
-import ./branches { Branch, Join, Shape }
+import ./branches { Branch, Join, Shape, steps }
 import ./conditions { Condition, Convention }
 import ./joining { acts_as_group, acts_as_group_without, flattened, is_alike, joined }
 import ./meaning {
@@ -12,9 +12,11 @@ import ./meaning {
 // A branch that's being rebuilt, with the parts that are done.
 type Visit<Test: Owned> {
   branch: read Branch<Test>,
-  // The fields that are settled around this branch, and those that it settles itself.
+  // The fields that are settled around this branch.
   around: ProofOnly<List<Text>>,
-  deciding: List<Text>,
+  // Those that it settles itself, by whether it holds without them.
+  accepting: List<Text>,
+  rejecting: List<Text>,
   rebuilt: List<Condition<Test>>,
 }
 
@@ -37,7 +39,7 @@ pub fn rebuild<Test: Owned + Copy>(
 
   // The path is kept in a list, and not on the stack, so that no branch is too deep.
   var outer = List<Visit<Test>>()
-  var current = enter(root, source, proof_only(always_present), edit settled)
+  var current = enter(root, none, source, proof_only(always_present), edit settled)
   loop {
     decreases outer.sum(visit => steps_after(visit.branch, visit.rebuilt.size + 1))
       + steps_after(current.branch, current.rebuilt.size)
@@ -49,13 +51,15 @@ pub fn rebuild<Test: Owned + Copy>(
     invariant every visit in path { visit.is_sound(source, target) }
     invariant every field: Text { settled.has(field) == current.inside().has(field) }
 
-    if current.branch.shape is :group(_, parts) and parts.get(current.rebuilt.size) is some(part) {
+    if current.branch.shape is :group(join, parts)
+        and parts.get(current.rebuilt.size) is some(part) {
       prove steps_after(current.branch, current.rebuilt.size)
         == steps_after(current.branch, current.rebuilt.size + 1) + steps_after(part, 0) + 1
-      inner = enter(part, source, proof_only(current.inside()), edit settled)
+      inner = enter(part, join, source, proof_only(current.inside()), edit settled)
       outer.push(replace(edit current, inner))
     } else {
-      unsettle(edit settled, current.deciding)
+      unsettle(edit settled, current.accepting)
+      unsettle(edit settled, current.rejecting)
       rebuilt = current.finish(source, target)
       current = outer.pop() else {
         spec nested = rebuilt
@@ -71,6 +75,7 @@ pub fn rebuild<Test: Owned + Copy>(
 
 fn enter<Test: Owned>(
   branch: Branch<Test>,
+  parent: Join?,
   source: Convention,
   take around: ProofOnly<List<Text>>,
   edit settled: Set<Text>,
@@ -80,33 +85,69 @@ fn enter<Test: Owned>(
     and result.around == old around
     and result.rebuilt.is_empty()
   claim every field: Text {
-    result.deciding.has(field)
-      == (branch.outcomes(source).has(field) and not (old settled).has(field))
+    result.accepting.has(field)
+      == (parent != :any_of
+        and branch.shape.outcome(source, field) == true
+        and not (old settled).has(field))
   }
 
-  claim every field: Text { result.deciding.count_of(field) <= 1 }
   claim every field: Text {
-    settled.has(field) == ((old settled).has(field) or result.deciding.has(field))
+    result.rejecting.has(field)
+      == (parent != :all_of
+        and branch.shape.outcome(source, field) == false
+        and not (old settled).has(field))
   }
 
-  var deciding = List<Text>()
-  for field, _ in branch.outcomes(source) {
-    invariant every other: Text {
-      if deciding.has(other) {
-        branch.outcomes(source).has(other) and not (old settled).has(other)
-      }
-    }
+  claim every field: Text {
+    result.accepting.count_of(field) <= 1 and result.rejecting.count_of(field) <= 1
+  }
 
-    invariant every other: Text {
-      settled.has(other) == ((old settled).has(other) or deciding.has(other))
-    }
+  claim every field: Text {
+    settled.has(field)
+      == ((old settled).has(field) or result.accepting.has(field) or result.rejecting.has(field))
+  }
 
-    if settled.add(field) { deciding.push(field) }
+  // A field that decides the parent too is settled already. Finding those again at each level of a
+  // chain would take quadratic time.
+  var accepting = List<Text>(), rejecting = List<Text>()
+  if parent != :any_of {
+    accepting = settle(edit settled, branch.fields_giving(true, source))
+  }
+
+  if parent != :all_of {
+    rejecting = settle(edit settled, branch.fields_giving(false, source))
   }
 
   var rebuilt = List<Condition<Test>>()
   if branch.shape is :group(_, parts) { rebuilt.reserve(parts.size) }
-  Visit { branch, around, deciding, rebuilt }
+  Visit { branch, around, accepting, rejecting, rebuilt }
+}
+
+// Returns the fields that weren't settled yet.
+fn settle(edit settled: Set<Text>, fields: Set<Text>) -> List<Text> {
+  claim every field: Text {
+    result.has(field) == (fields.has(field) and not (old settled).has(field))
+  }
+
+  claim every field: Text { result.count_of(field) <= 1 }
+  claim every field: Text {
+    settled.has(field) == ((old settled).has(field) or result.has(field))
+  }
+
+  var added = List<Text>()
+  for field in fields {
+    invariant every other: Text {
+      if added.has(other) { fields.has(other) and not (old settled).has(other) }
+    }
+
+    invariant every other: Text {
+      settled.has(other) == ((old settled).has(other) or added.has(other))
+    }
+
+    if settled.add(field) { added.push(field) }
+  }
+
+  added
 }
 
 fn unsettle(edit settled: Set<Text>, fields: [Text]) {
@@ -130,7 +171,7 @@ fn Visit.finish<Test: Owned + Copy>(
 
   inside: ProofOnly<List<Text>> = proof_only(@inside())
   inner = rebuild_shape(@branch, take @rebuilt, source, target, inside)
-  add_checks(inner, @branch, @deciding, source, target, @around)
+  add_checks(inner, @branch, @accepting, @rejecting, source, target, @around)
 }
 
 fn rebuild_shape<Test: Owned + Copy>(
@@ -166,29 +207,36 @@ fn rebuild_shape<Test: Owned + Copy>(
 fn add_checks<Test: Owned>(
   take inner: Condition<Test>,
   branch: Branch<Test>,
-  deciding: [Text],
+  accepting: [Text],
+  rejecting: [Text],
   source: Convention,
   target: Convention,
   _around: ProofOnly<List<Text>>,
 ) -> Condition<Test> {
-  claim if settles(branch, deciding, source, _around)
-      and is_rebuilt(old inner, branch.shape, source, target, _around + deciding) {
-    is_rebuilt(result, branch.shape, source, target, _around)
-  }
+  spec deciding = accepting + rejecting
+  spec is_ready = settles(branch, accepting, true, source, _around)
+    and settles(branch, rejecting, false, source, _around)
+    and is_rebuilt(old inner, branch.shape, source, target, _around + deciding)
 
-  differing = deciding.filter(
-    field => branch.outcomes(source).get(field) != branch.outcomes(target).get(field)
-  )
-  accepting = differing.filter(field => branch.outcomes(source).get(field) == true)
-  rejecting = differing.filter(field => branch.outcomes(source).get(field) == false)
-  accepted = with_checks(:any_of, accepting, inner)
+  claim if is_ready { is_rebuilt(result, branch.shape, source, target, _around) }
+
+  to_accept = not_giving(branch, accepting, true, target)
+  to_reject = not_giving(branch, rejecting, false, target)
+  accepted = with_checks(:any_of, to_accept, inner)
   spec middle = accepted
-  checked = with_checks(:all_of, rejecting, accepted)
-  proof if settles(branch, deciding, source, _around)
-      and is_rebuilt(old inner, branch.shape, source, target, _around + deciding) {
-    prove are_differing(accepting, true, branch, deciding, source, target)
-    prove are_differing(rejecting, false, branch, deciding, source, target)
-    prove every field in deciding { deciding.has(field) and branch.outcomes(source).has(field) }
+  checked = with_checks(:all_of, to_reject, accepted)
+  proof if is_ready {
+    prove every field: Text {
+      deciding.has(field)
+        == (branch.shape.outcome(source, field) is not none and not _around.has(field))
+    }
+
+    prove are_differing(to_accept, true, branch, deciding, source, target)
+    prove are_differing(to_reject, false, branch, deciding, source, target)
+    prove every field in deciding {
+      deciding.has(field) and branch.shape.outcome(source, field) is not none
+    }
+
     prove every field: Text {
       (_around + deciding).has(field) == (_around.has(field) or deciding.has(field))
     }
@@ -203,8 +251,8 @@ fn add_checks<Test: Owned>(
         checked,
         middle,
         old inner,
-        accepting,
-        rejecting,
+        to_accept,
+        to_reject,
         branch,
         deciding,
         source,
@@ -237,6 +285,25 @@ fn add_checks<Test: Owned>(
   }
 
   checked
+}
+
+// Returns those of the fields whose absence doesn't give the branch this outcome.
+fn not_giving<Test: Owned>(
+  branch: Branch<Test>,
+  fields: [Text],
+  outcome: Bool,
+  convention: Convention,
+) -> List<Text> {
+  claim every field: Text {
+    result.has(field) == (fields.has(field) and branch.shape.outcome(convention, field) != outcome)
+  }
+
+  claim every field: Text { result.count_of(field) <= fields.count_of(field) }
+
+  // This keeps the levels of a chain from each searching all those below.
+  if fields.is_empty() { return [] }
+  giving = branch.fields_giving(outcome, convention)
+  fields.filter(field => not giving.has(field))
 }
 
 // Makes `a is present and inner`, or `a is missing or inner`. The checks come first, for a target
@@ -357,20 +424,22 @@ spec fn is_tight<Test: Owned>(
 // Every field that decides the branch is settled.
 spec fn is_settled<Test: Owned>(branch: Branch<Test>, source: Convention, settled: [Text]) -> Bool {
   every field: Text {
-    if branch.outcomes(source).has(field) { settled.has(field) }
+    if branch.shape.outcome(source, field) is not none { settled.has(field) }
   }
 }
 
-// The branch settles, once each, the fields that decide it and aren't settled around it.
+// The branch settles, once each, the fields that give it this outcome and aren't settled around it.
 spec fn settles<Test: Owned>(
   branch: Branch<Test>,
-  deciding: [Text],
+  fields: [Text],
+  outcome: Bool,
   source: Convention,
   around: [Text],
 ) -> Bool {
   every field: Text {
-    deciding.count_of(field) <= 1
-      and deciding.has(field) == (branch.outcomes(source).has(field) and not around.has(field))
+    fields.count_of(field) <= 1
+      and fields.has(field)
+        == (branch.shape.outcome(source, field) == outcome and not around.has(field))
   }
 }
 
@@ -387,8 +456,8 @@ spec fn are_differing<Test: Owned>(
     fields.count_of(field) <= 1
       and fields.has(field)
         == (deciding.has(field)
-          and branch.outcomes(source).get(field) == outcome
-          and branch.outcomes(target).get(field) != outcome)
+          and branch.shape.outcome(source, field) == outcome
+          and branch.shape.outcome(target, field) != outcome)
   }
 }
 
@@ -456,13 +525,14 @@ spec fn are_rebuilt<Test: Owned>(
     and every at, part in parts { is_rebuilt(rebuilt[at], part.shape, source, target, settled) }
 }
 
-spec fn Visit.inside(self) -> [Text] { @around + @deciding }
+spec fn Visit.inside(self) -> [Text] { @around + (@accepting + @rejecting) }
 
 spec fn Visit.is_done(self) -> Bool { @rebuilt.size == parts_of(@branch.shape).size }
 
 spec fn Visit.is_sound(self, source: Convention, target: Convention) -> Bool {
   parts = parts_of(@branch.shape)
-  settles(@branch, @deciding, source, @around)
+  settles(@branch, @accepting, true, source, @around)
+    and settles(@branch, @rejecting, false, source, @around)
     and @rebuilt.size <= parts.size
     and every at, done in @rebuilt { is_rebuilt(done, parts[at].shape, source, target, @inside()) }
 }
@@ -476,13 +546,6 @@ spec fn Visit.leads_to(self, inner: Visit<Test>) -> Bool {
 
 spec fn parts_of<Test: Owned>(shape: Shape<Test>) -> [Branch<Test>] {
   if shape is :group(_, parts) { parts } else { [] }
-}
-
-// Each branch takes one step to enter, and one to leave.
-spec fn steps<Test: Owned>(branch: Branch<Test>) -> Int {
-  claim result >= 2
-
-  if branch.shape is :group(_, parts) { 2 + parts.sum(part => steps(part)) } else { 2 }
 }
 
 spec fn steps_after<Test: Owned>(branch: Branch<Test>, done: Int) -> Int {

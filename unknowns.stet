@@ -145,19 +145,18 @@ fn required_fields<Test: Owned>(
   always_present: [Text],
 ) -> List<Text> {
   claim every field in result {
-    always_present.has(field) or branch.outcomes(source).get(field) == false
+    always_present.has(field) or branch.shape.outcome(source, field) == false
   }
 
   claim every field in always_present { result.has(field) }
   claim every field: Text {
-    if branch.outcomes(source).get(field) == false { result.has(field) }
+    if branch.shape.outcome(source, field) == false { result.has(field) }
   }
 
   claim is_ascending(result)
 
-  outcomes = branch.outcomes(source)
-  var required = Set.of(always_present)
-  required.extend(outcomes.keys().filter(field => outcomes.get(field) == false))
+  var required = branch.fields_giving(false, source)
+  required.extend(always_present)
   required.keys().sorted()
 }
 

@@ -137,38 +137,39 @@ proof fn group_has_leaves_of<Test: Owned>(
   }
 }
 
+proof fn outcomes_are_right<Test: Owned>(shape: Shape<Test>, convention: Convention) {
+  require shape.is_folded()
+
+  claim shape.has_right_outcomes(convention)
+  claim shape.has_all_outcomes(convention)
+
+  // An importer's proof needs this, to see that `checks_only` fails for every other field.
+  if shape is :presence(field, _) { prove shape.checks(field) }
+  if shape is :group(join, parts) { group_has_all_outcomes(shape, join, parts, convention) }
+}
+
 proof fn group_has_all_outcomes<Test: Owned>(
   shape: Shape<Test>,
   join: Join,
   parts: [Branch<Test>],
-  outcomes: Outcomes,
   convention: Convention,
 ) {
   require shape is :group(its_join, its_parts) and its_join == join and identical(its_parts, parts)
   require shape.is_folded()
-  require every field: Text {
-    (outcomes.get(field) == join.deciding)
-      == any part in parts { part.outcomes(convention).get(field) == join.deciding }
-  }
 
-  require every field: Text {
-    (outcomes.get(field) == not join.deciding)
-      == every part in parts { part.outcomes(convention).get(field) == not join.deciding }
-  }
-
-  claim shape.has_all_outcomes(outcomes, convention)
+  claim shape.has_all_outcomes(convention)
 
   prove every field: Text {
     if shape.checks_only(field) {
-      (outcomes.get(field) == join.deciding)
+      (shape.outcome(convention, field) == join.deciding)
           == not shape.can_give(not join.deciding, convention, field)
-        and (outcomes.get(field) == not join.deciding)
+        and (shape.outcome(convention, field) == not join.deciding)
           == not shape.can_give(join.deciding, convention, field)
     }
   } by {
     prove every part in parts { part.shape.checks_only(field) }
     prove every part in parts {
-      (part.outcomes(convention).get(field) == join.deciding)
+      (part.shape.outcome(convention, field) == join.deciding)
         == not part.shape.can_give(not join.deciding, convention, field)
     }
   }

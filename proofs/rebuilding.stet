@@ -226,7 +226,7 @@ proof fn checks_decide<Test: Owned>(
   target: Convention,
   record: Record<Test>,
 ) {
-  require every field in deciding { branch.outcomes(source).has(field) }
+  require every field in deciding { branch.shape.outcome(source, field) is not none }
   require are_differing(accepting, true, branch, deciding, source, target)
   require are_differing(rejecting, false, branch, deciding, source, target)
   require selects_with_checks(middle, :any_of, accepting, inner),
