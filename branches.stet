@@ -11,8 +11,8 @@ import ./walking { Walk, parts_of }
 // so there's no longer any need to tell unknown from false.
 pub type Branch<Test: Owned> {
   pub readonly shape: Shape<Test>,
-  // A group's shared fields, under each convention. Its other outcomes aren't stored, since each
-  // level of a long chain would repeat all those below it.
+  // The fields whose absence keeps every part of a group from deciding it. Those that give it its
+  // deciding value aren't stored, since each level of a chain would repeat all those below it.
   shared_if_unknown: List<Text>,
   shared_if_false: List<Text>,
 }
@@ -178,8 +178,9 @@ pub fn Branch.fields_giving(self, outcome: Bool, convention: Convention) -> Set<
     result.has(field) == (@shape.outcome(convention, field) == outcome)
   }
 
-  // The parts that are left to search, in the current group and in each one around it.
   var found = Set<Text>()
+
+  // The parts that are left to search, in the current group and in each one around it.
   var rest = @add_fields_giving(outcome, convention, edit found), outer = List<[Branch<Test>]>()
   loop {
     decreases steps_through(rest) + outer.sum(parts => steps_through(parts))
@@ -273,7 +274,6 @@ spec fn all_give<Test: Owned>(
   every part in parts { part.shape.outcome(convention, absent) == outcome }
 }
 
-// A group's shared fields are those whose absence keeps every part from deciding it.
 spec fn Shape.has_shared(self, shared: [Text], convention: Convention) -> Bool {
   :group(join, parts) = self else return true
   every field: Text {

@@ -137,10 +137,6 @@ fn settle(edit settled: Set<Text>, fields: Set<Text>) -> List<Text> {
   var added = List<Text>()
   for field in fields {
     invariant every other: Text {
-      if added.has(other) { fields.has(other) and not (old settled).has(other) }
-    }
-
-    invariant every other: Text {
       settled.has(other) == ((old settled).has(other) or added.has(other))
     }
 
@@ -233,32 +229,15 @@ fn add_checks<Test: Owned>(
 
     prove are_differing(to_accept, true, branch, deciding, source, target)
     prove are_differing(to_reject, false, branch, deciding, source, target)
-    prove every field in deciding {
-      deciding.has(field) and branch.shape.outcome(source, field) is not none
-    }
-
     prove every field: Text {
       (_around + deciding).has(field) == (_around.has(field) or deciding.has(field))
     }
 
+    // If a deciding field is missing, either its check or the target gives the source's answer.
     prove every record: Record<Test> {
       is_faithful(checked, branch.shape, source, target, _around, record)
     } by {
       prove is_faithful(old inner, branch.shape, source, target, _around + deciding, record)
-      prove record.has_all(_around + deciding)
-        == (record.has_all(_around) and record.has_all(deciding))
-      checks_decide(
-        checked,
-        middle,
-        old inner,
-        to_accept,
-        to_reject,
-        branch,
-        deciding,
-        source,
-        target,
-        record,
-      )
     }
 
     prove adds_no_check_of(_around + deciding, old inner, branch.shape)
@@ -277,8 +256,8 @@ fn add_checks<Test: Owned>(
         )
       }
     } by {
-      prove is_guarded(middle, :any_of, accepting, old inner, target, field)
-      prove is_guarded(checked, :all_of, rejecting, middle, target, field)
+      prove is_guarded(middle, :any_of, to_accept, old inner, target, field)
+      prove is_guarded(checked, :all_of, to_reject, middle, target, field)
       prove branch.shape.checks_only(field)
       prove if deciding.has(field) { not checks(old inner, field) }
     }

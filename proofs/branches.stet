@@ -166,12 +166,6 @@ proof fn group_has_all_outcomes<Test: Owned>(
         and (shape.outcome(convention, field) == not join.deciding)
           == not shape.can_give(join.deciding, convention, field)
     }
-  } by {
-    prove every part in parts { part.shape.checks_only(field) }
-    prove every part in parts {
-      (part.shape.outcome(convention, field) == join.deciding)
-        == not part.shape.can_give(not join.deciding, convention, field)
-    }
   }
 }
 

@@ -212,28 +212,3 @@ proof fn group_has_checks<Test: Owned>(
     added.sum(part => check_count(part, field)) == fields.count_of(field)
   }
 }
-
-// If a deciding field is missing, either its check or the target itself gives the source's answer.
-proof fn checks_decide<Test: Owned>(
-  checked: Condition<Test>,
-  middle: Condition<Test>,
-  inner: Condition<Test>,
-  accepting: [Text],
-  rejecting: [Text],
-  branch: Branch<Test>,
-  deciding: [Text],
-  source: Convention,
-  target: Convention,
-  record: Record<Test>,
-) {
-  require every field in deciding { branch.shape.outcome(source, field) is not none }
-  require are_differing(accepting, true, branch, deciding, source, target)
-  require are_differing(rejecting, false, branch, deciding, source, target)
-  require selects_with_checks(middle, :any_of, accepting, inner),
-    selects_with_checks(checked, :all_of, rejecting, middle)
-
-  claim selects(checked, target, record) == branch.shape.holds(source, record)
-    or (selects(checked, target, record) == selects(inner, target, record)
-      and (record.has_all(deciding)
-        or branch.shape.holds(source, record) == branch.shape.holds(target, record)))
-}
