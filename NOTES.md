@@ -6,6 +6,13 @@
   missing field does to each branch, one field at a time. That adds no check that could be removed,
   and leaves out no required field, unless the condition repeats a comparison, has presence checks
   of its own on some other field, or has comparisons that depend on each other.
+- **Should parts be regrouped to share a check?** They aren't, so from a database
+  `not (a = 1) or not (a = 2) or b < 1` gets two checks of `a`, and neither can be removed. One
+  would do, but in general that means changing the comparisons' order.
+- **Must it be safe to negate a translation by hand?** It isn't, so each comes with its `negation`.
+  Even between two databases, `a in (1, null)` becomes `a = 1`, whose negation selects records that
+  were unknown. A program has no unknown to keep. A database could keep it, but only by checks and
+  null comparisons that the selection doesn't need.
 - **Should the user's own spare checks be removed?** The spec only speaks of those that are added,
   so they're kept. `not (a = b or (a is missing and b is missing))` from a database keeps
   `(a is present or b is present)`, though the two added checks make it spare.

@@ -70,6 +70,9 @@ So it may add a spare check of a field, or leave the field off the required list
 
 The right records are still selected, and each listed field really is required.
 
+Parts aren't regrouped to share a check. `not (a = 1) or not (a = 2) or b < 1` gets two checks of
+`a` from a database, and only one if you put its first two parts in a group of their own.
+
 ### Size
 Time and memory grow in step with a condition's size, however it's nested. A million comparisons
 take about 1 s and 1 GB, so limit the size of trees from strangers. Nothing in the package recurses,
@@ -106,12 +109,14 @@ These are proved too:
 ### Where the proofs stop
 - The two in bold don't say that there *is* such a record. There may not be, if a comparison is
   repeated or comparisons depend on each other.
+- A check that can't be removed isn't proof that no other form of the condition has fewer.
+- Nothing is claimed of what you get by negating a translation yourself.
 - meaning.stet defines what a condition means in the claims. It takes a comparison to be true or
   false when its fields are present, which is up to you.
 - The claims are checked for tests of type Text, and the code has no way to look inside a test of
   any type. They don't cover a panic or an endless loop in the functions that you give `evaluate`,
   or in the code that shows your tests.
-- `stet add` says that five loops may not terminate, since it doesn't run the proofs that they do.
+- `stet add` says that six loops may not terminate, since it doesn't run the proofs that they do.
   `stet prove deps` runs them. A program that says `must not panic` and `must terminate` can use
   the package, and test/importer.sh releases one.
 

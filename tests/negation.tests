@@ -1,4 +1,4 @@
-import unknowns { Convention, translate }
+import unknowns { Condition, Convention, translate }
 import ./model { Row, Sketch, comparison, selects }
 
 test "the negation leaves out an unknown that negating the translation would select" {
@@ -14,6 +14,14 @@ test "the negation keeps a record that negating the translation would lose" {
   empty = Row { fields: [], passed: [] }
   expect not selects(:negate(translation.condition), :gives_unknown, empty)
   expect selects(translation.negation, :gives_unknown, empty)
+}
+
+test "negating the translation can select an unknown even between two databases" {
+  in_list: Condition<Text> = :any_of([comparison("a = 1"), :compare_with_null])
+  translation = translate(in_list, :gives_unknown, :gives_unknown)
+  other_value = Row { fields: ["a"], passed: [] }
+  expect selects(:negate(translation.condition), :gives_unknown, other_value)
+  expect not selects(translation.negation, :gives_unknown, other_value)
 }
 
 test "the negation selects just the records that are false" (sketch: Sketch, source: Convention) {

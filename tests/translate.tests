@@ -56,6 +56,14 @@ test "one check serves a whole group" {
   expect for_program(negated("a = a")) == "a is present and not (a = a)"
 }
 
+test "parts share a check only if they're grouped together" {
+  pair = [negated("a = 1"), negated("a = 2")]
+  expect for_program(:any_of([:any_of(pair), comparison("b < 1")]))
+    == "(a is present and (not (a = 1) or not (a = 2))) or b < 1"
+  expect for_program(:any_of(pair + [comparison("b < 1")]))
+    == "(a is present and not (a = 1)) or (a is present and not (a = 2)) or b < 1"
+}
+
 test "a check in one branch doesn't serve its neighbor" {
   left: Condition<Text> = :all_of([comparison("a > 1"), comparison("b < 1")])
   expect for_program(:any_of([left, negated("a = 5"), comparison("c < 1")]))
