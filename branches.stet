@@ -200,6 +200,25 @@ pub fn Branch.fields_giving(self, outcome: Bool, convention: Convention) -> Set<
   }
 }
 
+// Returns those of the fields whose absence doesn't give the branch this outcome.
+pub fn Branch.fields_not_giving(
+  self,
+  fields: [Text],
+  outcome: Bool,
+  convention: Convention,
+) -> List<Text> {
+  claim every field: Text {
+    result.has(field) == (fields.has(field) and @shape.outcome(convention, field) != outcome)
+  }
+
+  claim every field: Text { result.count_of(field) <= fields.count_of(field) }
+
+  // This keeps the levels of a chain from each searching all those below.
+  if fields.is_empty() { return [] }
+  giving = @fields_giving(outcome, convention)
+  fields.filter(field => not giving.has(field))
+}
+
 // Adds the fields that give the branch this outcome, or else returns the parts to search for them.
 fn Branch.add_fields_giving(
   self,

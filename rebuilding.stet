@@ -2,23 +2,13 @@
 
 part proofs/rebuilding
 
-import ./branches { Branch, Join, Shape, steps }
+import ./branches { Branch, Join, Shape }
 import ./conditions { Condition, Convention }
 import ./joining { acts_as_group, acts_as_group_without, flattened, is_alike, joined }
 import ./meaning {
   Record, can_select, check_count, checks, comparisons, deciders, needs_checks, selects,
 }
-
-// A branch that's being rebuilt, with the parts that are done.
-type Visit<Test: Owned> {
-  branch: read Branch<Test>,
-  // The fields that are settled around this branch.
-  around: ProofOnly<List<Text>>,
-  // Those that it settles itself, by whether it holds without them.
-  accepting: List<Text>,
-  rejecting: List<Text>,
-  rebuilt: List<Condition<Test>>,
-}
+import ./settling { Descent, Visit, is_settled, parts_of, settles }
 
 // Returns a condition that the target selects just when the branch holds at the source, for any
 // record that has the fields that are always present.
@@ -35,139 +25,45 @@ pub fn rebuild<Test: Owned + Copy>(
   claim terminates
   claim is_rebuilt(result, root.shape, source, target, always_present)
 
-  var settled = Set.of(always_present)
-
-  // The path is kept in a list, and not on the stack, so that no branch is too deep.
-  var outer = List<Visit<Test>>()
-  var current = enter(root, none, source, proof_only(always_present), edit settled)
+  var descent = Descent<Test, Condition<Test>>.new(root, source, always_present)
   loop {
-    decreases outer.sum(visit => steps_after(visit.branch, visit.rebuilt.size + 1))
-      + steps_after(current.branch, current.rebuilt.size)
+    decreases descent.steps_left()
+    invariant descent.is_sound(
+      root,
+      source,
+      always_present,
+      (branch, around, rebuilt) => is_rebuilt(rebuilt, branch.shape, source, target, around),
+    )
 
-    spec path = outer + [current]
-
-    invariant identical(path[0].branch, root) and path[0].around == always_present
-    invariant every at in 0..outer.size { path[at].leads_to(path[at + 1]) }
-    invariant every visit in path { visit.is_sound(source, target) }
-    invariant every field: Text { settled.has(field) == current.inside().has(field) }
-
-    if current.branch.shape is :group(join, parts)
-        and parts.get(current.rebuilt.size) is some(part) {
-      prove steps_after(current.branch, current.rebuilt.size)
-        == steps_after(current.branch, current.rebuilt.size + 1) + steps_after(part, 0) + 1
-      inner = enter(part, join, source, proof_only(current.inside()), edit settled)
-      outer.push(replace(edit current, inner))
-    } else {
-      unsettle(edit settled, current.accepting)
-      unsettle(edit settled, current.rejecting)
-      rebuilt = current.finish(source, target)
-      current = outer.pop() else {
-        spec nested = rebuilt
-        flat = flattened(rebuilt)
-        proof alike_is_rebuilt(flat, nested, root.shape, source, target, always_present)
-        return flat
-      }
-
-      current.rebuilt.push(rebuilt)
+    if descent.enter_part() { continue }
+    parts = descent.take_values()
+    rebuilt = finish(descent.current, parts, source, target)
+    prove is_rebuilt(rebuilt, descent.current.branch.shape, source, target, descent.current.around)
+    if descent.leave(rebuilt) is some(whole) {
+      spec nested = whole
+      flat = flattened(whole)
+      proof alike_is_rebuilt(flat, nested, root.shape, source, target, always_present)
+      return flat
     }
   }
-}
-
-fn enter<Test: Owned>(
-  branch: Branch<Test>,
-  parent: Join?,
-  source: Convention,
-  take around: ProofOnly<List<Text>>,
-  edit settled: Set<Text>,
-) -> Visit<Test> {
-  from branch
-  claim identical(result.branch, branch)
-    and result.around == old around
-    and result.rebuilt.is_empty()
-  claim every field: Text {
-    result.accepting.has(field)
-      == (parent != :any_of
-        and branch.shape.outcome(source, field) == true
-        and not (old settled).has(field))
-  }
-
-  claim every field: Text {
-    result.rejecting.has(field)
-      == (parent != :all_of
-        and branch.shape.outcome(source, field) == false
-        and not (old settled).has(field))
-  }
-
-  claim every field: Text {
-    result.accepting.count_of(field) <= 1 and result.rejecting.count_of(field) <= 1
-  }
-
-  claim every field: Text {
-    settled.has(field)
-      == ((old settled).has(field) or result.accepting.has(field) or result.rejecting.has(field))
-  }
-
-  // A field that decides the parent too is settled already. Finding those again at each level of a
-  // chain would take quadratic time.
-  var accepting = List<Text>(), rejecting = List<Text>()
-  if parent != :any_of {
-    accepting = settle(edit settled, branch.fields_giving(true, source))
-  }
-
-  if parent != :all_of {
-    rejecting = settle(edit settled, branch.fields_giving(false, source))
-  }
-
-  var rebuilt = List<Condition<Test>>()
-  if branch.shape is :group(_, parts) { rebuilt.reserve(parts.size) }
-  Visit { branch, around, accepting, rejecting, rebuilt }
-}
-
-// Returns the fields that weren't settled yet.
-fn settle(edit settled: Set<Text>, fields: Set<Text>) -> List<Text> {
-  claim every field: Text {
-    result.has(field) == (fields.has(field) and not (old settled).has(field))
-  }
-
-  claim every field: Text { result.count_of(field) <= 1 }
-  claim every field: Text {
-    settled.has(field) == ((old settled).has(field) or result.has(field))
-  }
-
-  var added = List<Text>()
-  for field in fields {
-    invariant every other: Text {
-      settled.has(other) == ((old settled).has(other) or added.has(other))
-    }
-
-    if settled.add(field) { added.push(field) }
-  }
-
-  added
-}
-
-fn unsettle(edit settled: Set<Text>, fields: [Text]) {
-  claim every field: Text {
-    settled.has(field) == ((old settled).has(field) and not fields.has(field))
-  }
-
-  for field in fields { settled.swap_remove(field) }
 }
 
 // What this and its helpers need is in their claims. A `proved require` that reads a ProofOnly
 // value would keep an importer that says `must terminate` from being released.
-fn Visit.finish<Test: Owned + Copy>(
-  take self,
+fn finish<Test: Owned + Copy>(
+  visit: Visit<Test, Condition<Test>>,
+  take parts: List<Condition<Test>>,
   source: Convention,
   target: Convention,
 ) -> Condition<Test> {
-  claim if (old self).is_sound(source, target) and (old self).is_done() {
-    is_rebuilt(result, (old self).branch.shape, source, target, (old self).around)
+  claim if visit.settles_fields(source)
+      and are_rebuilt(old parts, parts_of(visit.branch.shape), source, target, visit.inside()) {
+    is_rebuilt(result, visit.branch.shape, source, target, visit.around)
   }
 
-  inside: ProofOnly<List<Text>> = proof_only(@inside())
-  inner = rebuild_shape(@branch, take @rebuilt, source, target, inside)
-  add_checks(inner, @branch, @accepting, @rejecting, source, target, @around)
+  inside: ProofOnly<List<Text>> = proof_only(visit.inside())
+  inner = rebuild_shape(visit.branch, parts, source, target, inside)
+  add_checks(inner, visit.branch, visit.accepting, visit.rejecting, source, target, visit.around)
 }
 
 fn rebuild_shape<Test: Owned + Copy>(
@@ -216,8 +112,8 @@ fn add_checks<Test: Owned>(
 
   claim if is_ready { is_rebuilt(result, branch.shape, source, target, _around) }
 
-  to_accept = not_giving(branch, accepting, true, target)
-  to_reject = not_giving(branch, rejecting, false, target)
+  to_accept = branch.fields_not_giving(accepting, true, target)
+  to_reject = branch.fields_not_giving(rejecting, false, target)
   accepted = with_checks(:any_of, to_accept, inner)
   spec middle = accepted
   checked = with_checks(:all_of, to_reject, accepted)
@@ -264,25 +160,6 @@ fn add_checks<Test: Owned>(
   }
 
   checked
-}
-
-// Returns those of the fields whose absence doesn't give the branch this outcome.
-fn not_giving<Test: Owned>(
-  branch: Branch<Test>,
-  fields: [Text],
-  outcome: Bool,
-  convention: Convention,
-) -> List<Text> {
-  claim every field: Text {
-    result.has(field) == (fields.has(field) and branch.shape.outcome(convention, field) != outcome)
-  }
-
-  claim every field: Text { result.count_of(field) <= fields.count_of(field) }
-
-  // This keeps the levels of a chain from each searching all those below.
-  if fields.is_empty() { return [] }
-  giving = branch.fields_giving(outcome, convention)
-  fields.filter(field => not giving.has(field))
 }
 
 // Makes `a is present and inner`, or `a is missing or inner`. The checks come first, for a target
@@ -400,28 +277,6 @@ spec fn is_tight<Test: Owned>(
     and can_select(rebuilt, false, target, field) == shape.can_give(false, convention, field)
 }
 
-// Every field that decides the branch is settled.
-spec fn is_settled<Test: Owned>(branch: Branch<Test>, source: Convention, settled: [Text]) -> Bool {
-  every field: Text {
-    if branch.shape.outcome(source, field) is not none { settled.has(field) }
-  }
-}
-
-// The branch settles, once each, the fields that give it this outcome and aren't settled around it.
-spec fn settles<Test: Owned>(
-  branch: Branch<Test>,
-  fields: [Text],
-  outcome: Bool,
-  source: Convention,
-  around: [Text],
-) -> Bool {
-  every field: Text {
-    fields.count_of(field) <= 1
-      and fields.has(field)
-        == (branch.shape.outcome(source, field) == outcome and not around.has(field))
-  }
-}
-
 // They're the deciding fields that have this outcome at the source, and not at the target.
 spec fn are_differing<Test: Owned>(
   fields: [Text],
@@ -502,34 +357,4 @@ spec fn are_rebuilt<Test: Owned>(
 ) -> Bool {
   rebuilt.size == parts.size
     and every at, part in parts { is_rebuilt(rebuilt[at], part.shape, source, target, settled) }
-}
-
-spec fn Visit.inside(self) -> [Text] { @around + (@accepting + @rejecting) }
-
-spec fn Visit.is_done(self) -> Bool { @rebuilt.size == parts_of(@branch.shape).size }
-
-spec fn Visit.is_sound(self, source: Convention, target: Convention) -> Bool {
-  parts = parts_of(@branch.shape)
-  settles(@branch, @accepting, true, source, @around)
-    and settles(@branch, @rejecting, false, source, @around)
-    and @rebuilt.size <= parts.size
-    and every at, done in @rebuilt { is_rebuilt(done, parts[at].shape, source, target, @inside()) }
-}
-
-spec fn Visit.leads_to(self, inner: Visit<Test>) -> Bool {
-  parts = parts_of(@branch.shape)
-  @rebuilt.size < parts.size
-    and identical(inner.branch, parts[@rebuilt.size])
-    and inner.around == @inside()
-}
-
-spec fn parts_of<Test: Owned>(shape: Shape<Test>) -> [Branch<Test>] {
-  if shape is :group(_, parts) { parts } else { [] }
-}
-
-spec fn steps_after<Test: Owned>(branch: Branch<Test>, done: Int) -> Int {
-  claim result >= 1
-
-  parts = parts_of(branch.shape)
-  if 0 <= done <= parts.size { 1 + parts[done..].sum(part => steps(part)) } else { 1 }
 }
