@@ -116,15 +116,19 @@ fn holds_without_value(wanted: Bool, convention: Convention) -> Bool {
   not wanted and convention == :gives_false
 }
 
-fn constant<Test: Owned>(value: Bool) -> Branch<Test> { branch_of(:constant(value)) }
+pub fn constant<Test: Owned>(value: Bool) -> Branch<Test> { branch_of(:constant(value)) }
 
 fn presence<Test: Owned>(field: Str, wanted: Bool, always_present: Set<Text>) -> Branch<Test> {
   if always_present.has(field) { return constant(wanted) }
   branch_of(:presence(field, wanted))
 }
 
+pub fn added_check<Test: Owned>(field: Str, wanted: Bool) -> Branch<Test> {
+  branch_of(:presence(field, wanted))
+}
+
 // Constants are folded away, since one that stayed in a group would hide the group's outcomes.
-fn group<Test: Owned>(join: Join, take parts: List<Branch<Test>>) -> Branch<Test> {
+pub fn group<Test: Owned>(join: Join, take parts: List<Branch<Test>>) -> Branch<Test> {
   claim result.shape.holds_as_group(join, old parts)
   claim result.shape.can_give_as_group(join, old parts)
   claim result.shape.has_leaves_of(old parts)

@@ -1,5 +1,5 @@
 // Rewrites a condition between systems that treat missing values differently, so that it selects
-// the same records.
+// the same records. It can also split one, for a target that can't run all of it.
 
 pub module
 
@@ -13,6 +13,7 @@ import ./meaning {
   negated_count, has_no_spare_check, pushes, selects, truth_of,
 }
 import ./rebuilding
+import ./sending
 import ./subsequences { is_subsequence }
 
 pub type Condition<Test: Owned> = conditions.Condition<Test>
@@ -137,6 +138,55 @@ pub fn translate<Test: Owned + Copy>(
     negation: rebuilding.rebuild(when_false, source, target, always_present),
     required_fields: required_fields(when_true, source, always_present),
   }
+}
+
+// How to find the records that match a condition, when the target can't run all of it.
+pub data Plan<Test: Owned> {
+  // Runs at the target, under the target's convention. It selects every match, and perhaps more.
+  sent: Condition<Test>,
+}
+
+pub data Split<Test: Owned> {
+  condition: Plan<Test>,
+  // The plan for the original's negation. Negating a sent condition by hand loses matches.
+  negation: Plan<Test>,
+  // Every matching record has these fields. They're sorted, and include those always present.
+  required_fields: List<Text>,
+}
+
+// Splits a condition into what the target can run and what's left to apply afterward. A comparison
+// is held back if `can_run` is false for it. That may be asked more than once, and has to give the
+// same answer each time. It trusts that no record lacks a field that's in `always_present`.
+pub fn split<Test: Owned + Copy>(
+  condition: Condition<Test>,
+  source: Convention,
+  target: Convention,
+  can_run: fn(Comparison<Test>) -> Bool,
+  always_present: [Text] = [],
+) -> Split<Test> {
+  claim terminates
+
+  declared = Set.of(always_present)
+  when_true = branches.derive(condition, true, source, declared)
+  when_false = branches.derive(condition, false, source, declared)
+  required = required_fields(when_true, source, always_present)
+  Split {
+    condition: plan(when_true, source, target, can_run, always_present),
+    negation: plan(when_false, source, target, can_run, always_present),
+    required_fields: required,
+  }
+}
+
+fn plan<Test: Owned + Copy>(
+  branch: Branch<Test>,
+  source: Convention,
+  target: Convention,
+  can_run: fn(Comparison<Test>) -> Bool,
+  always_present: [Text],
+) -> Plan<Test> {
+  // Rebuilding a branch under its own convention only tidies it.
+  to_send = sending.branch_to_send(branch, source, target, can_run, always_present)
+  Plan { sent: rebuilding.rebuild(to_send, target, target, always_present) }
 }
 
 fn required_fields<Test: Owned>(

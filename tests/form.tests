@@ -1,6 +1,6 @@
 // The form of a translation: what's kept in order, and what's tidied away.
 import unknowns { Condition, Convention, translate }
-import ./model { Sketch }
+import ./model { Sketch, comparisons, is_tidy }
 
 fn results(condition: Condition<Text>) -> List<Condition<Text>> {
   var found = List<Condition<Text>>()
@@ -12,24 +12,6 @@ fn results(condition: Condition<Text>) -> List<Condition<Text>> {
   }
 
   found
-}
-
-fn comparisons(condition: Condition<Text>) -> List<Condition<Text>> {
-  model.leaves(condition).filter(leaf => leaf is :compare(_))
-}
-
-// Whether negations are only on comparisons, and no group has a constant, a group of its own kind
-// or fewer than two parts.
-fn is_tidy(condition: Condition<Text>) -> Bool {
-  match condition {
-    :constant(_) | :compare(_) | :present(_) | :missing(_) => true
-    :compare_with_null => false
-    :negate(inner) => inner is :compare(_)
-    :all_of(parts) =>
-      parts.size >= 2 and parts.all(part => part is not :constant(_) | :all_of(_) and is_tidy(part))
-    :any_of(parts) =>
-      parts.size >= 2 and parts.all(part => part is not :constant(_) | :any_of(_) and is_tidy(part))
-  }
 }
 
 test "a large condition is tidied, and keeps all its comparisons in order" {

@@ -32,6 +32,34 @@ pub fn selects(condition: Condition<Text>, convention: Convention, row: Row) -> 
   score(condition, convention, row) == 2
 }
 
+// Whether the condition would have the wanted value if each held-back comparison went the row's
+// way, each occurrence on its own. One with a missing field has no such freedom.
+pub fn could_be(
+  condition: Condition<Text>,
+  wanted: Bool,
+  convention: Convention,
+  held_back: [Text],
+  row: Row,
+) -> Bool {
+  score(going_toward(condition, wanted, held_back, row), convention, row) == points(wanted)
+}
+
+fn going_toward(
+  condition: Condition<Text>,
+  aim: Bool,
+  held_back: [Text],
+  row: Row,
+) -> Condition<Text> {
+  match condition {
+    :compare(found) if held_back.has(found.test) and found.fields.all(f => row.fields.has(f)) =>
+      :constant(aim)
+    :negate(inner) => :negate(going_toward(inner, not aim, held_back, row))
+    :all_of(parts) => :all_of(parts.map(part => going_toward(part, aim, held_back, row)))
+    :any_of(parts) => :any_of(parts.map(part => going_toward(part, aim, held_back, row)))
+    else => condition
+  }
+}
+
 // Makes a comparison from text such as "a < b". Its fields are the words that start with a letter.
 pub fn comparison(text: Str) -> Condition<Text> {
   fields = text.words().filter(word => word[0].is_letter()).map(word => Text(word))
@@ -44,6 +72,24 @@ pub fn leaves(condition: Condition<Text>) -> List<Condition<Text>> {
     :negate(inner) => leaves(inner)
     :all_of(parts) | :any_of(parts) => parts.flat_map(part => leaves(part))
     else => [condition]
+  }
+}
+
+pub fn comparisons(condition: Condition<Text>) -> List<Condition<Text>> {
+  leaves(condition).filter(leaf => leaf is :compare(_))
+}
+
+// Whether negations are only on comparisons, and no group has a constant, a group of its own kind
+// or fewer than two parts.
+pub fn is_tidy(condition: Condition<Text>) -> Bool {
+  match condition {
+    :constant(_) | :compare(_) | :present(_) | :missing(_) => true
+    :compare_with_null => false
+    :negate(inner) => inner is :compare(_)
+    :all_of(parts) =>
+      parts.size >= 2 and parts.all(part => part is not :constant(_) | :all_of(_) and is_tidy(part))
+    :any_of(parts) =>
+      parts.size >= 2 and parts.all(part => part is not :constant(_) | :any_of(_) and is_tidy(part))
   }
 }
 
@@ -189,4 +235,41 @@ pub fn is_subsequence(few: [Condition<Text>], all: [Condition<Text>]) -> Bool {
   }
 
   found == few.size
+}
+
+// A condition, with the tests that the target can't run.
+pub data Filter { condition: Condition<Text>, held_back: List<Text>, always_present: List<Text> }
+
+// Grows a filter with up to `size` leaves over three fields. Generated Sketches are seldom deep
+// enough for what's held back in one group to matter to another.
+pub fn random_filter(seed: Int, size: Int, has_own_checks: Bool = true) -> Filter {
+  var rng = random.new(seed)
+  condition = grown_filter(edit rng, 1 + rng.below(size), has_own_checks)
+  held_back = Sample.all.filter(_ => rng.below(2) == 0).map(sample => Text(sample.text))
+  Filter { condition, held_back, always_present: field_names.filter(_ => rng.below(8) == 0) }
+}
+
+fn grown_filter(edit rng: random.Rng, count: Int, has_own_checks: Bool) -> Condition<Text> {
+  var condition: Condition<Text> = :compare_with_null
+  if count > 1 {
+    var parts = List<Condition<Text>>(), done = 0
+    while done < count {
+      size = 1 + rng.below(min(count - done, count - 1))
+      parts.push(grown_filter(edit rng, size, has_own_checks))
+      done += size
+    }
+
+    condition = if rng.below(2) == 0 { :all_of(parts) } else { :any_of(parts) }
+  } else {
+    field = field_names[rng.below(field_names.size)]
+    condition = match rng.below(30) {
+      0 => :compare_with_null
+      1 => :constant(rng.below(2) == 0)
+      2..=4 if has_own_checks => :present(field)
+      5..=7 if has_own_checks => :missing(field)
+      else => comparison(Sample.all[rng.below(Sample.all.size)].text)
+    }
+  }
+
+  if rng.below(3) == 0 { :negate(condition) } else { condition }
 }

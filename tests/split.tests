@@ -1,0 +1,95 @@
+// Tries a split's rules on random filters, against the model.
+import unknowns { Condition, Convention, Plan, Split, split, translate }
+import ./model { Filter, Sample, Sketch, comparisons, selects }
+
+// A plan, with the value that the filter should have for the records that it finds.
+pub data Trial { source: Convention, target: Convention, wanted: Bool, plan: Plan<Text> }
+
+fn split_of(filter: Filter, source: Convention, target: Convention) -> Split<Text> {
+  split(
+    filter.condition,
+    source,
+    target,
+    found => not filter.held_back.has(found.test),
+    filter.always_present,
+  )
+}
+
+pub fn trials(filter: Filter) -> List<Trial> {
+  var found = List<Trial>()
+  for source in Convention.all {
+    for target in Convention.all {
+      result = split_of(filter, source, target)
+      found.push(Trial { source, target, wanted: true, plan: result.condition })
+      found.push(Trial { source, target, wanted: false, plan: result.negation })
+    }
+  }
+
+  found
+}
+
+fn expect_right_records(filter: Filter) {
+  rows = model.rows_for(filter.condition, filter.always_present)
+  for trial in trials(filter) {
+    for row in rows {
+      is_sent_back = selects(trial.plan.sent, trial.target, row)
+      expect is_sent_back
+        == model.could_be(filter.condition, trial.wanted, trial.source, filter.held_back, row)
+    }
+  }
+}
+
+test "a split finds the right records" {
+  for seed in 0..300 { expect_right_records(model.random_filter(seed, 10)) }
+}
+
+test "a split finds the right records for odd shapes" (sketch: Sketch, held_back: Set<Sample>) {
+  texts = held_back.map(sample => Text(sample.text))
+  expect_right_records(Filter {
+    condition: sketch.condition(),
+    held_back: texts,
+    always_present: [],
+  })
+}
+
+test "what's sent is tidy, and has only comparisons that the target can run, in order" {
+  for seed in 0..1000 {
+    filter = model.random_filter(seed, 20)
+    runnable = comparisons(filter.condition)
+      .filter(leaf => leaf is :compare(found) and not filter.held_back.has(found.test))
+    for trial in trials(filter) {
+      expect model.is_subsequence(comparisons(trial.plan.sent), runnable)
+      expect model.is_tidy(trial.plan.sent)
+    }
+  }
+}
+
+test "a split never checks a field that's always present" {
+  for seed in 0..300 {
+    for trial in trials(Filter { ..model.random_filter(seed, 10), always_present: ["a"] }) {
+      leaves = model.leaves(trial.plan.sent)
+      expect not leaves.has(:present("a")) and not leaves.has(:missing("a"))
+    }
+  }
+}
+
+test "a target that runs every comparison is sent the translation" {
+  for seed in 0..2000 {
+    filter = Filter { ..model.random_filter(seed, 20), held_back: [] }
+    for trial in trials(filter) {
+      translation = translate(filter.condition, trial.source, trial.target, filter.always_present)
+      expect trial.plan.sent
+        == if trial.wanted { translation.condition } else { translation.negation }
+    }
+  }
+}
+
+test "a split lists the required fields that a translation does" (
+  source: Convention,
+  target: Convention,
+  seed: Int,
+) {
+  filter = model.random_filter(seed, 10)
+  expect split_of(filter, source, target).required_fields
+    == translate(filter.condition, source, target, filter.always_present).required_fields
+}
