@@ -29,7 +29,8 @@ pub type Branch<Test: Owned> {
 pub type Shape<Test: Owned> =
   | constant(Bool)
   | compare(comparison: Comparison<Test>, wanted: Bool)
-  | presence(field: Text, wanted: Bool)
+  // A check is added if the user didn't write it.
+  | presence(field: Text, wanted: Bool, is_added: Bool)
   | group(Join, List<Branch<Test>>)
 
 // A group has its deciding value as soon as one of its parts does.
@@ -120,11 +121,11 @@ pub fn constant<Test: Owned>(value: Bool) -> Branch<Test> { branch_of(:constant(
 
 fn presence<Test: Owned>(field: Str, wanted: Bool, always_present: Set<Text>) -> Branch<Test> {
   if always_present.has(field) { return constant(wanted) }
-  branch_of(:presence(field, wanted))
+  branch_of(:presence(field, wanted, false))
 }
 
 pub fn added_check<Test: Owned>(field: Str, wanted: Bool) -> Branch<Test> {
-  branch_of(:presence(field, wanted))
+  branch_of(:presence(field, wanted, true))
 }
 
 // Constants are folded away, since one that stayed in a group would hide the group's outcomes.
@@ -144,7 +145,27 @@ pub fn group<Test: Owned>(join: Join, take parts: List<Branch<Test>>) -> Branch<
   branch_of(:group(join, parts))
 }
 
-fn Branch.is_constant(self, value: Bool) -> Bool { @shape is :constant(held) and held == value }
+pub fn Branch.is_constant(self, value: Bool) -> Bool { @shape is :constant(held) and held == value }
+
+// Returns the parts that the branch joins this way, including those of the groups of that kind that
+// are nested directly in it. Any other branch is its own only member.
+pub fn Branch.into_members(take self, join: Join) -> List<Branch<Test>> {
+  claim terminates
+
+  var pending: List<Branch<Test>> = [self], backward = List<Branch<Test>>()
+  while pending.pop() is some(next) {
+    decreases pending.sum(part => steps(part))
+
+    if next.shape is not :group(kind, _) or kind != join {
+      backward.push(next)
+    } else if take next.shape is :group(_, parts) {
+      pending.append(parts)
+    }
+  }
+
+  backward.reverse()
+  backward
+}
 
 fn branch_of<Test: Owned>(take shape: Shape<Test>) -> Branch<Test> {
   proved require shape.is_folded()
@@ -242,7 +263,7 @@ fn Branch.add_fields_giving(
     :compare(comparison, wanted) => if holds_without_value(wanted, convention) == outcome {
       found.extend(comparison.fields)
     }
-    :presence(field, wanted) => if wanted != outcome { found.add(field) }
+    :presence(field, wanted, _) => if wanted != outcome { found.add(field) }
     :group(join, parts) if join.deciding == outcome => return parts
     :group(_, _) => found.extend(@shared(convention))
   }
@@ -263,7 +284,7 @@ pub spec fn Shape.outcome(self, convention: Convention, absent: Text) -> Bool? {
   match self {
     :compare(comparison, wanted) if comparison.fields.has(absent) =>
       not wanted and convention == :gives_false
-    :presence(field, wanted) if field == absent => not wanted
+    :presence(field, wanted, _) if field == absent => not wanted
     :group(join, parts) => {
       if any part in parts { part.shape.outcome(convention, absent) == join.deciding } {
         return join.deciding
@@ -326,7 +347,7 @@ pub spec fn Shape.holds(self, convention: Convention, record: Record<Test>) -> B
     } else {
       not wanted and convention == :gives_false
     }
-    :presence(field, wanted) => record.fields.has(field) == wanted
+    :presence(field, wanted, _) => record.fields.has(field) == wanted
     :group(join, parts) => join.holds(parts, convention, record)
   }
 }
@@ -360,7 +381,7 @@ pub spec fn Shape.can_give(self, outcome: Bool, convention: Convention, absent: 
     :constant(value) => value == outcome
     :compare(comparison, wanted) =>
       not comparison.fields.has(absent) or (not wanted and convention == :gives_false) == outcome
-    :presence(field, wanted) => ((field != absent) == wanted) == outcome
+    :presence(field, wanted, _) => ((field != absent) == wanted) == outcome
     :group(join, parts) => join.can_give(parts, outcome, convention, absent)
   }
 }
@@ -503,7 +524,7 @@ spec fn definite(value: Bool) -> Truth {
 pub spec fn Shape.checks(self, field: Text) -> Bool {
   match self {
     :constant(_) | :compare(_, _) => false
-    :presence(checked, _) => checked == field
+    :presence(checked, _, _) => checked == field
     :group(_, parts) => any part in parts { part.shape.checks(field) }
   }
 }
@@ -513,7 +534,7 @@ pub spec fn Shape.check_count(self, field: Text) -> Int {
 
   match self {
     :constant(_) | :compare(_, _) => 0
-    :presence(checked, _) => if checked == field { 1 } else { 0 }
+    :presence(checked, _, _) => if checked == field { 1 } else { 0 }
     :group(_, parts) => parts.sum(part => part.shape.check_count(field))
   }
 }
@@ -522,7 +543,7 @@ pub spec fn Shape.negated_count(self, field: Text) -> Int {
   claim result >= 0
 
   match self {
-    :constant(_) | :presence(_, _) => 0
+    :constant(_) | :presence(_, _, _) => 0
     :compare(comparison, wanted) => if not wanted and comparison.fields.has(field) { 1 } else { 0 }
     :group(_, parts) => parts.sum(part => part.shape.negated_count(field))
   }
@@ -530,7 +551,7 @@ pub spec fn Shape.negated_count(self, field: Text) -> Int {
 
 pub spec fn Shape.comparisons(self) -> [Comparison<Test>] {
   match self {
-    :constant(_) | :presence(_, _) => []
+    :constant(_) | :presence(_, _, _) => []
     :compare(comparison, _) => [comparison]
     :group(_, parts) => parts.flat_map(part => part.shape.comparisons())
   }

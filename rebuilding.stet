@@ -82,7 +82,7 @@ fn rebuild_shape<Test: Owned + Copy>(
     :constant(value) => :constant(value)
     :compare(comparison, true) => :compare(comparison)
     :compare(comparison, false) => :negate(:compare(comparison))
-    :presence(field, wanted) => presence_check(field, wanted)
+    :presence(field, wanted, _) => presence_check(field, wanted)
     :group(join, parts) => {
       group = joined(join, rebuilt)
 

@@ -25,7 +25,9 @@ pub fn branch_to_send<Test: Owned + Copy>(
     if descent.enter_part() { continue }
     parts = descent.take_values()
     inner = without_held_back(descent.current.branch, parts, can_run)
-    if descent.leave(add_checks(inner, descent.current, target)) is some(whole) { return whole }
+    if descent.leave(add_checks(inner, descent.current, target)) is some(whole) {
+      return without_repeats(whole)
+    }
   }
 }
 
@@ -35,7 +37,7 @@ fn without_held_back<Test: Owned + Copy>(
   can_run: fn(Comparison<Test>) -> Bool,
 ) -> Branch<Test> {
   match branch.shape {
-    :group(join, _) => branches.group(join, parts)
+    :group(join, _) => group(join, parts)
     :compare(comparison, _) if not can_run(comparison) => branches.constant(true)
     else => branch
   }
@@ -61,5 +63,35 @@ fn with_checks<Test: Owned>(join: Join, fields: [Text], take inner: Branch<Test>
   if fields.is_empty() { return inner }
   var parts = fields.map(field => branches.added_check<Test>(field, not join.deciding))
   parts.push(inner)
-  branches.group(join, parts)
+  group(join, parts)
+}
+
+// An `or` is complete once it's one of several parts of an `and`. Until then it may yet be merged
+// into another, and looking for repeats at each level of a chain would take quadratic time.
+fn group<Test: Owned>(join: Join, take parts: List<Branch<Test>>) -> Branch<Test> {
+  if join == :any_of or parts.count(part => not part.is_constant(true)) <= 1 {
+    return branches.group(join, parts)
+  }
+
+  var complete = List<Branch<Test>>()
+  for part in take parts { complete.push(without_repeats(part)) }
+  branches.group(join, complete)
+}
+
+// If the branch is an `or`, takes out each added check that it already has. The user's own all
+// stay.
+fn without_repeats<Test: Owned>(take branch: Branch<Test>) -> Branch<Test> {
+  if branch.shape is not :group(:any_of, _) { return branch }
+  members = branch.into_members(:any_of)
+  var seen = Set<(Text, Bool)>(), left = List<Branch<Test>>()
+  for member in members {
+    if member.shape is :presence(field, wanted, false) { seen.add((field, wanted)) }
+  }
+
+  for member in take members {
+    if member.shape is :presence(field, wanted, true) and not seen.add((field, wanted)) { continue }
+    left.push(member)
+  }
+
+  branches.group(:any_of, left)
 }

@@ -144,7 +144,7 @@ proof fn outcomes_are_right<Test: Owned>(shape: Shape<Test>, convention: Convent
   claim shape.has_all_outcomes(convention)
 
   // An importer's proof needs this, to see that `checks_only` fails for every other field.
-  if shape is :presence(field, _) { prove shape.checks(field) }
+  if shape is :presence(field, _, _) { prove shape.checks(field) }
   if shape is :group(join, parts) { group_has_all_outcomes(shape, join, parts, convention) }
 }
 

@@ -1,0 +1,117 @@
+// Where a sent condition has its checks, and where it mustn't.
+import unknowns { Condition, Convention, split, translate }
+import ./model { comparison }
+import ./plans { trials }
+
+// Whether the condition is selected, if the field's absence settles that by itself.
+fn without(field: Str, condition: Condition<Text>, convention: Convention) -> Bool? {
+  match condition {
+    :compare(found) if found.fields.has(field) => false
+    :negate(:compare(found)) if found.fields.has(field) => convention == :gives_false
+    :present(checked) if checked == field => false
+    :missing(checked) if checked == field => true
+    :all_of(parts) | :any_of(parts) => {
+      deciding = condition is :any_of(_)
+      outcomes = parts.map(part => without(field, part, convention))
+      if outcomes.has(deciding) { return deciding }
+      if outcomes.all(outcome => outcome == not deciding) { not deciding } else { none }
+    }
+    else => none
+  }
+}
+
+// Returns the checks inside an `and` whose other parts rule out their field, and all copies of one
+// that an `or` has twice.
+fn spare_checks(
+  condition: Condition<Text>,
+  convention: Convention,
+  ruled_out: [Text] = [],
+) -> List<Condition<Text>> {
+  var found = List<Condition<Text>>()
+  match condition {
+    :present(field) | :missing(field) if ruled_out.has(field) => found.push(condition)
+    :all_of(parts) => for at, part in parts {
+      others: Condition<Text> = :all_of(parts[..at] + parts[at + 1..])
+      fields = model.field_names.filter(field => without(field, others, convention) == false)
+      found.append(spare_checks(part, convention, ruled_out + fields))
+    }
+    :any_of(parts) => for part in parts {
+      is_repeat = part is :present(_) | :missing(_) and copies(part, parts) > 1
+      found.append(if is_repeat { [part] } else { spare_checks(part, convention, ruled_out) })
+    }
+    else => {}
+  }
+
+  found
+}
+
+fn copies(one: Condition<Text>, all: [Condition<Text>]) -> Int { all.count(other => other == one) }
+
+test "no check is added where an `and` rules its field out, or to an `or` that has it" {
+  for seed in 0..3000 {
+    filter = model.random_filter(seed, 16, has_own_checks: seed % 2 == 0)
+    for trial in trials(filter) {
+      tidied = translate(filter.condition, trial.source, trial.source, filter.always_present)
+      own = model.leaves(if trial.wanted { tidied.condition } else { tidied.negation })
+      spare = spare_checks(trial.plan.sent, trial.target)
+      expect spare.all(check => copies(check, spare) <= copies(check, own))
+    }
+  }
+}
+
+// A comparison with ~ is held back.
+fn sent(
+  condition: Condition<Text>,
+  source: Convention = :gives_unknown,
+  target: Convention = :gives_false,
+) -> Text {
+  "{split(condition, source, target, found => not found.test.contains("~")).condition.sent}"
+}
+
+fn negated(text: Str) -> Condition<Text> { :negate(comparison(text)) }
+
+test "a held-back comparison is sent as checks, whatever the target" {
+  for target in Convention.all {
+    for source in Convention.all {
+      expect sent(comparison("a ~ b"), source, target) == "a is present and b is present"
+      expect sent(comparison("1 ~ 2"), source, target) == "true"
+    }
+
+    expect sent(negated("a ~ 1"), :gives_unknown, target) == "a is present"
+    expect sent(negated("a ~ 1"), :gives_false, target) == "true"
+  }
+}
+
+test "parts that each rule a field out share one check" {
+  either: Condition<Text> = :any_of([comparison("a ~ 1"), comparison("a ~ 2")])
+  expect sent(:all_of([either, either])) == "a is present"
+  expect sent(:any_of([comparison("a ~ 1"), negated("a = 2")])) == "a is present"
+  expect sent(:all_of([comparison("a ~ 1"), negated("a = 2")])) == "a is present and not (a = 2)"
+}
+
+test "a database needs no check beside a negated comparison, unless another field excuses it" {
+  expect sent(:all_of([comparison("a ~ 1"), negated("a = 2")]), :gives_false, :gives_unknown)
+    == "not (a = 2)"
+  expect sent(:all_of([comparison("a ~ 1"), negated("a = b")]), :gives_false, :gives_unknown)
+    == "a is present and (b is missing or not (a = b))"
+}
+
+test "a check isn't repeated in an `or` that's merged into another" {
+  inner: Condition<Text> =
+    :all_of([comparison("c ~ 1"), :any_of([comparison("a ~ 2"), negated("b = 1")])])
+  outer: Condition<Text> =
+    :any_of([comparison("a ~ 1"), inner, :all_of([comparison("c ~ 2"), negated("b = 2")])])
+  expect sent(:all_of([comparison("c < 1"), outer]), :gives_false, :gives_unknown)
+    == "c < 1 and (a is present or b is missing or not (b = 1) or not (b = 2))"
+}
+
+test "the user's own checks are all kept, and aren't added to" {
+  expect sent(:any_of([comparison("a ~ 1"), :present("a"), comparison("b < 1"), :present("a")]))
+    == "a is present or b < 1 or a is present"
+  expect sent(:all_of([:present("a"), comparison("a ~ 1"), comparison("a < 2")]))
+    == "a is present and a < 2"
+}
+
+test "an `or` that takes a record without the field needs no check that it's there" {
+  expect sent(:any_of([:missing("a"), comparison("a ~ 1")])) == "true"
+}
