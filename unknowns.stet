@@ -8,6 +8,7 @@ must not panic
 
 import ./branches { Branch }
 import ./conditions
+import ./keeping
 import ./meaning {
   Record, can_match, can_select, check_count, checks, checks_only, has_no_checks, comparisons,
   negated_count, has_no_spare_check, pushes, selects, truth_of,
@@ -144,6 +145,11 @@ pub fn translate<Test: Owned + Copy>(
 pub data Plan<Test: Owned> {
   // Runs at the target, under the target's convention. It selects every match, and perhaps more.
   sent: Condition<Test>,
+  // Picks the matches from the records that come back, under the source's convention. If it's
+  // `true`, the target's answer is final.
+  kept: Condition<Test>,
+  // The fields that `kept` compares or checks, sorted.
+  fields_to_fetch: List<Text>,
 }
 
 pub data Split<Test: Owned> {
@@ -178,15 +184,19 @@ pub fn split<Test: Owned + Copy>(
 }
 
 fn plan<Test: Owned + Copy>(
-  branch: Branch<Test>,
+  take branch: Branch<Test>,
   source: Convention,
   target: Convention,
   can_run: fn(Comparison<Test>) -> Bool,
   always_present: [Text],
 ) -> Plan<Test> {
-  // Rebuilding a branch under its own convention only tidies it.
   to_send = sending.branch_to_send(branch, source, target, can_run, always_present)
-  Plan { sent: rebuilding.rebuild(to_send, target, target, always_present) }
+
+  // Rebuilding a branch under its own convention only tidies it.
+  sent = rebuilding.rebuild(to_send, target, target, always_present)
+  kept = rebuilding.rebuild(keeping.branch_to_keep(branch, can_run), source, source, always_present)
+  fields_to_fetch = keeping.fields_read(kept).keys().sorted()
+  Plan { sent, kept, fields_to_fetch }
 }
 
 fn required_fields<Test: Owned>(

@@ -10,6 +10,10 @@ fn expect_right_records(filter: Filter) {
       is_sent_back = selects(trial.plan.sent, trial.target, row)
       expect is_sent_back
         == model.could_be(filter.condition, trial.wanted, trial.source, filter.held_back, row)
+
+      is_match = model.score(filter.condition, trial.source, row)
+        == if trial.wanted { 2 } else { 0 }
+      expect is_match == (is_sent_back and selects(trial.plan.kept, trial.source, row))
     }
   }
 }
@@ -39,22 +43,56 @@ test "what's sent is tidy, and has only comparisons that the target can run, in 
   }
 }
 
+fn parts_to_keep(tidied: Condition<Text>, held_back: [Text]) -> Condition<Text> {
+  parts: List<Condition<Text>> = if tidied is :all_of(all) { all } else { [tidied] }
+  kept = parts.filter(part => {
+    model.leaves(part).any(leaf => leaf is :compare(found) and held_back.has(found.test))
+  })
+
+  match kept {
+    [] => :constant(true)
+    [only] => only
+    else => :all_of(kept)
+  }
+}
+
+fn fields_of(condition: Condition<Text>) -> List<Text> {
+  model.field_names.filter(field => model.leaves(condition).any(leaf => match leaf {
+    :compare(found) => found.fields.has(field)
+    :present(checked) | :missing(checked) => checked == field
+    else => false
+  }))
+}
+
+test "the parts that have a held-back comparison are kept, and just their fields are fetched" {
+  for seed in 0..1000 {
+    filter = model.random_filter(seed, 12)
+    for trial in trials(filter) {
+      tidied = translate(filter.condition, trial.source, trial.source, filter.always_present)
+      whole = if trial.wanted { tidied.condition } else { tidied.negation }
+      expect trial.plan.kept == parts_to_keep(whole, filter.held_back)
+      expect trial.plan.fields_to_fetch == fields_of(trial.plan.kept)
+    }
+  }
+}
+
 test "a split never checks a field that's always present" {
   for seed in 0..300 {
     for trial in trials(Filter { ..model.random_filter(seed, 10), always_present: ["a"] }) {
-      leaves = model.leaves(trial.plan.sent)
+      leaves = model.leaves(trial.plan.sent) + model.leaves(trial.plan.kept)
       expect not leaves.has(:present("a")) and not leaves.has(:missing("a"))
     }
   }
 }
 
-test "a target that runs every comparison is sent the translation" {
+test "a target that runs every comparison is sent the translation, and nothing is kept" {
   for seed in 0..2000 {
     filter = Filter { ..model.random_filter(seed, 20), held_back: [] }
     for trial in trials(filter) {
       translation = translate(filter.condition, trial.source, trial.target, filter.always_present)
       expect trial.plan.sent
         == if trial.wanted { translation.condition } else { translation.negation }
+      expect trial.plan.kept == :constant(true) and trial.plan.fields_to_fetch.is_empty()
     }
   }
 }
