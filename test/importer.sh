@@ -12,7 +12,7 @@ cat > src/main.stet <<'END'
 must not panic
 must terminate
 
-import logic/unknowns { Condition, compare, translate }
+import logic/unknowns { Condition, compare, split, translate }
 
 data Below { limit: F64 }
 
@@ -25,6 +25,8 @@ fn main() -> u8 {
   filter: Condition<Below> = :negate(compare(["age"], Below { limit: 18.0 }))
   condition = translate(filter, :gives_unknown, :gives_false, ["id"]).condition
   truth = condition.evaluate(:gives_false, _ => true, found => 36.0 < found.test.limit)
+  plan = split(filter, :gives_unknown, :gives_false, found => found.test.limit > 99.0).condition
+  if "{plan.sent}" != "age is present" or "{plan.kept}" != "not (age < 18)" { return 1 }
   if truth == :yes and "{condition}" == "age is present and not (age < 18)" { 0 } else { 1 }
 }
 END

@@ -1,6 +1,6 @@
-// A translation's time and memory have to grow no faster than the condition does.
+// The time and memory of a translation or a split have to grow no faster than the condition does.
 import tasks
-import unknowns { Condition, Convention, compare, translate }
+import unknowns { Condition, Convention, compare, split, translate }
 
 const size = 4000
 
@@ -47,12 +47,32 @@ fn Level.around(self, take below: Condition<Int>, number: Int) -> Condition<Int>
   if is_all_of { :all_of(parts) } else { :any_of(parts) }
 }
 
-test "no way of nesting is costly" (pattern: Pattern, source: Convention, target: Convention) {
+fn chain_of(pattern: Pattern) -> Condition<Int> {
   // The innermost comparison has many fields, which no level should keep a copy of.
   var chain = compare(List.filled_by(size, number => "field {-number}"), 0)
   for number in 1..size {
     chain = pattern[number % pattern.size].around(take chain, number)
   }
 
+  chain
+}
+
+test "no way of nesting is costly" (pattern: Pattern, source: Convention, target: Convention) {
+  chain = chain_of(pattern)
   tasks.isolated(limits: limits, () => { _ = translate(chain, source, target) })
+}
+
+// One comparison in this many is held back.
+type Period = Int where 1 <= it <= 3
+
+test "no way of nesting is costly to split" (
+  pattern: Pattern,
+  source: Convention,
+  target: Convention,
+  period: Period,
+) {
+  chain = chain_of(pattern)
+  tasks.isolated(limits: limits, () => {
+    _ = split(chain, source, target, found => found.test % period != 0)
+  })
 }

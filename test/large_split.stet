@@ -1,0 +1,71 @@
+// Splits conditions that are far wider and deeper than people write. An odd comparison is held
+// back.
+import tasks
+import unknowns { Condition, Convention, Split, compare, split }
+
+// Work that grew with the square of the size would be far over these limits.
+const limits = tasks.Limits { cpu: :total(10s), memory: 2 << 30 }
+const size = 100_000
+
+fn split_cheaply(condition: Condition<Int>, source: Convention, target: Convention) -> Split<Int> {
+  tasks.isolated(
+    limits: limits,
+    () => split(condition, source, target, found => found.test % 2 == 0),
+  )
+}
+
+fn on_own_field(number: Int) -> Condition<Int> { compare(["f{number}"], number) }
+
+// Makes `c1 or (c2 and (c3 or (c4 and …)))`.
+fn alternating() -> Condition<Int> {
+  var chain = on_own_field(size)
+  for number in reverse 1..size {
+    parts: List<Condition<Int>> = [on_own_field(number), take chain]
+    chain = if number % 2 == 1 { :any_of(parts) } else { :all_of(parts) }
+  }
+
+  chain
+}
+
+fn is_alternating_split() -> Bool {
+  condition = alternating()
+  plan = split_cheaply(condition, :gives_unknown, :gives_false).condition
+  var expected = ""
+  for number in 1..size - 1 by 2 { expected.add("f{number} is present or ({number + 1} and (") }
+  expected.add("f{size - 1} is present or {size}{")".repeat(size - 2)}")
+  "{plan.sent}" == expected and "{plan.kept}" == "{condition}" and plan.fields_to_fetch.size == size
+}
+
+// The same chain, but each `and` has a held-back comparison of a field that's ruled out at the top.
+// So the `and`s all go, and what's sent is one `or`, which grew a little at each level.
+fn is_collapsing_split() -> Bool {
+  var chain = on_own_field(0)
+  for number in 1..size {
+    below: Condition<Int> = :all_of([compare(["name"], 1), take chain])
+    chain = :any_of([:negate(on_own_field(2 * number)), compare(["city"], 3), below])
+  }
+
+  condition: Condition<Int> = :all_of([compare(["name"], 2), take chain])
+  plan = split_cheaply(condition, :gives_false, :gives_unknown).condition
+  :all_of([:compare(_), :any_of(parts)]) = plan.sent else return false
+  parts.size == 2 * size and parts.count(part => part is :present(_)) == 1
+}
+
+// Each part of a long `and` is sent or kept on its own, and half of the fields are always present.
+fn is_long_and_split() -> Bool {
+  var chain = on_own_field(0)
+  for number in 1..size { chain = :all_of([take chain, on_own_field(number)]) }
+  declared = List.filled_by(size / 2, number => "f{number}")
+  plan = tasks.isolated(limits: limits, () => {
+    split(chain, :gives_unknown, :gives_false, found => found.test % 2 == 0, declared).condition
+  })
+
+  (:all_of(sent), :all_of(kept)) = (plan.sent, plan.kept) else return false
+  sent.size == size / 2 + size / 4 and kept.size == size / 2
+}
+
+fn main() {
+  if not is_alternating_split() { panic("alternating is wrong") }
+  if not is_collapsing_split() { panic("collapsing is wrong") }
+  if not is_long_and_split() { panic("the long `and` is wrong") }
+}
