@@ -3,7 +3,9 @@
 part proofs/branches
 
 import ./conditions { Comparison, Condition, Convention, Truth }
-import ./meaning { Record, can_be, check_count, comparisons, negated_count, truth_of }
+import ./meaning {
+  Record, at_best, can_be, check_count, comparisons, is_listed, negated_count, truth_of,
+}
 import ./subsequences { is_subsequence }
 import ./walking { Walk, parts_of }
 
@@ -131,6 +133,7 @@ pub fn added_check<Test: Owned>(field: Str, wanted: Bool) -> Branch<Test> {
 // Constants are folded away, since one that stayed in a group would hide the group's outcomes.
 pub fn group<Test: Owned>(join: Join, take parts: List<Branch<Test>>) -> Branch<Test> {
   claim result.shape.holds_as_group(join, old parts)
+  claim result.shape.may_hold_as_group(join, old parts)
   claim result.shape.can_give_as_group(join, old parts)
   claim result.shape.has_leaves_of(old parts)
 
@@ -151,14 +154,18 @@ pub fn Branch.is_constant(self, value: Bool) -> Bool { @shape is :constant(held)
 // are nested directly in it. Any other branch is its own only member.
 pub fn Branch.into_members(take self, join: Join) -> List<Branch<Test>> {
   claim terminates
+  claim (old self).shape.has_members(join, result)
 
   var pending: List<Branch<Test>> = [self], backward = List<Branch<Test>>()
   while pending.pop() is some(next) {
     decreases pending.sum(part => steps(part))
+    invariant (old self).shape.has_members(join, pending + backward.reversed())
 
+    spec before = next
     if next.shape is not :group(kind, _) or kind != join {
       backward.push(next)
     } else if take next.shape is :group(_, parts) {
+      proof members_merge((old self).shape, join, pending, before, parts, backward.reversed())
       pending.append(parts)
     }
   }
@@ -364,6 +371,34 @@ pub spec fn Join.holds<Test: Owned>(
   }
 }
 
+// Whether the branch would hold if each held-back comparison went the record's way.
+pub spec fn Shape.may_hold(
+  self,
+  convention: Convention,
+  held_back: [Comparison<Test>],
+  record: Record<Test>,
+) -> Bool {
+  match self {
+    :compare(comparison, _)
+      if is_listed(comparison, held_back) and record.has_all(comparison.fields) => true
+    :group(join, parts) => join.may_hold(parts, convention, held_back, record)
+    else => @holds(convention, record)
+  }
+}
+
+pub spec fn Join.may_hold<Test: Owned>(
+  self,
+  parts: [Branch<Test>],
+  convention: Convention,
+  held_back: [Comparison<Test>],
+  record: Record<Test>,
+) -> Bool {
+  match self {
+    :all_of => every part in parts { part.shape.may_hold(convention, held_back, record) }
+    :any_of => any part in parts { part.shape.may_hold(convention, held_back, record) }
+  }
+}
+
 // The outcomes are right for every record.
 spec fn Shape.has_right_outcomes(self, convention: Convention) -> Bool {
   every record: Record<Test> {
@@ -438,6 +473,7 @@ pub spec fn Shape.is_derived(
   opaque
 
   @stands_for(condition, wanted, source, always_present)
+    and @stands_at_best_for(condition, wanted, source, always_present)
     and @has_checks_of(condition, always_present)
     and @has_counts_within(condition, wanted)
     and is_subsequence(@comparisons(), comparisons(condition))
@@ -488,7 +524,35 @@ spec fn Shape.stands_for(
   }
 }
 
-spec fn Shape.holds_as_group(self, join: Join, parts: [Branch<Test>]) -> Bool {
+spec fn Shape.stands_at_best_for(
+  self,
+  condition: Condition<Test>,
+  wanted: Bool,
+  source: Convention,
+  always_present: Set<Text>,
+) -> Bool {
+  every held_back: List<Comparison<Test>> {
+    every record: Record<Test> {
+      if record.has_set(always_present) {
+        @may_hold(source, held_back, record)
+          == at_best(condition, wanted, source, held_back, record)
+      }
+    }
+  }
+}
+
+pub spec fn Shape.may_hold_as_group(self, join: Join, parts: [Branch<Test>]) -> Bool {
+  every convention: Convention {
+    every held_back: List<Comparison<Test>> {
+      every record: Record<Test> {
+        @may_hold(convention, held_back, record)
+          == join.may_hold(parts, convention, held_back, record)
+      }
+    }
+  }
+}
+
+pub spec fn Shape.holds_as_group(self, join: Join, parts: [Branch<Test>]) -> Bool {
   every convention: Convention {
     every record: Record<Test> {
       @holds(convention, record) == join.holds(parts, convention, record)
@@ -504,6 +568,18 @@ spec fn Shape.can_give_as_group(self, join: Join, parts: [Branch<Test>]) -> Bool
       }
     }
   }
+}
+
+// It means just what the members do, and has just their checks and comparisons.
+pub spec fn Shape.has_members(self, join: Join, members: [Branch<Test>]) -> Bool {
+  opaque
+
+  @holds_as_group(join, members)
+    and @may_hold_as_group(join, members)
+    and identical(@comparisons(), members.flat_map(member => member.shape.comparisons()))
+    and every field: Text {
+      @checks(field) == any member in members { member.shape.checks(field) }
+    }
 }
 
 // It has no check or comparison that the parts don't, and its comparisons are in their order.
@@ -555,6 +631,10 @@ pub spec fn Shape.comparisons(self) -> [Comparison<Test>] {
     :compare(comparison, _) => [comparison]
     :group(_, parts) => parts.flat_map(part => part.shape.comparisons())
   }
+}
+
+pub spec fn Shape.avoids(self, held_back: [Comparison<Test>]) -> Bool {
+  every comparison in @comparisons() { not is_listed(comparison, held_back) }
 }
 
 // Calling a comparison false where it was unknown can only make more branches hold.

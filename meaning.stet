@@ -61,6 +61,40 @@ pub spec fn selects<Test: Owned>(
   truth_of(condition, convention, record) == :yes
 }
 
+pub spec fn is_listed<Test: Owned>(comparison: Comparison<Test>, list: [Comparison<Test>]) -> Bool {
+  any listed in list { identical(listed, comparison) }
+}
+
+// Whether the function holds back just these comparisons.
+pub spec fn holds_back<Test: Owned>(
+  can_run: fn(Comparison<Test>) -> Bool,
+  held_back: [Comparison<Test>],
+) -> Bool {
+  every comparison: Comparison<Test> { can_run(comparison) != is_listed(comparison, held_back) }
+}
+
+// Whether the condition would have the wanted value if each held-back comparison went the
+// record's way, each occurrence on its own. One with a missing field has no such freedom.
+pub spec fn at_best<Test: Owned>(
+  condition: Condition<Test>,
+  wanted: Bool,
+  convention: Convention,
+  held_back: [Comparison<Test>],
+  record: Record<Test>,
+) -> Bool {
+  match condition {
+    :compare(comparison)
+      if is_listed(comparison, held_back) and record.has_all(comparison.fields) => true
+    :negate(inner) => at_best(inner, not wanted, convention, held_back, record)
+    :all_of(parts) | :any_of(parts) => if (condition is :all_of(_)) == wanted {
+      every part in parts { at_best(part, wanted, convention, held_back, record) }
+    } else {
+      any part in parts { at_best(part, wanted, convention, held_back, record) }
+    }
+    else => truth_of(condition, convention, record) == if wanted { :yes } else { :no }
+  }
+}
+
 // Whether the condition has a presence check of this field, anywhere in it.
 pub spec fn checks<Test: Owned>(condition: Condition<Test>, field: Text) -> Bool {
   match condition {
@@ -68,6 +102,17 @@ pub spec fn checks<Test: Owned>(condition: Condition<Test>, field: Text) -> Bool
     :present(checked) | :missing(checked) => checked == field
     :negate(inner) => checks(inner, field)
     :all_of(parts) | :any_of(parts) => any part in parts { checks(part, field) }
+  }
+}
+
+// Whether the condition compares or checks this field, anywhere in it.
+pub spec fn reads<Test: Owned>(condition: Condition<Test>, field: Text) -> Bool {
+  match condition {
+    :constant(_) | :compare_with_null => false
+    :compare(comparison) => comparison.fields.has(field)
+    :present(checked) | :missing(checked) => checked == field
+    :negate(inner) => reads(inner, field)
+    :all_of(parts) | :any_of(parts) => any part in parts { reads(part, field) }
   }
 }
 

@@ -1,5 +1,5 @@
 // A generic function is proved for the types that it's called with, so this file calls the package.
-import ./unknowns { Condition, Convention, Translation, Truth }
+import ./unknowns { Comparison, Condition, Convention, Split, Translation, Truth }
 import ./meaning { Record, truth_of }
 
 pub fn translate_text(
@@ -9,6 +9,16 @@ pub fn translate_text(
   always_present: [Text],
 ) -> Translation<Text> {
   unknowns.translate(condition, source, target, always_present)
+}
+
+pub fn split_text(
+  condition: Condition<Text>,
+  source: Convention,
+  target: Convention,
+  held_back: [Comparison<Text>],
+  always_present: [Text],
+) -> Split<Text> {
+  unknowns.split(condition, source, target, found => not held_back.has(found), always_present)
 }
 
 // `evaluate` gives just the value that `truth_of` defines.

@@ -10,8 +10,9 @@ import ./branches { Branch }
 import ./conditions
 import ./keeping
 import ./meaning {
-  Record, can_match, can_select, check_count, checks, checks_only, has_no_checks, comparisons,
-  negated_count, has_no_spare_check, pushes, selects, truth_of,
+  Record, at_best, holds_back, is_listed, reads, can_match, can_select, check_count, checks,
+  checks_only, has_no_checks, comparisons, negated_count, has_no_spare_check, pushes, selects,
+  truth_of,
 }
 import ./rebuilding
 import ./sending
@@ -190,6 +191,11 @@ fn plan<Test: Owned + Copy>(
   can_run: fn(Comparison<Test>) -> Bool,
   always_present: [Text],
 ) -> Plan<Test> {
+  claim is_ascending(result.fields_to_fetch)
+  claim every field: Text {
+    result.fields_to_fetch.has(field) == reads(result.kept, field)
+  }
+
   to_send = sending.branch_to_send(branch, source, target, can_run, always_present)
 
   // Rebuilding a branch under its own convention only tidies it.

@@ -27,6 +27,7 @@ proof fn group_is_derived<Test: Owned>(
 ) {
   require join.suits(condition, wanted), parts.size == parts_of(condition).size
   require shape.holds_as_group(join, parts),
+    shape.may_hold_as_group(join, parts),
     shape.can_give_as_group(join, parts),
     shape.has_leaves_of(parts)
   require every at, part in parts {
@@ -41,6 +42,7 @@ proof fn group_is_derived<Test: Owned>(
   claim shape.is_derived(condition, wanted, source, always_present)
 
   group_stands_for(shape, join, parts, condition, wanted, source, always_present)
+  group_stands_at_best_for(shape, join, parts, condition, wanted, source, always_present)
   group_can_give_as(shape, join, parts, condition, wanted, source, always_present)
   group_has_leaves_of(shape, parts, condition, wanted, always_present)
 }
@@ -67,6 +69,30 @@ proof fn group_stands_for<Test: Owned>(
   }
 
   claim shape.stands_for(condition, wanted, source, always_present)
+}
+
+proof fn group_stands_at_best_for<Test: Owned>(
+  shape: Shape<Test>,
+  join: Join,
+  parts: [Branch<Test>],
+  condition: Condition<Test>,
+  wanted: Bool,
+  source: Convention,
+  always_present: Set<Text>,
+) {
+  require join.suits(condition, wanted),
+    parts.size == parts_of(condition).size,
+    shape.may_hold_as_group(join, parts)
+  require every at, part in parts {
+    part.shape.stands_at_best_for(
+      parts_of(condition)[at],
+      wanted_of_parts(condition, wanted),
+      source,
+      always_present,
+    )
+  }
+
+  claim shape.stands_at_best_for(condition, wanted, source, always_present)
 }
 
 proof fn group_can_give_as<Test: Owned>(
@@ -174,5 +200,113 @@ pub proof fn false_selects_more<Test: Owned>(shape: Shape<Test>) {
 
   if shape is :group(_, parts) {
     prove every part in parts { part.shape.is_monotonic() } by { false_selects_more(part.shape) }
+  }
+}
+
+// A member that's a group of the same kind can be replaced by its parts.
+proof fn members_merge<Test: Owned>(
+  shape: Shape<Test>,
+  join: Join,
+  front: [Branch<Test>],
+  member: Branch<Test>,
+  parts: [Branch<Test>],
+  back: [Branch<Test>],
+) {
+  require shape.has_members(join, front + [member] + back)
+  require member.shape is :group(its_join, its_parts)
+    and its_join == join
+    and identical(its_parts, parts)
+
+  claim shape.has_members(join, front + parts + back)
+
+  prove identical(
+    (front + [member] + back).flat_map(part => part.shape.comparisons()),
+    (front + parts + back).flat_map(part => part.shape.comparisons()),
+  )
+  prove every convention: Convention {
+    every record: Record<Test> {
+      join.holds(front + [member] + back, convention, record)
+        == join.holds(front + parts + back, convention, record)
+    }
+  } by {
+    merging_holds(join, front, member, parts, back, convention, [], record)
+  }
+
+  prove every convention: Convention {
+    every held_back: List<Comparison<Test>> {
+      every record: Record<Test> {
+        join.may_hold(front + [member] + back, convention, held_back, record)
+          == join.may_hold(front + parts + back, convention, held_back, record)
+      }
+    }
+  } by {
+    merging_holds(join, front, member, parts, back, convention, held_back, record)
+  }
+}
+
+proof fn merging_holds<Test: Owned>(
+  join: Join,
+  front: [Branch<Test>],
+  member: Branch<Test>,
+  parts: [Branch<Test>],
+  back: [Branch<Test>],
+  convention: Convention,
+  held_back: [Comparison<Test>],
+  record: Record<Test>,
+) {
+  require member.shape is :group(its_join, its_parts)
+    and its_join == join
+    and identical(its_parts, parts)
+
+  claim join.holds(front + [member] + back, convention, record)
+    == join.holds(front + parts + back, convention, record)
+  claim join.may_hold(front + [member] + back, convention, held_back, record)
+    == join.may_hold(front + parts + back, convention, held_back, record)
+}
+
+// Freedom can only help a record, and makes no difference if nothing is held back.
+pub proof fn freedom_helps<Test: Owned>(
+  shape: Shape<Test>,
+  convention: Convention,
+  held_back: [Comparison<Test>],
+  record: Record<Test>,
+) {
+  claim if shape.holds(convention, record) { shape.may_hold(convention, held_back, record) }
+  claim if shape.avoids(held_back) and shape.may_hold(convention, held_back, record) {
+    shape.holds(convention, record)
+  }
+
+  if shape is :group(_, parts) {
+    prove every part in parts {
+      (not part.shape.holds(convention, record)
+          or part.shape.may_hold(convention, held_back, record))
+        and (not part.shape.avoids(held_back)
+          or part.shape.may_hold(convention, held_back, record)
+            == part.shape.holds(convention, record))
+    } by {
+      freedom_helps(part.shape, convention, held_back, record)
+    }
+  }
+}
+
+// A missing field's outcome doesn't depend on how any comparison goes.
+pub proof fn outcome_leaves_no_freedom<Test: Owned>(
+  shape: Shape<Test>,
+  convention: Convention,
+  held_back: [Comparison<Test>],
+  record: Record<Test>,
+  field: Text,
+) {
+  require not record.fields.has(field)
+
+  claim shape.outcome(convention, field) != not shape.may_hold(convention, held_back, record)
+
+  if shape is :group(_, parts) {
+    prove every part in parts {
+      part.shape.outcome(convention, field)
+        != not part.shape.may_hold(convention, held_back, record)
+    } by {
+      outcome_leaves_no_freedom(part.shape, convention, held_back, record, field)
+    }
   }
 }
