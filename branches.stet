@@ -583,7 +583,7 @@ pub spec fn Shape.has_members(self, join: Join, members: [Branch<Test>]) -> Bool
 }
 
 // It has no check or comparison that the parts don't, and its comparisons are in their order.
-spec fn Shape.has_leaves_of(self, parts: [Branch<Test>]) -> Bool {
+pub spec fn Shape.has_leaves_of(self, parts: [Branch<Test>]) -> Bool {
   (self is :constant(_)
       or identical(@comparisons(), parts.flat_map(part => part.shape.comparisons())))
     and every field: Text {

@@ -1,6 +1,6 @@
 // A generic function is proved for the types that it's called with, so this file calls the package.
 import ./unknowns { Comparison, Condition, Convention, Split, Translation, Truth }
-import ./meaning { Record, truth_of }
+import ./meaning { Record, comparisons, selects, truth_of }
 
 pub fn translate_text(
   condition: Condition<Text>,
@@ -11,6 +11,7 @@ pub fn translate_text(
   unknowns.translate(condition, source, target, always_present)
 }
 
+// On any one condition, a `can_run` that always gives the same answers acts as some such list.
 pub fn split_text(
   condition: Condition<Text>,
   source: Convention,
@@ -18,6 +19,21 @@ pub fn split_text(
   held_back: [Comparison<Text>],
   always_present: [Text],
 ) -> Split<Text> {
+  // Each record gets through the plan for its own value, and an unknown gets through neither.
+  claim every record: Record<Text> {
+    if record.has_all(always_present) {
+      (selects(result.condition.sent, target, record)
+            and selects(result.condition.kept, source, record))
+          == (truth_of(condition, source, record) == :yes)
+        and (selects(result.negation.sent, target, record)
+            and selects(result.negation.kept, source, record))
+          == (truth_of(condition, source, record) == :no)
+    }
+  }
+
+  claim every comparison in comparisons(result.condition.sent) { not held_back.has(comparison) }
+  claim every comparison in comparisons(result.negation.sent) { not held_back.has(comparison) }
+
   unknowns.split(condition, source, target, found => not held_back.has(found), always_present)
 }
 

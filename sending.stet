@@ -1,8 +1,12 @@
 // Works out what to send to a target that can't run every comparison.
 
-import ./branches { Branch, Join }
+part proofs/sending
+
+import ./branches { Branch, Join, Shape }
 import ./conditions { Comparison, Convention }
-import ./settling { Descent, Visit }
+import ./meaning { Record, holds_back, is_listed }
+import ./settling { Descent, Visit, is_settled, parts_of }
+import ./subsequences { is_subsequence }
 
 // Returns a branch without the held-back comparisons. It holds at the target just when the root
 // would hold at the source if each of them went the record's way.
@@ -17,30 +21,90 @@ pub fn branch_to_send<Test: Owned + Copy>(
   always_present: [Text],
 ) -> Branch<Test> {
   claim terminates
+  claim is_sent(result.shape, root.shape, source, target, can_run, always_present)
 
   var descent = Descent<Test, Branch<Test>>.new(root, source, always_present)
   loop {
     decreases descent.steps_left()
+    invariant descent.is_sound(
+      root,
+      source,
+      always_present,
+      (branch, around, sent) => is_sent(sent.shape, branch.shape, source, target, can_run, around),
+    )
 
     if descent.enter_part() { continue }
     parts = descent.take_values()
-    inner = without_held_back(descent.current.branch, parts, can_run)
-    if descent.leave(add_checks(inner, descent.current, target)) is some(whole) {
-      return without_repeats(whole)
+    sent = finish(descent.current, parts, source, target, can_run)
+    prove is_sent(
+      sent.shape, descent.current.branch.shape, source, target, can_run, descent.current.around,
+    )
+    if descent.leave(sent) is some(whole) {
+      spec repeating = whole
+      complete = without_repeats(whole)
+      proof trimmed_is_sent(
+        complete.shape, repeating.shape, root.shape, source, target, can_run, always_present,
+      )
+      return complete
     }
   }
+}
+
+fn finish<Test: Owned + Copy>(
+  visit: Visit<Test, Branch<Test>>,
+  take parts: List<Branch<Test>>,
+  source: Convention,
+  target: Convention,
+  can_run: fn(Comparison<Test>) -> Bool,
+) -> Branch<Test> {
+  claim if visit.settles_fields(source)
+      and are_sent(
+        old parts,
+        parts_of(visit.branch.shape),
+        source,
+        target,
+        can_run,
+        visit.inside(),
+      ) {
+    is_sent(result.shape, visit.branch.shape, source, target, can_run, visit.around)
+  }
+
+  inside: ProofOnly<List<Text>> = proof_only(visit.inside())
+  inner = without_held_back(visit.branch, parts, can_run, source, target, inside)
+  add_checks(inner, visit, target, source)
 }
 
 fn without_held_back<Test: Owned + Copy>(
   branch: Branch<Test>,
   take parts: List<Branch<Test>>,
   can_run: fn(Comparison<Test>) -> Bool,
+  _source: Convention,
+  _target: Convention,
+  _settled: ProofOnly<List<Text>>,
 ) -> Branch<Test> {
-  match branch.shape {
-    :group(join, _) => group(join, parts)
-    :compare(comparison, _) if not can_run(comparison) => branches.constant(true)
-    else => branch
+  spec is_ready = is_settled(branch, _source, _settled)
+    and are_sent(old parts, parts_of(branch.shape), _source, _target, can_run, _settled)
+
+  claim if is_ready {
+    is_sent(result.shape, branch.shape, _source, _target, can_run, _settled)
   }
+
+  if branch.shape is :group(join, _) {
+    whole = group(join, parts)
+    proof if is_ready {
+      group_is_sent(whole.shape, old parts, branch.shape, join, _source, _target, can_run, _settled)
+    }
+
+    return whole
+  }
+
+  is_held_back = branch.shape is :compare(comparison, _) and not can_run(comparison)
+  leaf = if is_held_back { branches.constant<Test>(true) } else { copy branch }
+  proof if is_ready {
+    leaf_is_sent(leaf.shape, branch.shape, _source, _target, can_run, _settled)
+  }
+
+  leaf
 }
 
 // Makes the fields that the visit settles decide `inner` at the target, as they do at the source.
@@ -48,50 +112,271 @@ fn add_checks<Test: Owned>(
   take inner: Branch<Test>,
   visit: Visit<Test, Branch<Test>>,
   target: Convention,
+  _source: Convention,
 ) -> Branch<Test> {
+  spec shape = visit.branch.shape
+  spec is_ready = visit.settles_fields(_source)
+
+  claim every held_back: List<Comparison<Test>> {
+    if is_ready
+        and is_sendable((old inner).shape, shape, _source, target, held_back, visit.inside()) {
+      is_sendable(result.shape, shape, _source, target, held_back, visit.around)
+    }
+  }
+
   // A field that made the original hold at the target still does, so that can be asked in place of
   // `inner`. Asking `inner` would take quadratic time where an `or` grows as each `and` in it goes.
   to_accept = visit.branch.fields_not_giving(visit.accepting, true, target)
 
   // A field may have made the original fail only through a comparison that's now gone.
   to_reject = inner.fields_not_giving(visit.rejecting, false, target)
-  with_checks(:all_of, to_reject, with_checks(:any_of, to_accept, inner))
+  accepted = with_checks(:any_of, to_accept, inner)
+  spec middle = accepted
+  checked = with_checks(:all_of, to_reject, accepted)
+  prove every held_back: List<Comparison<Test>> {
+    if is_ready
+        and is_sendable((old inner).shape, shape, _source, target, held_back, visit.inside()) {
+      is_sendable(checked.shape, shape, _source, target, held_back, visit.around)
+    }
+  } by {
+    prove are_enough(to_accept, visit.accepting, true, shape, shape, _source, target)
+    prove are_enough(to_reject, visit.rejecting, false, shape, (old inner).shape, _source, target)
+    prove every record: Record<Test> {
+      is_faithful(checked.shape, shape, _source, target, held_back, visit.around, record)
+    } by {
+      prove is_faithful(
+        (old inner).shape,
+        shape,
+        _source,
+        target,
+        held_back,
+        visit.inside(),
+        record,
+      )
+      checks_decide(
+        checked.shape,
+        old inner,
+        visit.branch,
+        visit.accepting,
+        visit.rejecting,
+        to_accept,
+        to_reject,
+        _source,
+        target,
+        held_back,
+        record,
+      )
+    }
+
+    prove every field: Text {
+      not visit.around.has(field) or not checked.shape.checks(field) or shape.checks(field)
+    }
+
+    fewer_can_be_sent(middle.shape, (old inner).shape, shape, held_back)
+    fewer_can_be_sent(checked.shape, middle.shape, shape, held_back)
+  }
+
+  checked
 }
 
 // Makes `a is present and inner`, or `a is missing or inner`.
 fn with_checks<Test: Owned>(join: Join, fields: [Text], take inner: Branch<Test>) -> Branch<Test> {
+  claim is_checked(result.shape, join, fields, (old inner).shape)
+
   if fields.is_empty() { return inner }
   var parts = fields.map(field => branches.added_check<Test>(field, not join.deciding))
+  spec added = parts
   parts.push(inner)
-  group(join, parts)
+  checked = group(join, parts)
+  proof group_is_checked(checked.shape, join, fields, added, old inner)
+  checked
 }
 
 // An `or` is complete once it's one of several parts of an `and`. Until then it may yet be merged
 // into another, and looking for repeats at each level of a chain would take quadratic time.
 fn group<Test: Owned>(join: Join, take parts: List<Branch<Test>>) -> Branch<Test> {
+  claim is_trimmed_group(result.shape, join, old parts)
+
   if join == :any_of or parts.count(part => not part.is_constant(true)) <= 1 {
     return branches.group(join, parts)
   }
 
   var complete = List<Branch<Test>>()
-  for part in take parts { complete.push(without_repeats(part)) }
-  branches.group(join, complete)
+  for at, part in take parts {
+    invariant complete.size == at
+    invariant every done in 0..at { is_trimmed(complete[done].shape, (old parts)[done].shape) }
+
+    complete.push(without_repeats(part))
+  }
+
+  spec trimmed = complete
+  whole = branches.group(join, complete)
+  proof group_of_trimmed(whole.shape, join, trimmed, old parts)
+  whole
 }
 
 // If the branch is an `or`, takes out each added check that it already has. The user's own all
 // stay.
 fn without_repeats<Test: Owned>(take branch: Branch<Test>) -> Branch<Test> {
+  claim is_trimmed(result.shape, (old branch).shape)
+
   if branch.shape is not :group(:any_of, _) { return branch }
   members = branch.into_members(:any_of)
   var seen = Set<(Text, Bool)>(), left = List<Branch<Test>>()
   for member in members {
+    invariant every check in seen { has_check(members, false, check.0, check.1) }
+
     if member.shape is :presence(field, wanted, false) { seen.add((field, wanted)) }
   }
 
-  for member in take members {
+  spec all = members
+  for at, member in take members {
+    invariant every check in seen {
+      has_check(all, false, check.0, check.1) or has_check(left, true, check.0, check.1)
+    }
+
+    invariant every kept in left {
+      any earlier in all[..at] { identical(earlier, kept) }
+    }
+
+    invariant every earlier in all[..at] { is_covered(earlier, left, all) }
+    invariant identical(
+      left.flat_map(part => part.shape.comparisons()),
+      all[..at].flat_map(part => part.shape.comparisons()),
+    )
+
     if member.shape is :presence(field, wanted, true) and not seen.add((field, wanted)) { continue }
     left.push(member)
   }
 
-  branches.group(:any_of, left)
+  spec remaining = left
+  whole = branches.group(:any_of, left)
+  proof repeats_are_spare(whole.shape, remaining, (old branch).shape, all)
+  whole
+}
+
+pub spec fn is_sent<Test: Owned>(
+  sent: Shape<Test>,
+  shape: Shape<Test>,
+  source: Convention,
+  target: Convention,
+  can_run: fn(Comparison<Test>) -> Bool,
+  settled: [Text],
+) -> Bool {
+  opaque
+
+  every held_back: List<Comparison<Test>> {
+    if holds_back(can_run, held_back) {
+      is_sendable(sent, shape, source, target, held_back, settled)
+    }
+  }
+}
+
+// All that's claimed of the branch that's sent in place of this shape.
+pub spec fn is_sendable<Test: Owned>(
+  sent: Shape<Test>,
+  shape: Shape<Test>,
+  source: Convention,
+  target: Convention,
+  held_back: [Comparison<Test>],
+  settled: [Text],
+) -> Bool {
+  opaque
+
+  (every record: Record<Test> {
+    is_faithful(sent, shape, source, target, held_back, settled, record)
+  })
+    and (every field: Text {
+      not settled.has(field) or not sent.checks(field) or shape.checks(field)
+    })
+    and sent.avoids(held_back)
+    and is_subsequence(sent.comparisons(), shape.comparisons())
+}
+
+// It gives the source's best answer if no settled field is missing.
+spec fn is_faithful<Test: Owned>(
+  sent: Shape<Test>,
+  shape: Shape<Test>,
+  source: Convention,
+  target: Convention,
+  held_back: [Comparison<Test>],
+  settled: [Text],
+  record: Record<Test>,
+) -> Bool {
+  (not record.has_all(settled)
+      or sent.holds(target, record) == shape.may_hold(source, held_back, record))
+    and still_accepts(sent, shape, source, target, record)
+}
+
+// It holds if a missing field makes the shape hold under the stricter of the two conventions.
+spec fn still_accepts<Test: Owned>(
+  sent: Shape<Test>,
+  shape: Shape<Test>,
+  source: Convention,
+  target: Convention,
+  record: Record<Test>,
+) -> Bool {
+  stricter = if source == :gives_unknown { source } else { target }
+  every field: Text {
+    record.fields.has(field) or shape.outcome(stricter, field) != true or sent.holds(target, record)
+  }
+}
+
+spec fn are_sent<Test: Owned>(
+  sent: [Branch<Test>],
+  parts: [Branch<Test>],
+  source: Convention,
+  target: Convention,
+  can_run: fn(Comparison<Test>) -> Bool,
+  settled: [Text],
+) -> Bool {
+  sent.size == parts.size and every at, part in parts {
+    is_sent(sent[at].shape, part.shape, source, target, can_run, settled)
+  }
+}
+
+// It holds just when the other does, and has no check or comparison that the other doesn't.
+spec fn is_trimmed<Test: Owned>(shape: Shape<Test>, other: Shape<Test>) -> Bool {
+  opaque
+
+  (every convention: Convention {
+    every record: Record<Test> {
+      shape.holds(convention, record) == other.holds(convention, record)
+    }
+  })
+    and (every field: Text { not shape.checks(field) or other.checks(field) })
+    and is_subsequence(shape.comparisons(), other.comparisons())
+}
+
+// The same, for a group of these parts.
+spec fn is_trimmed_group<Test: Owned>(
+  shape: Shape<Test>,
+  join: Join,
+  parts: [Branch<Test>],
+) -> Bool {
+  opaque
+
+  shape.holds_as_group(join, parts)
+    and (every field: Text {
+      not shape.checks(field) or any part in parts { part.shape.checks(field) }
+    })
+    and is_subsequence(shape.comparisons(), parts.flat_map(part => part.shape.comparisons()))
+}
+
+spec fn is_checked<Test: Owned>(
+  whole: Shape<Test>,
+  join: Join,
+  fields: [Text],
+  inner: Shape<Test>,
+) -> Bool {
+  (every convention: Convention {
+    every record: Record<Test> {
+      whole.holds(convention, record)
+        == if record.has_all(fields) { inner.holds(convention, record) } else { join.deciding }
+    }
+  })
+    and (every field: Text {
+      not whole.checks(field) or fields.has(field) or inner.checks(field)
+    })
+    and is_subsequence(whole.comparisons(), inner.comparisons())
 }

@@ -11,6 +11,51 @@ pub spec fn is_subsequence<T: Exact>(few: [T], all: [T]) -> Bool {
       and is_subsequence(few[..few.size - 1], all[..all.size - 1]))
 }
 
+pub proof fn is_reflexive<T: Exact>(all: [T]) {
+  about is_subsequence(all, all)
+
+  decreases all.size
+
+  claim is_subsequence(all, all)
+
+  if all.size > 0 { is_reflexive(all[..all.size - 1]) }
+}
+
+pub proof fn is_transitive<T: Exact>(few: [T], some_more: [T], all: [T]) {
+  decreases all.size
+
+  claim if is_subsequence(few, some_more) and is_subsequence(some_more, all) {
+    is_subsequence(few, all)
+  }
+
+  if few.size > 0 and is_subsequence(few, some_more) and is_subsequence(some_more, all) {
+    if is_subsequence(some_more, all[..all.size - 1]) {
+      is_transitive(few, some_more, all[..all.size - 1])
+    } else if is_subsequence(few, some_more[..some_more.size - 1]) {
+      is_transitive(few, some_more[..some_more.size - 1], all[..all.size - 1])
+    } else {
+      is_transitive(few[..few.size - 1], some_more[..some_more.size - 1], all[..all.size - 1])
+    }
+  }
+}
+
+pub proof fn has_no_new_item<T: Exact>(few: [T], all: [T]) {
+  require is_subsequence(few, all)
+  decreases all.size
+
+  claim every item in few {
+    any other in all { identical(other, item) }
+  }
+
+  if few.size > 0 {
+    if is_subsequence(few, all[..all.size - 1]) {
+      has_no_new_item(few, all[..all.size - 1])
+    } else {
+      has_no_new_item(few[..few.size - 1], all[..all.size - 1])
+    }
+  }
+}
+
 proof fn joins<T: Exact>(few: [T], all: [T], more: [T], all_more: [T]) {
   require is_subsequence(few, all), is_subsequence(more, all_more)
   decreases all_more.size

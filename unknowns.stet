@@ -10,13 +10,13 @@ import ./branches { Branch }
 import ./conditions
 import ./keeping
 import ./meaning {
-  Record, at_best, holds_back, is_listed, reads, can_match, can_select, check_count, checks,
-  checks_only, has_no_checks, comparisons, negated_count, has_no_spare_check, pushes, selects,
+  Record, at_best, can_match, can_select, check_count, checks, checks_only, comparisons,
+  has_no_checks, has_no_spare_check, holds_back, is_listed, negated_count, pushes, reads, selects,
   truth_of,
 }
 import ./rebuilding
 import ./sending
-import ./subsequences { is_subsequence }
+import ./subsequences { is_subsequence, is_transitive }
 
 pub type Condition<Test: Owned> = conditions.Condition<Test>
 pub type Comparison<Test: Owned> = conditions.Comparison<Test>
@@ -173,15 +173,59 @@ pub fn split<Test: Owned + Copy>(
 ) -> Split<Test> {
   claim terminates
 
+  // A record matches just when both steps select it, whichever fields are missing. The claims name
+  // what's held back by a list, and proved.stet shows that one can be given.
+  claim every held_back: List<Comparison<Test>> {
+    every record: Record<Test> {
+      if holds_back(can_run, held_back) and record.has_all(always_present) {
+        finds(result.condition, source, target, record) == selects(condition, source, record)
+          and finds(result.negation, source, target, record)
+            == selects(:negate(condition), source, record)
+      }
+    }
+  }
+
+  // The target sends back just the records that could match.
+  claim every held_back: List<Comparison<Test>> {
+    every record: Record<Test> {
+      if holds_back(can_run, held_back) and record.has_all(always_present) {
+        selects(result.condition.sent, target, record)
+            == at_best(condition, true, source, held_back, record)
+          and selects(result.negation.sent, target, record)
+            == at_best(condition, false, source, held_back, record)
+      }
+    }
+  }
+
+  claim every held_back: List<Comparison<Test>> {
+    if holds_back(can_run, held_back) {
+      is_well_formed(result.condition, condition, held_back, always_present)
+        and is_well_formed(result.negation, condition, held_back, always_present)
+    }
+  }
+
+  // Skipping the records that lack a required field loses no match.
+  claim every record: Record<Test> {
+    if record.has_all(always_present) and selects(condition, source, record) {
+      record.has_all(result.required_fields)
+    }
+  }
+
   declared = Set.of(always_present)
   when_true = branches.derive(condition, true, source, declared)
   when_false = branches.derive(condition, false, source, declared)
   required = required_fields(when_true, source, always_present)
-  Split {
+  spec if_true = when_true.shape.comparisons()
+  spec if_false = when_false.shape.comparisons()
+  whole = Split {
     condition: plan(when_true, source, target, can_run, always_present),
     negation: plan(when_false, source, target, can_run, always_present),
     required_fields: required,
   }
+
+  proof is_transitive(comparisons(whole.condition.sent), if_true, comparisons(condition))
+  proof is_transitive(comparisons(whole.negation.sent), if_false, comparisons(condition))
+  whole
 }
 
 fn plan<Test: Owned + Copy>(
@@ -191,6 +235,27 @@ fn plan<Test: Owned + Copy>(
   can_run: fn(Comparison<Test>) -> Bool,
   always_present: [Text],
 ) -> Plan<Test> {
+  claim every held_back: List<Comparison<Test>> {
+    every record: Record<Test> {
+      if holds_back(can_run, held_back) and record.has_all(always_present) {
+        selects(result.sent, target, record)
+            == (old branch).shape.may_hold(source, held_back, record)
+          and finds(result, source, target, record) == (old branch).shape.holds(source, record)
+      }
+    }
+  }
+
+  claim every held_back: List<Comparison<Test>> {
+    if holds_back(can_run, held_back) {
+      is_subsequence(comparisons(result.sent), (old branch).shape.comparisons())
+        and (every comparison in comparisons(result.sent) { not is_listed(comparison, held_back) })
+        and every field in always_present {
+          (old branch).shape.checks(field)
+            or not (checks(result.sent, field) or checks(result.kept, field))
+        }
+    }
+  }
+
   claim is_ascending(result.fields_to_fetch)
   claim every field: Text {
     result.fields_to_fetch.has(field) == reads(result.kept, field)
@@ -224,6 +289,34 @@ fn required_fields<Test: Owned>(
   var required = branch.fields_giving(false, source)
   required.extend(always_present)
   required.keys().sorted()
+}
+
+// Whether the target selects the record by what's sent, and the source by what's kept.
+spec fn finds<Test: Owned>(
+  plan: Plan<Test>,
+  source: Convention,
+  target: Convention,
+  record: Record<Test>,
+) -> Bool {
+  selects(plan.sent, target, record) and selects(plan.kept, source, record)
+}
+
+// What's sent has only comparisons of the original that the target can run, in order. No field
+// that's always present is checked. Just the fields that the kept condition reads are fetched, in
+// order.
+spec fn is_well_formed<Test: Owned>(
+  plan: Plan<Test>,
+  original: Condition<Test>,
+  held_back: [Comparison<Test>],
+  always_present: [Text],
+) -> Bool {
+  (every comparison in comparisons(plan.sent) { not is_listed(comparison, held_back) })
+    and is_subsequence(comparisons(plan.sent), comparisons(original))
+    and (every field in always_present {
+      not checks(plan.sent, field) and not checks(plan.kept, field)
+    })
+    and (every field: Text { plan.fields_to_fetch.has(field) == reads(plan.kept, field) })
+    and is_ascending(plan.fields_to_fetch)
 }
 
 spec fn is_ascending(fields: [Text]) -> Bool {

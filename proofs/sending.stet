@@ -1,0 +1,340 @@
+// Shows that a group, or a branch with its added checks, can be sent if its parts can.
+
+part of sending
+
+proof fn leaf_is_sent<Test: Owned>(
+  sent: Shape<Test>,
+  shape: Shape<Test>,
+  source: Convention,
+  target: Convention,
+  can_run: fn(Comparison<Test>) -> Bool,
+  settled: [Text],
+) {
+  require shape is not :group(_, _)
+  require every field: Text { shape.outcome(source, field) is none or settled.has(field) }
+  require if shape is :compare(comparison, _) and not can_run(comparison) {
+    sent is :constant(true)
+  } else {
+    identical(sent, shape)
+  }
+
+  claim is_sent(sent, shape, source, target, can_run, settled)
+
+  if shape is :compare(comparison, _) {
+    prove every field in comparison.fields {
+      shape.outcome(source, field) is not none and settled.has(field)
+    }
+  }
+}
+
+proof fn group_is_sent<Test: Owned>(
+  group: Shape<Test>,
+  sent: [Branch<Test>],
+  shape: Shape<Test>,
+  join: Join,
+  source: Convention,
+  target: Convention,
+  can_run: fn(Comparison<Test>) -> Bool,
+  settled: [Text],
+) {
+  require shape is :group(its_join, _) and its_join == join
+  require is_trimmed_group(group, join, sent),
+    are_sent(sent, parts_of(shape), source, target, can_run, settled)
+
+  claim is_sent(group, shape, source, target, can_run, settled)
+
+  prove every held_back: List<Comparison<Test>> {
+    if holds_back(can_run, held_back) {
+      is_sendable(group, shape, source, target, held_back, settled)
+    }
+  } by {
+    group_is_sendable(group, sent, shape, join, parts_of(shape), source, target, held_back, settled)
+  }
+}
+
+proof fn group_is_sendable<Test: Owned>(
+  group: Shape<Test>,
+  sent: [Branch<Test>],
+  shape: Shape<Test>,
+  join: Join,
+  parts: [Branch<Test>],
+  source: Convention,
+  target: Convention,
+  held_back: [Comparison<Test>],
+  settled: [Text],
+) {
+  require shape is :group(its_join, its_parts) and its_join == join and identical(its_parts, parts)
+  require is_trimmed_group(group, join, sent), sent.size == parts.size
+  require every at, part in parts {
+    is_sendable(sent[at].shape, part.shape, source, target, held_back, settled)
+  }
+
+  claim is_sendable(group, shape, source, target, held_back, settled)
+
+  prove every record: Record<Test> {
+    is_faithful(group, shape, source, target, held_back, settled, record)
+  } by {
+    group_is_faithful(group, sent, shape, join, parts, source, target, held_back, settled, record)
+  }
+
+  all = sent.flat_map(part => part.shape.comparisons())
+  subsequences.flat_maps(
+    sent,
+    part => part.shape.comparisons(),
+    parts,
+    part => part.shape.comparisons(),
+  )
+  subsequences.is_transitive(group.comparisons(), all, shape.comparisons())
+  subsequences.has_no_new_item(group.comparisons(), all)
+  prove every part in sent { part.shape.avoids(held_back) }
+  prove group.avoids(held_back)
+}
+
+proof fn group_is_faithful<Test: Owned>(
+  group: Shape<Test>,
+  sent: [Branch<Test>],
+  shape: Shape<Test>,
+  join: Join,
+  parts: [Branch<Test>],
+  source: Convention,
+  target: Convention,
+  held_back: [Comparison<Test>],
+  settled: [Text],
+  record: Record<Test>,
+) {
+  require shape is :group(its_join, its_parts) and its_join == join and identical(its_parts, parts)
+  require sent.size == parts.size, group.holds(target, record) == join.holds(sent, target, record)
+  require every at, part in parts {
+    is_faithful(sent[at].shape, part.shape, source, target, held_back, settled, record)
+  }
+
+  claim is_faithful(group, shape, source, target, held_back, settled, record)
+}
+
+// Each of the fields gives the shape this outcome, and is checked unless it gives `asked` the same.
+spec fn are_enough<Test: Owned>(
+  checked: [Text],
+  fields: [Text],
+  outcome: Bool,
+  shape: Shape<Test>,
+  asked: Shape<Test>,
+  source: Convention,
+  target: Convention,
+) -> Bool {
+  every field: Text {
+    (not fields.has(field) or shape.outcome(source, field) == outcome)
+      and checked.has(field) == (fields.has(field) and asked.outcome(target, field) != outcome)
+  }
+}
+
+proof fn fewer_can_be_sent<Test: Owned>(
+  fewer: Shape<Test>,
+  sent: Shape<Test>,
+  shape: Shape<Test>,
+  held_back: [Comparison<Test>],
+) {
+  require is_subsequence(fewer.comparisons(), sent.comparisons())
+  require sent.avoids(held_back), is_subsequence(sent.comparisons(), shape.comparisons())
+
+  claim fewer.avoids(held_back) and is_subsequence(fewer.comparisons(), shape.comparisons())
+
+  subsequences.is_transitive(fewer.comparisons(), sent.comparisons(), shape.comparisons())
+  subsequences.has_no_new_item(fewer.comparisons(), sent.comparisons())
+}
+
+// If a deciding field is missing, either its check or `inner` gives the source's answer.
+proof fn checks_decide<Test: Owned>(
+  checked: Shape<Test>,
+  inner: Branch<Test>,
+  branch: Branch<Test>,
+  accepting: [Text],
+  rejecting: [Text],
+  to_accept: [Text],
+  to_reject: [Text],
+  source: Convention,
+  target: Convention,
+  held_back: [Comparison<Test>],
+  record: Record<Test>,
+) {
+  require checked.holds(target, record)
+    == (record.has_all(to_reject)
+      and (not record.has_all(to_accept) or inner.shape.holds(target, record)))
+  require are_enough(to_accept, accepting, true, branch.shape, branch.shape, source, target)
+  require are_enough(to_reject, rejecting, false, branch.shape, inner.shape, source, target)
+  require still_accepts(inner.shape, branch.shape, source, target, record)
+
+  claim still_accepts(checked, branch.shape, source, target, record)
+  claim checked.holds(target, record)
+    == if record.has_all(accepting) and record.has_all(rejecting) {
+      inner.shape.holds(target, record)
+    } else {
+      branch.shape.may_hold(source, held_back, record)
+    }
+
+  branches.false_selects_more(branch.shape)
+  prove every field: Text {
+    if not record.fields.has(field) {
+      branch.shape.outcome(source, field) != not branch.shape.may_hold(source, held_back, record)
+    }
+  } by {
+    branches.outcome_leaves_no_freedom(branch.shape, source, held_back, record, field)
+  }
+
+  prove if not record.has_all(rejecting) {
+    not branch.shape.may_hold(source, held_back, record)
+      and not branch.shape.holds(source, record)
+      and not branch.shape.holds(:gives_unknown, record)
+  }
+
+  prove if not record.has_all(accepting) { branch.shape.may_hold(source, held_back, record) }
+  prove if not record.has_all(rejecting) { not checked.holds(target, record) }
+  prove if not record.has_all(accepting) { checked.holds(target, record) }
+}
+
+proof fn trimmed_is_sent<Test: Owned>(
+  trimmed: Shape<Test>,
+  sent: Shape<Test>,
+  shape: Shape<Test>,
+  source: Convention,
+  target: Convention,
+  can_run: fn(Comparison<Test>) -> Bool,
+  settled: [Text],
+) {
+  require is_trimmed(trimmed, sent), is_sent(sent, shape, source, target, can_run, settled)
+
+  claim is_sent(trimmed, shape, source, target, can_run, settled)
+
+  prove every held_back: List<Comparison<Test>> {
+    if holds_back(can_run, held_back) {
+      is_sendable(trimmed, shape, source, target, held_back, settled)
+    }
+  } by {
+    prove is_sendable(sent, shape, source, target, held_back, settled)
+    fewer_can_be_sent(trimmed, sent, shape, held_back)
+  }
+}
+
+proof fn group_is_checked<Test: Owned>(
+  group: Shape<Test>,
+  join: Join,
+  fields: [Text],
+  added: [Branch<Test>],
+  inner: Branch<Test>,
+) {
+  require is_trimmed_group(group, join, added + [inner]), added.size == fields.size
+  require every at, check in added {
+    check.shape is :presence(field, wanted, _) and field == fields[at] and wanted != join.deciding
+  }
+
+  claim is_checked(group, join, fields, inner.shape)
+
+  prove added.flat_map(part => part.shape.comparisons()).size == 0
+  prove every convention: Convention {
+    every record: Record<Test> {
+      group.holds(convention, record)
+        == if record.has_all(fields) {
+          inner.shape.holds(convention, record)
+        } else {
+          join.deciding
+        }
+    }
+  } by {
+    prove group.holds(convention, record) == join.holds(added + [inner], convention, record)
+    prove every at, field in fields {
+      identical((added + [inner])[at], added[at])
+        and added[at].shape.holds(convention, record) == (record.fields.has(field) != join.deciding)
+    }
+  }
+}
+
+proof fn group_of_trimmed<Test: Owned>(
+  group: Shape<Test>,
+  join: Join,
+  trimmed: [Branch<Test>],
+  parts: [Branch<Test>],
+) {
+  require group.holds_as_group(join, trimmed),
+    group.has_leaves_of(trimmed),
+    trimmed.size == parts.size
+  require every at, part in parts { is_trimmed(trimmed[at].shape, part.shape) }
+
+  claim is_trimmed_group(group, join, parts)
+
+  subsequences.flat_maps(
+    trimmed,
+    part => part.shape.comparisons(),
+    parts,
+    part => part.shape.comparisons(),
+  )
+}
+
+spec fn has_check<Test: Owned>(
+  members: [Branch<Test>],
+  is_added: Bool,
+  field: Text,
+  wanted: Bool,
+) -> Bool {
+  any member in members {
+    member.shape is :presence(its_field, its_wanted, was_added)
+      and its_field == field
+      and its_wanted == wanted
+      and was_added == is_added
+  }
+}
+
+// The member is among those left, or is an added check that's there anyway.
+spec fn is_covered<Test: Owned>(
+  member: Branch<Test>,
+  left: [Branch<Test>],
+  all: [Branch<Test>],
+) -> Bool {
+  (any kept in left { identical(kept, member) })
+    or (member.shape is :presence(field, wanted, true)
+      and (has_check(all, false, field, wanted) or has_check(left, true, field, wanted)))
+}
+
+proof fn repeats_are_spare<Test: Owned>(
+  group: Shape<Test>,
+  left: [Branch<Test>],
+  shape: Shape<Test>,
+  all: [Branch<Test>],
+) {
+  require shape.has_members(:any_of, all),
+    group.holds_as_group(:any_of, left),
+    group.has_leaves_of(left)
+  require every kept in left {
+    any member in all { identical(member, kept) }
+  }
+
+  require every member in all { is_covered(member, left, all) }
+  require identical(
+    left.flat_map(part => part.shape.comparisons()),
+    all.flat_map(part => part.shape.comparisons()),
+  )
+
+  claim is_trimmed(group, shape)
+
+  prove every convention: Convention {
+    every record: Record<Test> {
+      group.holds(convention, record) == shape.holds(convention, record)
+    }
+  } by {
+    prove every member in all {
+      not member.shape.holds(convention, record) or Join.any_of.holds(left, convention, record)
+    } by {
+      covered_holds(member, left, all, convention, record)
+    }
+  }
+}
+
+proof fn covered_holds<Test: Owned>(
+  member: Branch<Test>,
+  left: [Branch<Test>],
+  all: [Branch<Test>],
+  convention: Convention,
+  record: Record<Test>,
+) {
+  require is_covered(member, left, all), every other in all { is_covered(other, left, all) }
+
+  claim not member.shape.holds(convention, record) or Join.any_of.holds(left, convention, record)
+}
