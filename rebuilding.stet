@@ -38,7 +38,6 @@ pub fn rebuild<Test: Owned + Copy>(
     if descent.enter_part() { continue }
     parts = descent.take_values()
     rebuilt = finish(descent.current, parts, source, target)
-    prove is_rebuilt(rebuilt, descent.current.branch.shape, source, target, descent.current.around)
     if descent.leave(rebuilt) is some(whole) {
       spec nested = whole
       flat = flattened(whole)

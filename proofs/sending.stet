@@ -87,7 +87,6 @@ proof fn group_is_sendable<Test: Owned>(
   subsequences.is_transitive(group.comparisons(), all, shape.comparisons())
   subsequences.has_no_new_item(group.comparisons(), all)
   prove every part in sent { part.shape.avoids(held_back) }
-  prove group.avoids(held_back)
 }
 
 proof fn group_is_faithful<Test: Owned>(
@@ -179,16 +178,6 @@ proof fn checks_decide<Test: Owned>(
   } by {
     branches.outcome_leaves_no_freedom(branch.shape, source, held_back, record, field)
   }
-
-  prove if not record.has_all(rejecting) {
-    not branch.shape.may_hold(source, held_back, record)
-      and not branch.shape.holds(source, record)
-      and not branch.shape.holds(:gives_unknown, record)
-  }
-
-  prove if not record.has_all(accepting) { branch.shape.may_hold(source, held_back, record) }
-  prove if not record.has_all(rejecting) { not checked.holds(target, record) }
-  prove if not record.has_all(accepting) { checked.holds(target, record) }
 }
 
 proof fn trimmed_is_sent<Test: Owned>(
@@ -209,7 +198,6 @@ proof fn trimmed_is_sent<Test: Owned>(
       is_sendable(trimmed, shape, source, target, held_back, settled)
     }
   } by {
-    prove is_sendable(sent, shape, source, target, held_back, settled)
     fewer_can_be_sent(trimmed, sent, shape, held_back)
   }
 }
@@ -240,10 +228,6 @@ proof fn group_is_checked<Test: Owned>(
     }
   } by {
     prove group.holds(convention, record) == join.holds(added + [inner], convention, record)
-    prove every at, field in fields {
-      identical((added + [inner])[at], added[at])
-        and added[at].shape.holds(convention, record) == (record.fields.has(field) != join.deciding)
-    }
   }
 }
 
@@ -321,20 +305,6 @@ proof fn repeats_are_spare<Test: Owned>(
   } by {
     prove every member in all {
       not member.shape.holds(convention, record) or Join.any_of.holds(left, convention, record)
-    } by {
-      covered_holds(member, left, all, convention, record)
     }
   }
-}
-
-proof fn covered_holds<Test: Owned>(
-  member: Branch<Test>,
-  left: [Branch<Test>],
-  all: [Branch<Test>],
-  convention: Convention,
-  record: Record<Test>,
-) {
-  require is_covered(member, left, all), every other in all { is_covered(other, left, all) }
-
-  claim not member.shape.holds(convention, record) or Join.any_of.holds(left, convention, record)
 }
