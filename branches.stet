@@ -339,7 +339,7 @@ pub spec fn steps<Test: Owned>(branch: Branch<Test>) -> Int {
   if branch.shape is :group(_, parts) { 2 + parts.sum(part => steps(part)) } else { 2 }
 }
 
-spec fn steps_through<Test: Owned>(parts: [Branch<Test>]) -> Int {
+pub spec fn steps_through<Test: Owned>(parts: [Branch<Test>]) -> Int {
   claim result >= 1
 
   1 + parts.sum(part => steps(part))

@@ -1,6 +1,6 @@
 // Works out what's left to apply to the records that come back from the target.
 
-import ./branches { Branch, Shape }
+import ./branches { Branch, Shape, steps_through }
 import ./conditions { Comparison, Condition, Convention }
 import ./meaning { Record, holds_back, reads }
 import ./walking
@@ -38,25 +38,42 @@ fn can_run_all<Test: Owned>(branch: Branch<Test>, can_run: fn(Comparison<Test>) 
     if holds_back(can_run, held_back) { result == branch.shape.avoids(held_back) }
   }
 
-  var next: read Branch<Test> = branch, pending = List<read Branch<Test>>()
+  if is_held_back(branch, can_run) { return false }
+
+  // The parts that are left to search, in the current group and in each one around it. With a list
+  // of single parts, an importer that says `must terminate` can't prove that the loop ends.
+  var rest = parts_of(branch), outer = List<[Branch<Test>]>()
   loop {
-    decreases branches.steps(next) + pending.sum(part => branches.steps(part))
+    decreases steps_through(rest) + outer.sum(parts => steps_through(parts))
     invariant every held_back: List<Comparison<Test>> {
       if holds_back(can_run, held_back) {
         branch.shape.avoids(held_back)
-          == (next.shape.avoids(held_back)
-            and every part in pending { part.shape.avoids(held_back) })
+          == (all_avoid(rest, held_back) and every parts in outer { all_avoid(parts, held_back) })
       }
     }
 
-    match next.shape {
-      :constant(_) | :presence(_, _, _) => {}
-      :compare(comparison, _) => if not can_run(comparison) { return false }
-      :group(_, parts) => for part in parts { pending.push(part) }
+    if rest.is_empty() {
+      rest = outer.pop() else return true
+    } else {
+      if is_held_back(rest[0], can_run) { return false }
+      outer.push(rest[1..])
+      rest = parts_of(rest[0])
     }
-
-    next = pending.pop() else return true
   }
+}
+
+fn is_held_back<Test: Owned>(branch: Branch<Test>, can_run: fn(Comparison<Test>) -> Bool) -> Bool {
+  branch.shape is :compare(comparison, _) and not can_run(comparison)
+}
+
+fn parts_of<Test: Owned>(branch: Branch<Test>) -> [Branch<Test>] {
+  claim steps_through(result) < branches.steps(branch)
+
+  if branch.shape is :group(_, parts) { parts } else { [] }
+}
+
+spec fn all_avoid<Test: Owned>(parts: [Branch<Test>], held_back: [Comparison<Test>]) -> Bool {
+  every part in parts { part.shape.avoids(held_back) }
 }
 
 // Returns the fields that the condition compares or checks.
