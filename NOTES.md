@@ -28,7 +28,7 @@
 - Parts aren't regrouped to share a check, since in general that changes the comparisons' order.
 - It isn't safe to negate a translation or a sent condition by hand, even between two databases, so
   each comes with its `negation`.
-- The user's own checks are kept, even if they're spare.
+- The user's own checks are kept, even if they're spare, unless their whole group is folded away.
 - A comparison is never rewritten. Turning `not (a < 5)` into `a >= 5` would be wrong for NaN.
 - In a program, `a != 5` is false when `a` is missing, like any other comparison.
 - The fields that are always present are listed as required, even those that the condition doesn't
@@ -44,8 +44,8 @@
   source's convention, so checks are sent even between two systems of one convention.
 - Judging one missing field at a time, no check is added anywhere inside an `and` whose other parts
   rule out a record without that field. None is added to an `or` that already has it.
-- The kept condition is those parts of the tidied original's outermost `and` that contain a held-back
-  comparison, whole and in order, or `true` if there are none.
+- The kept condition is those parts of the tidied original's outermost `and` that contain a
+  held-back comparison, whole and in order, or `true` if there are none.
 - The fields to fetch are those that the kept condition compares or checks, sorted, without repeats.
 - If the target runs every comparison, the sent conditions are exactly the translation and its
   negation.

@@ -3,6 +3,7 @@
 `not (age < 18)` skips a record with no age in a database, where the comparison is unknown, and
 selects it in a program, where the comparison is false. This Stet package rewrites a condition from
 one convention to the other, adding only the presence checks that keep the same records selected.
+It can also split a condition, for a target that can't run all of it.
 
 Add it with `stet add PATH/TO/THIS/FOLDER logic/unknowns`, and then:
 
@@ -40,7 +41,8 @@ its fields are all present, and to follow the convention when any is missing. `<
 missing value too.** If yours gives true, write it as the negation of `==`.
 
 To make a query from a condition, `match` on it. `"{condition}"` is for people, and escapes nothing.
-`condition.evaluate(convention, has_field, passes)` gives `:yes`, `:no` or `:unknown` for one record.
+`condition.evaluate(convention, has_field, passes)` gives `:yes`, `:no` or `:unknown` for one
+record.
 
 ## Translating
 `translate(condition, source, target, always_present)` takes `:gives_unknown` (a database) or
@@ -73,11 +75,68 @@ The right records are still selected, and each listed field really is required.
 Parts aren't regrouped to share a check. `not (a = 1) or not (a = 2) or b < 1` gets two checks of
 `a` from a database, and only one if you put its first two parts in a group of their own.
 
-### Size
+## Splitting
+`split(condition, source, target, can_run, always_present)` is for a target that can't run every
+comparison. One for which `can_run` is false is *held back*. You send the target what it can run,
+and apply the rest to the records that come back.
+
+```stet
+import logic/unknowns { Condition, compare, split }
+
+fn main() {
+  filter: Condition<Text> = :all_of([
+    compare(["name"], "name like 'A%'"),
+    :negate(compare(["age"], "age < 18")),
+  ])
+
+  result = split(filter, :gives_unknown, :gives_false, found => not found.test.contains(" like "))
+  plan = result.condition
+  Console.print("{plan.sent}")  // name is present and age is present and not (age < 18)
+  Console.print("{plan.kept}")  // name like 'A%'
+  Console.print(plan.fields_to_fetch.join(", "))  // name
+  Console.print("{result.negation.sent}")  // name is present or age < 18
+  Console.print("{result.negation.kept}")  // not (name like 'A%') or age < 18
+  Console.print(result.required_fields.join(", "))  // age, name
+}
+```
+
+The result's `condition` has:
+
+- `sent`, to run at the target, under the **target's** convention. It selects the records that would
+  match if each held-back comparison went their way. One with a missing field can't, so checks are
+  sent even between two systems of one convention. It's tidied as a translation is. An `or` that a
+  held-back comparison makes true is gone, with any comparisons and checks of yours that it had.
+- `kept`, to apply to the records that come back, under the **source's** convention. It's the parts
+  of your tidied condition's outermost `and` that contain a held-back comparison. If it's `true`,
+  the target's answer is final.
+- `fields_to_fetch`, the fields that `kept` compares or checks, sorted.
+
+Its `negation` has the same three for the negation of yours. **Use it in place of negating `sent`,**
+which loses matches. `required_fields` is as in a translation. If the target runs every comparison,
+it's sent just the translation. `can_run` may be asked about a comparison more than once, and has to
+give the same answer each time.
+
+### Where a sent check can be spare
+Judging one missing field at a time, no check is added anywhere inside an `and` whose other parts
+rule out a record without that field, and none to an `or` that already has it. A spare one can still
+arise wherever it can in a translation, and also:
+
+- where two parts of a group overlap, since what's sent for a held-back comparison depends only on
+  its fields. `a like b or a like 'A%' or c < 1` is sent as
+  `(a is present and b is present) or a is present or c < 1`, whose first part adds nothing. Two
+  parts that come to the same group of checks are both sent, whether in an `or` or in an `and`.
+- where a held-back comparison that's sent as `true` hid what a missing field does to its group.
+  From a program to a database, `(not (c like 'A%') and not (a = 1)) or (not (a = 2) and b < 1)` is
+  sent as `a is missing or not (a = 1) or ((a is missing or not (a = 2)) and b < 1)`.
+
+The right records are still selected.
+
+## Size
 Time and memory grow in step with a condition's size, however it's nested. A million comparisons
-take about 1 s and 1 GB, so limit the size of trees from strangers. Nothing in the package recurses,
-and test/large.stet translates four shapes 250,000 levels deep. Your own `==` on a condition does
-recurse.
+take about 1 s and 1 GB to translate, and about 5 s and 1.5 GB to split, so limit the size of trees
+from strangers. Nothing in the package recurses. test/large.stet translates four shapes 250,000
+levels deep, and test/large_split.stet splits three that are 100,000 deep. Your own `==` on a
+condition does recurse.
 
 ## What's proved
 For every condition and each pair of conventions, and every record that has the fields declared
@@ -94,13 +153,26 @@ For every condition, and for both the translation and the negation:
   conventions are the same.
 - The comparisons are the original's, unchanged and in the same order, though some may be gone.
 
+For a split, whichever comparisons are held back, and for both the condition and its negation:
+
+- A record that has the fields declared always present matches exactly when the target selects it by
+  `sent` and the source selects it by `kept`. So an unknown gets through neither plan.
+- `sent` selects such a record exactly when it would match if each held-back comparison whose fields
+  it has went its way.
+- `sent` has no held-back comparison. Its others are the original's, unchanged and in the same
+  order.
+- Neither `sent` nor `kept` checks a field that's declared always present.
+- The fields to fetch are just those that `kept` compares or checks, sorted and without repeats.
+
+Such a record that matches the condition also has every field that the split lists as required.
+
 These are proved too:
 
 - `evaluate` gives just the value that the claims above speak of.
-- The required fields are sorted, have no repeats, and include those always present.
-- **No added check can be removed,** if the condition has no checks of its own, apart from those of
-  fields that are always present. Without the check, the answer changes for any record that lacks
-  just that field and whose other comparisons leave the decision to it.
+- A translation's required fields are sorted, have no repeats, and include those always present.
+- **No check that a translation adds can be removed,** if the condition has no checks of its own,
+  apart from those of fields that are always present. Without the check, the answer changes for any
+  record that lacks just that field and whose other comparisons leave the decision to it.
 - **No required field is left out,** if the condition can match at all, and its own checks are only
   of that field or of those always present. If a field isn't listed, a record that lacks just that
   field matches whenever the other comparisons all go its way.
@@ -114,9 +186,11 @@ These are proved too:
 - meaning.stet defines what a condition means in the claims. It takes a comparison to be true or
   false when its fields are present, which is up to you.
 - The claims are checked for tests of type Text, and the code has no way to look inside a test of
-  any type. They don't cover a panic or an endless loop in the functions that you give `evaluate`,
-  or in the code that shows your tests.
-- `stet add` says that six loops may not terminate, since it doesn't run the proofs that they do.
+  any type. They don't cover a panic or an endless loop in the functions that you give `evaluate`
+  or `split`, or in the code that shows your tests.
+- A split's claims are checked for a `can_run` that looks each comparison up in a list. On any one
+  condition, that covers every function that always gives the same answers.
+- `stet add` says that ten loops may not terminate, since it doesn't run the proofs that they do.
   `stet prove deps` runs them. A program that says `must not panic` and `must terminate` can use
   the package, and test/importer.sh releases one.
 
@@ -130,5 +204,9 @@ Nothing is left to a check at run time.
   conditions. The script skips itself if sqlite3 isn't installed.
 - That time and memory grow in step with the size, on chains of many patterns.
 - That a condition with no constants keeps all its comparisons, and that the result is tidied.
+- That a split keeps just the parts described above, that `sent` is tidied, and that it has no added
+  check in the two places where it mustn't. These are tried on thousands of random conditions.
+- That a split lists the same required fields as a translation, and that a target that runs every
+  comparison is sent just the translation, with nothing kept.
 - That `evaluate` doesn't run a comparison with a missing field, a condition's text, and where an
   added check is put.

@@ -115,3 +115,15 @@ test "the user's own checks are all kept, and aren't added to" {
 test "an `or` that takes a record without the field needs no check that it's there" {
   expect sent(:any_of([:missing("a"), comparison("a ~ 1")])) == "true"
 }
+
+test "a check can be spare where the parts of an `or` overlap" {
+  expect sent(:any_of([comparison("a ~ b"), comparison("a ~ 1"), comparison("c < 1")]))
+    == "(a is present and b is present) or a is present or c < 1"
+}
+
+test "a check can be spare where a held-back comparison hid what a missing field does" {
+  left: Condition<Text> = :all_of([negated("c ~ 1"), negated("a = 1")])
+  right: Condition<Text> = :all_of([negated("a = 2"), comparison("b < 1")])
+  expect sent(:any_of([left, right]), :gives_false, :gives_unknown)
+    == "a is missing or not (a = 1) or ((a is missing or not (a = 2)) and b < 1)"
+}
