@@ -1,5 +1,11 @@
 # Notes
 
+## Open question
+- **Is it right that listing a field can make the kept condition longer?** The ticket for
+  `cannot_check` doesn't say what's kept when a match depends on a check that can't be sent, as in
+  `not (age < 18)` from a database to a program. Keeping only held-back parts would let a record with
+  no age through, against rule 10. So that part is kept too, and its fields are fetched.
+
 ## Rules that must always hold
 1. The translated condition selects exactly the records that mine did, whichever fields are missing.
 2. I never get a presence check for a field that I declared always present, whether in a translation
@@ -12,12 +18,15 @@
 6. If anything matches, a field that every match has is listed, within the same limits.
 7. `evaluate` selects the records that these rules speak of.
 8. No condition makes the package panic or run forever, however deep it is.
-9. The time and memory of a translation or a split grow in step with the condition's size, however
-   it's nested.
+9. The time and memory of a translation or a split grow in step with the size of the condition,
+   however it's nested, and of the lists of fields.
 10. A record matches my condition exactly when the target selects it by the sent condition and the
     source selects it by the kept one, whichever fields are missing. The same goes for the negation,
     so a record for which my condition is unknown gets through neither.
 11. The target is never sent a comparison that it can't run.
+12. The target is never sent a presence check of a field that I said it can't check.
+13. Where what's sent without that list has no check of a listed field, I get the same sent
+    condition, kept condition and fields to fetch with it.
 
 ## Other rules
 - **One field at a time.** Finding the fewest checks, or every required field, is as hard as Boolean
@@ -49,3 +58,17 @@
 - The fields to fetch are those that the kept condition compares or checks, sorted, without repeats.
 - If the target runs every comparison, the sent conditions are exactly the translation and its
   negation.
+
+### Fields that the target can't check
+These apply where a check of a listed field would be sent. They come before the rules above on which
+records are sent back, which parts are kept, and which of the user's own checks stay.
+- Such a check is sent as `true`, so an `or` that has one goes whole. The rest is sent as usual.
+- An `is missing` is instead dropped as `false` in two places, so that the comparisons beside it are
+  still sent: anywhere inside an `and` whose other parts rule out a record without that field, and
+  directly in an `or` whose other parts take such a record at the target.
+- A field is *in doubt* if a check of it was sent as `true`. An `is present` doesn't count if the
+  rest of what's sent around it, or a kept part with a held-back comparison, rules out a record
+  without that field.
+- A part of the outermost `and` is also kept if it checks a field that's in doubt. Between two
+  different conventions, so is one that has a negated comparison of such a field.
+- The list doesn't change the required fields, and a kept condition may check a listed field.
