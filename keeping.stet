@@ -2,43 +2,55 @@
 
 import ./branches { Branch, Shape, steps_through }
 import ./conditions { Comparison, Condition, Convention }
-import ./meaning { Record, holds_back, reads }
+import ./meaning { Record, checks, holds_back, reads }
 import ./walking
 
-// Returns those parts of the branch's outermost `and` that contain a held-back comparison.
-pub fn branch_to_keep<Test: Owned>(
-  take branch: Branch<Test>,
-  can_run: fn(Comparison<Test>) -> Bool,
-) -> Branch<Test> {
-  claim every held_back: List<Comparison<Test>> {
-    if holds_back(can_run, held_back) { completes(result.shape, (old branch).shape, held_back) }
-  }
-
-  claim every field: Text {
-    if result.shape.checks(field) { (old branch).shape.checks(field) }
-  }
-
-  var parts = branch.into_members(:all_of)
-  spec members = parts
-  parts.retain(part => not can_run_all(part, can_run))
-  spec left = parts
-  kept = branches.group(:all_of, parts)
-  prove every held_back: List<Comparison<Test>> {
-    if holds_back(can_run, held_back) { completes(kept.shape, (old branch).shape, held_back) }
-  } by {
-    held_back_parts_complete(kept.shape, left, (old branch).shape, members, held_back)
-  }
-
-  kept
+// The fields that the target may get wrong, since it wasn't sent a check of them.
+pub data Doubts {
+  fields: Set<Text> = Set(),
+  // If the conventions differ, a negated comparison relies on such a check too.
+  covers_negations: Bool = false,
 }
 
-fn can_run_all<Test: Owned>(branch: Branch<Test>, can_run: fn(Comparison<Test>) -> Bool) -> Bool {
-  claim terminates
-  claim every held_back: List<Comparison<Test>> {
-    if holds_back(can_run, held_back) { result == branch.shape.avoids(held_back) }
+// Joins those parts of an outermost `and` that contain a held-back comparison, or one in doubt.
+pub fn branch_to_keep<Test: Owned>(
+  take parts: List<Branch<Test>>,
+  can_run: fn(Comparison<Test>) -> Bool,
+  doubts: Doubts,
+) -> Branch<Test> {
+  parts.retain(part => not is_left_to_target(part, can_run, doubts))
+  branches.group(:all_of, parts)
+}
+
+// Returns the fields that a record needs in order to pass the parts with a held-back comparison.
+pub fn assured_fields<Test: Owned>(
+  parts: [Branch<Test>],
+  can_run: fn(Comparison<Test>) -> Bool,
+  source: Convention,
+) -> List<Text> {
+  var assured = Set<Text>()
+  for part in parts {
+    if not is_left_to_target(part, can_run, Doubts {}) {
+      assured.add_all(part.fields_giving(false, source))
+    }
   }
 
-  if is_held_back(branch, can_run) { return false }
+  assured.into_list()
+}
+
+fn is_left_to_target<Test: Owned>(
+  branch: Branch<Test>,
+  can_run: fn(Comparison<Test>) -> Bool,
+  doubts: Doubts,
+) -> Bool {
+  claim terminates
+  claim every held_back: List<Comparison<Test>> {
+    if holds_back(can_run, held_back) and doubts.fields.is_empty() {
+      result == branch.shape.avoids(held_back)
+    }
+  }
+
+  if is_unsure(branch, can_run, doubts) { return false }
 
   // The parts that are left to search, in the current group and in each one around it. With a list
   // of single parts, an importer that says `must terminate` can't prove that the loop ends.
@@ -46,7 +58,7 @@ fn can_run_all<Test: Owned>(branch: Branch<Test>, can_run: fn(Comparison<Test>) 
   loop {
     decreases steps_through(rest) + outer.sum(parts => steps_through(parts))
     invariant every held_back: List<Comparison<Test>> {
-      if holds_back(can_run, held_back) {
+      if holds_back(can_run, held_back) and doubts.fields.is_empty() {
         branch.shape.avoids(held_back)
           == (all_avoid(rest, held_back) and every parts in outer { all_avoid(parts, held_back) })
       }
@@ -55,15 +67,26 @@ fn can_run_all<Test: Owned>(branch: Branch<Test>, can_run: fn(Comparison<Test>) 
     if rest.is_empty() {
       rest = outer.pop() else return true
     } else {
-      if is_held_back(rest[0], can_run) { return false }
+      if is_unsure(rest[0], can_run, doubts) { return false }
       outer.push(rest[1..])
       rest = parts_of(rest[0])
     }
   }
 }
 
-fn is_held_back<Test: Owned>(branch: Branch<Test>, can_run: fn(Comparison<Test>) -> Bool) -> Bool {
-  branch.shape is :compare(comparison, _) and not can_run(comparison)
+fn is_unsure<Test: Owned>(
+  branch: Branch<Test>,
+  can_run: fn(Comparison<Test>) -> Bool,
+  doubts: Doubts,
+) -> Bool {
+  match branch.shape {
+    :compare(comparison, wanted) => not can_run(comparison)
+      or (not wanted
+        and doubts.covers_negations
+        and comparison.fields.any(field => doubts.fields.has(field)))
+    :presence(field, _, _) => doubts.fields.has(field)
+    :constant(_) | :group(_, _) => false
+  }
 }
 
 fn parts_of<Test: Owned>(branch: Branch<Test>) -> [Branch<Test>] {
@@ -76,23 +99,27 @@ spec fn all_avoid<Test: Owned>(parts: [Branch<Test>], held_back: [Comparison<Tes
   every part in parts { part.shape.avoids(held_back) }
 }
 
-// Returns the fields that the condition compares or checks.
-pub fn fields_read<Test: Owned>(condition: Condition<Test>) -> Set<Text> {
+pub type Use = any_use | check
+
+// Returns the fields that the condition compares or checks, or only those that it checks.
+pub fn fields_used<Test: Owned>(condition: Condition<Test>, use: Use) -> Set<Text> {
   claim terminates
-  claim every field: Text { result.has(field) == reads(condition, field) }
+  claim every field: Text { result.has(field) == is_used(condition, use, field) }
 
   var next: read Condition<Test> = condition, pending = List<read Condition<Test>>()
   var found = Set<Text>()
   loop {
     decreases walking.steps(next) + pending.sum(part => walking.steps(part))
     invariant every field: Text {
-      reads(condition, field)
-        == (found.has(field) or reads(next, field) or any part in pending { reads(part, field) })
+      is_used(condition, use, field)
+        == (found.has(field)
+          or is_used(next, use, field)
+          or any part in pending { is_used(part, use, field) })
     }
 
     match next {
       :constant(_) | :compare_with_null => {}
-      :compare(comparison) => found.extend(comparison.fields)
+      :compare(comparison) => if use == :any_use { found.extend(comparison.fields) }
       :present(field) | :missing(field) => found.add(field)
       :negate(inner) => pending.push(inner)
       :all_of(parts) | :any_of(parts) => for part in parts { pending.push(part) }
@@ -100,6 +127,10 @@ pub fn fields_read<Test: Owned>(condition: Condition<Test>) -> Set<Text> {
 
     next = pending.pop() else return found
   }
+}
+
+pub spec fn is_used<Test: Owned>(condition: Condition<Test>, use: Use, field: Text) -> Bool {
+  if use == :check { checks(condition, field) } else { reads(condition, field) }
 }
 
 // The whole holds just when it may hold and what's kept does hold.

@@ -25,7 +25,7 @@ pub fn rebuild<Test: Owned + Copy>(
   claim terminates
   claim is_rebuilt(result, root.shape, source, target, always_present)
 
-  var descent = Descent<Test, Condition<Test>>.new(root, source, always_present)
+  var descent = Descent<Test, Condition<Test>>.new(root, source, always_present, :deciding)
   loop {
     decreases descent.steps_left()
     invariant descent.is_sound(
@@ -33,6 +33,7 @@ pub fn rebuild<Test: Owned + Copy>(
       source,
       always_present,
       (branch, around, rebuilt) => is_rebuilt(rebuilt, branch.shape, source, target, around),
+      :deciding,
     )
 
     if descent.enter_part() { continue }
@@ -55,7 +56,7 @@ fn finish<Test: Owned + Copy>(
   source: Convention,
   target: Convention,
 ) -> Condition<Test> {
-  claim if visit.settles_fields(source)
+  claim if visit.settles_fields(source, :deciding)
       and are_rebuilt(old parts, parts_of(visit.branch.shape), source, target, visit.inside()) {
     is_rebuilt(result, visit.branch.shape, source, target, visit.around)
   }

@@ -23,7 +23,7 @@ pub fn branch_to_send<Test: Owned + Copy>(
   claim terminates
   claim is_sent(result.shape, root.shape, source, target, can_run, always_present)
 
-  var descent = Descent<Test, Branch<Test>>.new(root, source, always_present)
+  var descent = Descent<Test, Branch<Test>>.new(root, source, always_present, :deciding)
   loop {
     decreases descent.steps_left()
     invariant descent.is_sound(
@@ -31,6 +31,7 @@ pub fn branch_to_send<Test: Owned + Copy>(
       source,
       always_present,
       (branch, around, sent) => is_sent(sent.shape, branch.shape, source, target, can_run, around),
+      :deciding,
     )
 
     if descent.enter_part() { continue }
@@ -57,7 +58,7 @@ fn finish<Test: Owned + Copy>(
   target: Convention,
   can_run: fn(Comparison<Test>) -> Bool,
 ) -> Branch<Test> {
-  claim if visit.settles_fields(source)
+  claim if visit.settles_fields(source, :deciding)
       and are_sent(
         old parts,
         parts_of(visit.branch.shape),
@@ -115,7 +116,7 @@ fn add_checks<Test: Owned>(
   _source: Convention,
 ) -> Branch<Test> {
   spec shape = visit.branch.shape
-  spec is_ready = visit.settles_fields(_source)
+  spec is_ready = visit.settles_fields(_source, :deciding)
 
   claim every held_back: List<Comparison<Test>> {
     if is_ready
@@ -194,7 +195,7 @@ fn with_checks<Test: Owned>(join: Join, fields: [Text], take inner: Branch<Test>
 
 // An `or` is complete once it's one of several parts of an `and`. Until then it may yet be merged
 // into another, and looking for repeats at each level of a chain would take quadratic time.
-fn group<Test: Owned>(join: Join, take parts: List<Branch<Test>>) -> Branch<Test> {
+pub fn group<Test: Owned>(join: Join, take parts: List<Branch<Test>>) -> Branch<Test> {
   claim is_trimmed_group(result.shape, join, old parts)
 
   if join == :any_of or parts.count(part => not part.is_constant(true)) <= 1 {
@@ -217,7 +218,7 @@ fn group<Test: Owned>(join: Join, take parts: List<Branch<Test>>) -> Branch<Test
 
 // If the branch is an `or`, takes out each added check that it already has. The user's own all
 // stay.
-fn without_repeats<Test: Owned>(take branch: Branch<Test>) -> Branch<Test> {
+pub fn without_repeats<Test: Owned>(take branch: Branch<Test>) -> Branch<Test> {
   claim is_trimmed(result.shape, (old branch).shape)
 
   if branch.shape is not :group(:any_of, _) { return branch }

@@ -16,14 +16,18 @@ pub data Visit<Test: Owned, Value: Owned> {
   values: List<Value>,
 }
 
+// Whether to settle every field whose absence decides a branch, or only those that make it fail.
+pub type Scope = deciding | rejecting
+
 pub type Descent<Test: Owned, Value: Owned> {
   source: Convention,
+  scope: Scope,
   pub readonly current: Visit<Test, Value>,
   outer: List<Visit<Test, Value>>,
-  settled: Set<Text>,
+  pub readonly settled: Set<Text>,
 }
-  claim @current.settles_fields(@source)
-  claim every visit in @outer { visit.settles_fields(@source) }
+  claim @current.settles_fields(@source, @scope)
+  claim every visit in @outer { visit.settles_fields(@source, @scope) }
   claim every field: Text { @settled.has(field) == @current.inside().has(field) }
   claim every at in 1..@outer.size { @outer[at - 1].leads_to(@outer[at]) }
   claim if @outer.last() is some(parent) { parent.leads_to(@current) }
@@ -33,12 +37,13 @@ pub fn Descent.new(
   root: Branch<Test>,
   source: Convention,
   always_present: [Text],
+  scope: Scope,
 ) -> Descent<Test, Value> {
   from root
 
   var settled = Set.of(always_present)
-  current = enter<Test, Value>(root, none, source, proof_only(always_present), edit settled)
-  Descent { source, current, outer: [], settled }
+  current = enter<Test, Value>(root, none, source, scope, proof_only(always_present), edit settled)
+  Descent { source, scope, current, outer: [], settled }
 }
 
 // Moves into the next part of the current branch. Returns false if they're all done.
@@ -46,6 +51,7 @@ pub inline fn Descent.enter_part(edit self) -> Bool {
   claim if result {
     @steps_left() < (old self).steps_left()
       and @source == old @source
+      and @scope == old @scope
       and identical(@outer, old @outer + [old @current])
       and @current.values.is_empty()
   } else {
@@ -56,7 +62,8 @@ pub inline fn Descent.enter_part(edit self) -> Bool {
   part = parts.get(@current.values.size) else return false
   prove steps_after(@current.branch, @current.values.size)
     == steps_after(@current.branch, @current.values.size + 1) + steps_after(part, 0) + 1
-  inner = enter<Test, Value>(part, join, @source, proof_only(@current.inside()), edit @settled)
+  inner =
+    enter<Test, Value>(part, join, @source, @scope, proof_only(@current.inside()), edit @settled)
   @outer.push(replace(edit @current, inner))
   true
 }
@@ -78,6 +85,7 @@ fn enter<Test: Owned, Value: Owned>(
   branch: Branch<Test>,
   parent: Join?,
   source: Convention,
+  scope: Scope,
   take around: ProofOnly<List<Text>>,
   edit settled: Set<Text>,
 ) -> Visit<Test, Value> {
@@ -87,7 +95,8 @@ fn enter<Test: Owned, Value: Owned>(
     and result.values.is_empty()
   claim every field: Text {
     result.accepting.has(field)
-      == (parent != :any_of
+      == (scope == :deciding
+        and parent != :any_of
         and branch.shape.outcome(source, field) == true
         and not (old settled).has(field))
   }
@@ -111,7 +120,7 @@ fn enter<Test: Owned, Value: Owned>(
   // A field that decides the parent too is settled already. Finding those again at each level of a
   // chain would take quadratic time.
   var accepting = List<Text>(), rejecting = List<Text>()
-  if parent != :any_of {
+  if scope == :deciding and parent != :any_of {
     accepting = settle(edit settled, branch.fields_giving(true, source))
   }
 
@@ -163,9 +172,11 @@ pub spec fn Descent.is_sound(
   source: Convention,
   always_present: [Text],
   is_right: fn(Branch<Test>, [Text], Value) -> Bool,
+  scope: Scope,
 ) -> Bool {
   top = @outer.first() else @current
   @source == source
+    and @scope == scope
     and identical(top.branch, root)
     and top.around == always_present
     and @current.has_values(is_right)
@@ -209,9 +220,11 @@ pub spec fn settles<Test: Owned>(
   }
 }
 
-pub spec fn Visit.settles_fields(self, source: Convention) -> Bool {
-  settles(@branch, @accepting, true, source, @around)
-    and settles(@branch, @rejecting, false, source, @around)
+pub spec fn Visit.settles_fields(self, source: Convention, scope: Scope) -> Bool {
+  settles(@branch, @rejecting, false, source, @around) and match scope {
+    :deciding => settles(@branch, @accepting, true, source, @around)
+    :rejecting => @accepting.is_empty()
+  }
 }
 
 pub spec fn Visit.inside(self) -> [Text] { @around + (@accepting + @rejecting) }

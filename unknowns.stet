@@ -8,7 +8,8 @@ must not panic
 
 import ./branches { Branch }
 import ./conditions
-import ./keeping
+import ./keeping { Doubts }
+import ./loosening
 import ./meaning {
   Record, at_best, can_match, can_select, check_count, checks, checks_only, comparisons,
   has_no_checks, has_no_spare_check, holds_back, is_listed, negated_count, pushes, reads, selects,
@@ -164,12 +165,44 @@ pub data Split<Test: Owned> {
 // Splits a condition into what the target can run and what's left to apply afterward. A comparison
 // is held back if `can_run` is false for it. That may be asked more than once, and has to give the
 // same answer each time. It trusts that no record lacks a field that's in `always_present`.
+// The target is sent no presence check of a field that's in `cannot_check`.
 pub fn split<Test: Owned + Copy>(
   condition: Condition<Test>,
   source: Convention,
   target: Convention,
   can_run: fn(Comparison<Test>) -> Bool,
   always_present: [Text] = [],
+  cannot_check: [Text] = [],
+) -> Split<Test> {
+  claim terminates
+
+  var whole = split_with_checks(condition, source, target, can_run, always_present)
+  if checks_any(whole.condition.sent, cannot_check) {
+    when_true = branches.derive(condition, true, source, Set.of(always_present))
+    whole.condition = loose_plan(when_true, source, target, can_run, always_present, cannot_check)
+  }
+
+  if checks_any(whole.negation.sent, cannot_check) {
+    when_false = branches.derive(condition, false, source, Set.of(always_present))
+    whole.negation = loose_plan(when_false, source, target, can_run, always_present, cannot_check)
+  }
+
+  whole
+}
+
+fn checks_any<Test: Owned>(condition: Condition<Test>, fields: [Text]) -> Bool {
+  if fields.is_empty() { return false }
+  checked = keeping.fields_used(condition, :check)
+  fields.any(field => checked.has(field))
+}
+
+// The split for a target that can check every field.
+fn split_with_checks<Test: Owned + Copy>(
+  condition: Condition<Test>,
+  source: Convention,
+  target: Convention,
+  can_run: fn(Comparison<Test>) -> Bool,
+  always_present: [Text],
 ) -> Split<Test> {
   claim terminates
 
@@ -262,11 +295,41 @@ fn plan<Test: Owned + Copy>(
   }
 
   to_send = sending.branch_to_send(branch, source, target, can_run, always_present)
+  to_keep = keeping.branch_to_keep(branch.into_members(:all_of), can_run, Doubts {})
+  plan_of(to_send, to_keep, source, target, always_present)
+}
 
+// The plan for a target that can't make some of the checks that `plan` sends. Whatever it may get
+// wrong without them is kept too.
+fn loose_plan<Test: Owned + Copy>(
+  take branch: Branch<Test>,
+  source: Convention,
+  target: Convention,
+  can_run: fn(Comparison<Test>) -> Bool,
+  always_present: [Text],
+  cannot_check: [Text],
+) -> Plan<Test> {
+  listed = Set.of(cannot_check)
+  checked = sending.branch_to_send(branch, source, target, can_run, always_present)
+  parts = branch.into_members(:all_of)
+  assured = keeping.assured_fields(parts, can_run, source)
+  var doubts = Doubts { covers_negations: source != target }
+  to_send = loosening.without_checks(checked, listed, target, assured, edit doubts.fields)
+  to_keep = keeping.branch_to_keep(parts, can_run, doubts)
+  plan_of(to_send, to_keep, source, target, always_present)
+}
+
+fn plan_of<Test: Owned + Copy>(
+  to_send: Branch<Test>,
+  to_keep: Branch<Test>,
+  source: Convention,
+  target: Convention,
+  always_present: [Text],
+) -> Plan<Test> {
   // Rebuilding a branch under its own convention only tidies it.
   sent = rebuilding.rebuild(to_send, target, target, always_present)
-  kept = rebuilding.rebuild(keeping.branch_to_keep(branch, can_run), source, source, always_present)
-  fields_to_fetch = keeping.fields_read(kept).keys().sorted()
+  kept = rebuilding.rebuild(to_keep, source, source, always_present)
+  fields_to_fetch = keeping.fields_used(kept, :any_use).keys().sorted()
   Plan { sent, kept, fields_to_fetch }
 }
 

@@ -1,7 +1,7 @@
 // Where a sent condition has its checks, and where it mustn't.
 import unknowns { Condition, Convention, split, translate }
 import ./model { comparison }
-import ./plans { trials }
+import ./plans { listed_for, trials }
 
 // Whether the condition is selected, if the field's absence settles that by itself.
 fn without(field: Str, condition: Condition<Text>, convention: Convention) -> Bool? {
@@ -50,7 +50,7 @@ fn copies(one: Condition<Text>, all: [Condition<Text>]) -> Int { all.count(other
 test "no check is added where an `and` rules its field out, or to an `or` that has it" {
   for seed in 0..3000 {
     filter = model.random_filter(seed, 16, has_own_checks: seed % 2 == 0)
-    for trial in trials(filter) {
+    for trial in trials(filter) + trials(filter, listed_for(seed)) {
       tidied = translate(filter.condition, trial.source, trial.source, filter.always_present)
       own = model.leaves(if trial.wanted { tidied.condition } else { tidied.negation })
       spare = spare_checks(trial.plan.sent, trial.target)

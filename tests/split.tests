@@ -1,7 +1,7 @@
 // Tries a split's rules on random filters, against the model.
 import unknowns { Condition, Convention, translate }
 import ./model { Filter, Sample, Sketch, comparisons, selects }
-import ./plans { split_of, trials }
+import ./plans { listed_for, split_of, trials }
 
 fn expect_right_records(filter: Filter) {
   rows = model.rows_for(filter.condition, filter.always_present)
@@ -78,7 +78,8 @@ test "the parts that have a held-back comparison are kept, and just their fields
 
 test "a split never checks a field that's always present" {
   for seed in 0..300 {
-    for trial in trials(Filter { ..model.random_filter(seed, 10), always_present: ["a"] }) {
+    filter = Filter { ..model.random_filter(seed, 10), always_present: ["a"] }
+    for trial in trials(filter) + trials(filter, listed_for(seed)) {
       leaves = model.leaves(trial.plan.sent) + model.leaves(trial.plan.kept)
       expect not leaves.has(:present("a")) and not leaves.has(:missing("a"))
     }

@@ -9,8 +9,16 @@ fn without_like(
   source: Convention,
   target: Convention,
   always_present: [Text] = [],
+  cannot_check: [Text] = [],
 ) -> Split<Text> {
-  split(condition, source, target, found => not found.test.contains(" like "), always_present)
+  split(
+    condition,
+    source,
+    target,
+    found => not found.test.contains(" like "),
+    always_present,
+    cannot_check,
+  )
 }
 
 // Returns what's sent, what's kept and what's fetched.
@@ -85,4 +93,78 @@ test "a comparison with null is folded away before the split" {
   expect shown(without_like(condition, database, program).condition) == ["false", "true", ""]
   expect shown(without_like(condition, program, database).condition)
     == ["true", "not (name like 'A%')", "name"]
+}
+
+test "a field that the target can't check isn't checked" {
+  condition: Condition<Text> = :all_of([name_like("A%"), is_minor()])
+  result = without_like(condition, database, program, cannot_check: ["name"])
+  expect shown(result.condition) == ["age < 18", "name like 'A%'", "name"]
+  expect result.required_fields == ["age", "name"]
+}
+
+test "other fields are still checked" {
+  result = without_like(adults_with_a(), database, program, cannot_check: ["name"])
+  expect shown(result.condition) == ["age is present and not (age < 18)", "name like 'A%'", "name"]
+  expect result.required_fields == ["age", "name"]
+}
+
+test "nothing may be left to send" {
+  result = without_like(name_like("A%"), database, database, cannot_check: ["name"])
+  expect shown(result.condition) == ["true", "name like 'A%'", "name"]
+  expect shown(result.negation) == ["true", "not (name like 'A%')", "name"]
+  expect result.required_fields == ["name"]
+}
+
+test "listed names are exact, and may repeat" {
+  like: Condition<Text> = compare(["name", "pattern"], "name like pattern")
+  listed: List<Text> = ["pattern", "Name", "pattern"]
+  result = without_like(:all_of([like, is_minor()]), program, database, cannot_check: listed)
+  expect shown(result.condition)
+    == ["name is present and age < 18", "name like pattern", "name, pattern"]
+  expect result.required_fields == ["age", "name", "pattern"]
+}
+
+test "a listed field's comparisons are still sent" {
+  condition: Condition<Text> = :all_of([name_like("A%"), compare(["name"], "name < 'M'")])
+  result = without_like(condition, database, database, cannot_check: ["name"])
+  expect shown(result.condition) == ["name < 'M'", "name like 'A%'", "name"]
+  expect result.required_fields == ["name"]
+}
+
+test "a negation doesn't check a listed field either" {
+  either: Condition<Text> = :any_of([name_like("A%"), is_minor()])
+  result = without_like(either, database, database, cannot_check: ["name"])
+  expect shown(result.negation) == ["not (age < 18)", "not (name like 'A%')", "name"]
+}
+
+test "listing fields that need no check changes nothing" {
+  condition: Condition<Text> = :all_of([:negate(is_minor()), compare(["city"], "city = 'Rome'")])
+  result = without_like(condition, database, program, ["age"], ["age", "city"])
+  expect shown(result.condition) == ["not (age < 18) and city = 'Rome'", "true", ""]
+  expect result.required_fields == ["age", "city"]
+}
+
+test "a part that relied on a check is kept, and its fields are fetched" {
+  condition: Condition<Text> = :all_of([:negate(is_minor()), compare(["city"], "city = 'Rome'")])
+  expect shown(without_like(condition, database, program, cannot_check: ["age"]).condition)
+    == ["not (age < 18) and city = 'Rome'", "not (age < 18)", "age"]
+  expect shown(without_like(condition, program, database, cannot_check: ["age"]).condition)
+    == ["city = 'Rome'", "not (age < 18)", "age"]
+}
+
+test "the user's own check of a listed field is kept in place of being sent" {
+  for check in [Condition<Text>.present("name"), :missing("name")] {
+    result = without_like(:all_of([check, is_minor()]), database, database, cannot_check: ["name"])
+    expect shown(result.condition) == ["age < 18", "{check}", "name"]
+  }
+}
+
+test "no more is kept if another part rules out a record without the field" {
+  not_al: Condition<Text> = :negate(compare(["name"], "name = 'Al'"))
+  held = without_like(:all_of([name_like("A%"), not_al]), database, program, cannot_check: ["name"])
+  expect shown(held.condition) == ["not (name = 'Al')", "name like 'A%'", "name"]
+
+  guarded: Condition<Text> = :any_of([:all_of([:present("age"), is_minor()]), not_al])
+  expect shown(without_like(guarded, program, program, cannot_check: ["age"]).condition)
+    == ["age < 18 or not (name = 'Al')", "true", ""]
 }
