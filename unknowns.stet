@@ -310,7 +310,8 @@ fn loose_plan<Test: Owned + Copy>(
   cannot_check: [Text],
 ) -> Plan<Test> {
   listed = Set.of(cannot_check)
-  checked = sending.branch_to_send(branch, source, target, can_run, always_present)
+  possible = loosening.without_impossible_checks(branch, listed, source)
+  checked = sending.branch_to_send(possible, source, target, can_run, always_present)
   parts = branch.into_members(:all_of)
   assured = keeping.assured_fields(parts, can_run, source)
   var doubts = Doubts { covers_negations: source != target }

@@ -64,8 +64,10 @@ fn sent(
   condition: Condition<Text>,
   source: Convention = :gives_unknown,
   target: Convention = :gives_false,
+  cannot_check: [Text] = [],
 ) -> Text {
-  "{split(condition, source, target, found => not found.test.contains("~")).condition.sent}"
+  result = split(condition, source, target, found => not found.test.contains("~"), [], cannot_check)
+  "{result.condition.sent}"
 }
 
 fn negated(text: Str) -> Condition<Text> { :negate(comparison(text)) }
@@ -126,4 +128,49 @@ test "a check can be spare where a held-back comparison hid what a missing field
   right: Condition<Text> = :all_of([negated("a = 2"), comparison("b < 1")])
   expect sent(:any_of([left, right]), :gives_false, :gives_unknown)
     == "a is missing or not (a = 1) or ((a is missing or not (a = 2)) and b < 1)"
+}
+
+test "an `is missing` that can't be sent takes its `or` with it" {
+  either: Condition<Text> = :any_of([:missing("a"), comparison("a < 1")])
+  expect sent(:all_of([either, negated("a = 2")]), :gives_false, cannot_check: ["a"])
+    == "not (a = 2)"
+  expect sent(:any_of([:missing("a"), negated("a = 1")]), target: :gives_unknown, cannot_check: [
+    "a",
+  ]) == "true"
+}
+
+test "the rest of the `or` is sent if it takes a record without the field anyway" {
+  guarded: Condition<Text> = :all_of([:present("a"), comparison("a < 1")])
+  spelled_out: Condition<Text> =
+    :any_of([:missing("a"), :all_of([:present("a"), negated("a < 1")])])
+  for source in Convention.all {
+    expect sent(:negate(guarded), source, cannot_check: ["a"]) == "not (a < 1)"
+    expect sent(spelled_out, source, cannot_check: ["a"]) == "not (a < 1)"
+    expect sent(:any_of([:missing("a"), negated("a = b")]), source, cannot_check: ["a", "b"])
+      == "not (a = b)"
+  }
+}
+
+test "the rest of the `or` is sent if an `and` around it rules the field out" {
+  either: Condition<Text> = :any_of([:missing("a"), comparison("a > 5")])
+  for target in Convention.all {
+    expect sent(:all_of([comparison("a ~ 1"), either]), target: target, cannot_check: ["a"])
+      == "a > 5"
+    nested: Condition<Text> = :any_of([comparison("b < 1"), :all_of([comparison("a < 9"), either])])
+    expect sent(nested, target: target, cannot_check: ["a"]) == "b < 1 or (a < 9 and a > 5)"
+  }
+}
+
+test "a comparison that's left of an `or` saves the checks of its own field" {
+  first: Condition<Text> = :any_of([:missing("a"), comparison("b < 1")])
+  second: Condition<Text> = :any_of([negated("b = 2"), comparison("c < 1")])
+  expect sent(:all_of([comparison("a < 5"), first, second]), cannot_check: ["a"])
+    == "a < 5 and b < 1 and (not (b = 2) or c < 1)"
+}
+
+test "a check isn't repeated in an `or` that's merged once a listed check is gone" {
+  inner: Condition<Text> = :any_of([comparison("b ~ 1"), comparison("c < 1")])
+  expect sent(:any_of([comparison("b ~ 2"), :all_of([comparison("a ~ 1"), inner])]), cannot_check: [
+    "a",
+  ]) == "b is present or c < 1"
 }

@@ -168,3 +168,10 @@ test "no more is kept if another part rules out a record without the field" {
   expect shown(without_like(guarded, program, program, cannot_check: ["age"]).condition)
     == ["age < 18 or not (name = 'Al')", "true", ""]
 }
+
+test "nothing is kept for an `is missing` that the target doesn't need" {
+  condition: Condition<Text> = :all_of([:present("age"), is_minor()])
+  result = without_like(condition, database, program, cannot_check: ["age"])
+  expect shown(result.condition) == ["age < 18", "true", ""]
+  expect shown(result.negation) == ["not (age < 18)", "true", ""]
+}
