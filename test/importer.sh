@@ -27,6 +27,8 @@ fn main() -> u8 {
   truth = condition.evaluate(:gives_false, _ => true, found => 36.0 < found.test.limit)
   plan = split(filter, :gives_unknown, :gives_false, found => found.test.limit > 99.0).condition
   if "{plan.sent}" != "age is present" or "{plan.kept}" != "not (age < 18)" { return 1 }
+  loose = split(filter, :gives_unknown, :gives_false, _ => true, cannot_check: ["age"]).condition
+  if "{loose.sent}" != "not (age < 18)" or "{loose.kept}" != "not (age < 18)" { return 1 }
   if truth == :yes and "{condition}" == "age is present and not (age < 18)" { 0 } else { 1 }
 }
 END

@@ -7,10 +7,15 @@ import unknowns { Condition, Convention, Split, compare, split }
 const limits = tasks.Limits { cpu: :total(10s), memory: 2 << 30 }
 const size = 100_000
 
-fn split_cheaply(condition: Condition<Int>, source: Convention, target: Convention) -> Split<Int> {
+fn split_cheaply(
+  condition: Condition<Int>,
+  source: Convention,
+  target: Convention,
+  cannot_check: [Text] = [],
+) -> Split<Int> {
   tasks.isolated(
     limits: limits,
-    () => split(condition, source, target, found => found.test % 2 == 0),
+    () => split(condition, source, target, found => found.test % 2 == 0, [], cannot_check),
   )
 }
 
@@ -64,8 +69,36 @@ fn is_long_and_split() -> Bool {
   sent.size == size / 2 + size / 4 and kept.size == size / 2
 }
 
+// The target can't check the fields of the held-back comparisons, so it's sent just the others.
+fn is_wide_and_split_without_checks() -> Bool {
+  condition: Condition<Int> = :all_of(List.filled_by(size, number => on_own_field(number)))
+  odd_fields = List.filled_by(size / 2, half => "f{2 * half + 1}")
+  plan = split_cheaply(condition, :gives_unknown, :gives_false, odd_fields).condition
+  plan.sent == :all_of(List.filled_by(size / 2, half => on_own_field(2 * half)))
+    and plan.kept == :all_of(List.filled_by(size / 2, half => on_own_field(2 * half + 1)))
+    and plan.fields_to_fetch == odd_fields.sorted()
+}
+
+// Each `and` has a check that can't be sent, so they all go. What's left is one long `or`, whose
+// innermost comparison takes a record without any of the fields that it has to find missing.
+fn is_collapsing_split_without_checks() -> Bool {
+  fields = List.filled_by(size, number => "f{number}")
+  var chain: Condition<Int> = :negate(compare(fields, 0))
+  for number, field in fields {
+    below: Condition<Int> = :all_of([:present("g{number}"), take chain])
+    chain = :any_of([:missing(field), compare(["age"], 2 * number), below])
+  }
+
+  listed = fields + List.filled_by(size, number => "g{number}")
+  plan = split_cheaply(chain, :gives_false, :gives_false, listed).condition
+  :any_of(parts) = plan.sent else return false
+  parts.size == size + 1 and plan.fields_to_fetch.size == 2 * size + 1
+}
+
 fn main() {
   if not is_alternating_split() { panic("alternating is wrong") }
   if not is_collapsing_split() { panic("collapsing is wrong") }
   if not is_long_and_split() { panic("the long `and` is wrong") }
+  if not is_wide_and_split_without_checks() { panic("the wide `and` without checks is wrong") }
+  if not is_collapsing_split_without_checks() { panic("collapsing without checks is wrong") }
 }

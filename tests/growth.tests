@@ -24,7 +24,15 @@ test "a chain of `or` with a new field at each level is about as cheap as one gr
 
 // One level of a chain: a negation, or a group of the level below and perhaps one more part.
 type Level = negate | group(is_all_of: Bool, other: Part?, is_other_first: Bool)
-type Part = constant(Bool) | new_field | negated_new_field | same_field | missing_new_field
+
+type Part =
+  | constant(Bool)
+  | new_field
+  | negated_new_field
+  | same_field
+  | missing_new_field
+  | missing_innermost_field
+
 type Pattern = List<Level> where 1 <= it.size <= 3
 
 fn Part.condition(self, number: Int) -> Condition<Int> {
@@ -34,6 +42,7 @@ fn Part.condition(self, number: Int) -> Condition<Int> {
     :negated_new_field => :negate(comparison(number))
     :same_field => comparison(0)
     :missing_new_field => :missing("field {number}")
+    :missing_innermost_field => :missing("field {-number}")
   }
 }
 
@@ -74,5 +83,20 @@ test "no way of nesting is costly to split" (
   chain = chain_of(pattern)
   tasks.isolated(limits: limits, () => {
     _ = split(chain, source, target, found => found.test % period != 0)
+  })
+}
+
+test "no way of nesting is costly to split for a target that can't check some fields" (
+  pattern: Pattern,
+  source: Convention,
+  target: Convention,
+  period: Period,
+  listed_period: Period,
+) {
+  chain = chain_of(pattern)
+  var listed = List<Text>()
+  for number in -size..size by listed_period { listed.push("field {number}") }
+  tasks.isolated(limits: limits, () => {
+    _ = split(chain, source, target, found => found.test % period != 0, cannot_check: listed)
   })
 }
