@@ -371,17 +371,51 @@ pub spec fn Join.holds<Test: Owned>(
   }
 }
 
-// Whether the branch would hold if each held-back comparison went the record's way.
+// What the target's answer says nothing about.
+pub spec data Leeway<Test: Owned> {
+  held_back: List<Comparison<Test>>,
+  // The fields that are in doubt. It covers their checks, and perhaps their negated comparisons.
+  fields: List<Text>,
+  covers_negations: Bool,
+}
+
+pub spec fn only<Test: Owned>(held_back: [Comparison<Test>]) -> Leeway<Test> {
+  Leeway { held_back, fields: [], covers_negations: false }
+}
+
+// Whether each of the fields is either present or in doubt.
+pub spec fn Leeway.allows(self, fields: [Text], record: Record<Test>) -> Bool {
+  every field in fields { record.fields.has(field) or @fields.has(field) }
+}
+
+pub spec fn Leeway.covers(self, comparison: Comparison<Test>, wanted: Bool) -> Bool {
+  is_listed(comparison, @held_back)
+    or (not wanted and @covers_negations and any field in comparison.fields { @fields.has(field) })
+}
+
+// Whether the branch has no comparison or check that the leeway covers.
+pub spec fn Shape.is_firm(self, leeway: Leeway<Test>) -> Bool {
+  match self {
+    :constant(_) => true
+    :compare(comparison, wanted) => not leeway.covers(comparison, wanted)
+    :presence(field, _, _) => not leeway.fields.has(field)
+    :group(_, parts) => every part in parts { part.shape.is_firm(leeway) }
+  }
+}
+
+// Whether the branch would hold if each comparison and check that the leeway covers went the
+// record's way.
 pub spec fn Shape.may_hold(
   self,
   convention: Convention,
-  held_back: [Comparison<Test>],
+  leeway: Leeway<Test>,
   record: Record<Test>,
 ) -> Bool {
   match self {
-    :compare(comparison, _)
-      if is_listed(comparison, held_back) and record.has_all(comparison.fields) => true
-    :group(join, parts) => join.may_hold(parts, convention, held_back, record)
+    :compare(comparison, wanted)
+      if leeway.covers(comparison, wanted) and leeway.allows(comparison.fields, record) => true
+    :presence(field, _, _) if leeway.fields.has(field) => true
+    :group(join, parts) => join.may_hold(parts, convention, leeway, record)
     else => @holds(convention, record)
   }
 }
@@ -390,12 +424,12 @@ pub spec fn Join.may_hold<Test: Owned>(
   self,
   parts: [Branch<Test>],
   convention: Convention,
-  held_back: [Comparison<Test>],
+  leeway: Leeway<Test>,
   record: Record<Test>,
 ) -> Bool {
   match self {
-    :all_of => every part in parts { part.shape.may_hold(convention, held_back, record) }
-    :any_of => any part in parts { part.shape.may_hold(convention, held_back, record) }
+    :all_of => every part in parts { part.shape.may_hold(convention, leeway, record) }
+    :any_of => any part in parts { part.shape.may_hold(convention, leeway, record) }
   }
 }
 
@@ -534,7 +568,7 @@ spec fn Shape.stands_at_best_for(
   every held_back: List<Comparison<Test>> {
     every record: Record<Test> {
       if record.has_set(always_present) {
-        @may_hold(source, held_back, record)
+        @may_hold(source, only(held_back), record)
           == at_best(condition, wanted, source, held_back, record)
       }
     }
@@ -543,10 +577,9 @@ spec fn Shape.stands_at_best_for(
 
 pub spec fn Shape.may_hold_as_group(self, join: Join, parts: [Branch<Test>]) -> Bool {
   every convention: Convention {
-    every held_back: List<Comparison<Test>> {
+    every leeway: Leeway<Test> {
       every record: Record<Test> {
-        @may_hold(convention, held_back, record)
-          == join.may_hold(parts, convention, held_back, record)
+        @may_hold(convention, leeway, record) == join.may_hold(parts, convention, leeway, record)
       }
     }
   }

@@ -1,6 +1,6 @@
 // Works out what's left to apply to the records that come back from the target.
 
-import ./branches { Branch, Shape, steps_through }
+import ./branches { Branch, Join, Leeway, Shape, only, steps_through }
 import ./conditions { Comparison, Condition, Convention }
 import ./meaning { Record, checks, holds_back, reads }
 import ./walking
@@ -18,8 +18,26 @@ pub fn branch_to_keep<Test: Owned>(
   can_run: fn(Comparison<Test>) -> Bool,
   doubts: Doubts,
 ) -> Branch<Test> {
+  claim every leeway: Leeway<Test> {
+    if is_leeway_for(can_run, doubts, leeway) { completes(result.shape, old parts, leeway) }
+  }
+
+  claim every field: Text {
+    if result.shape.checks(field) {
+      any part in old parts { part.shape.checks(field) }
+    }
+  }
+
   parts.retain(part => not is_left_to_target(part, can_run, doubts))
-  branches.group(:all_of, parts)
+  spec left = parts
+  kept = branches.group(:all_of, parts)
+  prove every leeway: Leeway<Test> {
+    if is_leeway_for(can_run, doubts, leeway) { completes(kept.shape, old parts, leeway) }
+  } by {
+    unsure_parts_complete(kept.shape, left, old parts, leeway)
+  }
+
+  kept
 }
 
 // Returns the fields that a record needs in order to pass the parts with a held-back comparison.
@@ -28,8 +46,24 @@ pub fn assured_fields<Test: Owned>(
   can_run: fn(Comparison<Test>) -> Bool,
   source: Convention,
 ) -> List<Text> {
+  claim every held_back: List<Comparison<Test>> {
+    if holds_back(can_run, held_back) {
+      every field in result { is_assured(field, parts, held_back, source) }
+    }
+  }
+
   var assured = Set<Text>()
   for part in parts {
+    invariant every held_back: List<Comparison<Test>> {
+      if holds_back(can_run, held_back) {
+        every field in assured { is_assured(field, parts, held_back, source) }
+      }
+    }
+
+    prove every held_back: List<Comparison<Test>> {
+      if holds_back(can_run, held_back) { is_leeway_for(can_run, Doubts {}, only(held_back)) }
+    }
+
     if not is_left_to_target(part, can_run, Doubts {}) {
       assured.add_all(part.fields_giving(false, source))
     }
@@ -44,10 +78,8 @@ fn is_left_to_target<Test: Owned>(
   doubts: Doubts,
 ) -> Bool {
   claim terminates
-  claim every held_back: List<Comparison<Test>> {
-    if holds_back(can_run, held_back) and doubts.fields.is_empty() {
-      result == branch.shape.avoids(held_back)
-    }
+  claim every leeway: Leeway<Test> {
+    if is_leeway_for(can_run, doubts, leeway) { result == branch.shape.is_firm(leeway) }
   }
 
   if is_unsure(branch, can_run, doubts) { return false }
@@ -57,10 +89,10 @@ fn is_left_to_target<Test: Owned>(
   var rest = parts_of(branch), outer = List<[Branch<Test>]>()
   loop {
     decreases steps_through(rest) + outer.sum(parts => steps_through(parts))
-    invariant every held_back: List<Comparison<Test>> {
-      if holds_back(can_run, held_back) and doubts.fields.is_empty() {
-        branch.shape.avoids(held_back)
-          == (all_avoid(rest, held_back) and every parts in outer { all_avoid(parts, held_back) })
+    invariant every leeway: Leeway<Test> {
+      if is_leeway_for(can_run, doubts, leeway) {
+        branch.shape.is_firm(leeway)
+          == (are_firm(rest, leeway) and every parts in outer { are_firm(parts, leeway) })
       }
     }
 
@@ -95,8 +127,8 @@ fn parts_of<Test: Owned>(branch: Branch<Test>) -> [Branch<Test>] {
   if branch.shape is :group(_, parts) { parts } else { [] }
 }
 
-spec fn all_avoid<Test: Owned>(parts: [Branch<Test>], held_back: [Comparison<Test>]) -> Bool {
-  every part in parts { part.shape.avoids(held_back) }
+spec fn are_firm<Test: Owned>(parts: [Branch<Test>], leeway: Leeway<Test>) -> Bool {
+  every part in parts { part.shape.is_firm(leeway) }
 }
 
 pub type Use = any_use | check
@@ -133,50 +165,73 @@ pub spec fn is_used<Test: Owned>(condition: Condition<Test>, use: Use, field: Te
   if use == :check { checks(condition, field) } else { reads(condition, field) }
 }
 
-// The whole holds just when it may hold and what's kept does hold.
+pub spec fn is_leeway_for<Test: Owned>(
+  can_run: fn(Comparison<Test>) -> Bool,
+  doubts: Doubts,
+  leeway: Leeway<Test>,
+) -> Bool {
+  holds_back(can_run, leeway.held_back)
+    and leeway.covers_negations == doubts.covers_negations
+    and every field: Text { leeway.fields.has(field) == doubts.fields.has(field) }
+}
+
+// A part with a held-back comparison rules out a record without the field.
+pub spec fn is_assured<Test: Owned>(
+  field: Text,
+  parts: [Branch<Test>],
+  held_back: [Comparison<Test>],
+  source: Convention,
+) -> Bool {
+  any part in parts {
+    not part.shape.is_firm(only(held_back)) and part.shape.outcome(source, field) == false
+  }
+}
+
+// What's kept holds just when the parts that aren't firm do. So all the parts hold just when they
+// may hold and what's kept does hold.
 pub spec fn completes<Test: Owned>(
   kept: Shape<Test>,
-  whole: Shape<Test>,
-  held_back: [Comparison<Test>],
+  parts: [Branch<Test>],
+  leeway: Leeway<Test>,
 ) -> Bool {
   every convention: Convention {
     every record: Record<Test> {
-      whole.holds(convention, record)
-        == (whole.may_hold(convention, held_back, record) and kept.holds(convention, record))
+      kept.holds(convention, record) == (every part in parts {
+        part.shape.is_firm(leeway) or part.shape.holds(convention, record)
+      })
+        and Join.all_of.holds(parts, convention, record)
+          == (Join.all_of.may_hold(parts, convention, leeway, record)
+            and kept.holds(convention, record))
     }
   }
 }
 
-proof fn held_back_parts_complete<Test: Owned>(
+proof fn unsure_parts_complete<Test: Owned>(
   kept: Shape<Test>,
   left: [Branch<Test>],
-  whole: Shape<Test>,
   members: [Branch<Test>],
-  held_back: [Comparison<Test>],
+  leeway: Leeway<Test>,
 ) {
-  require whole.has_members(:all_of, members), kept.holds_as_group(:all_of, left)
+  require kept.holds_as_group(:all_of, left)
   require every part in left {
-    any member in members { identical(member, part) }
+    not part.shape.is_firm(leeway) and any member in members { identical(member, part) }
   }
 
   require every member in members {
-    member.shape.avoids(held_back) or any part in left { identical(member, part) }
+    member.shape.is_firm(leeway) or any part in left { identical(member, part) }
   }
 
-  claim completes(kept, whole, held_back)
+  claim completes(kept, members, leeway)
 
   prove every convention: Convention {
     every record: Record<Test> {
-      whole.holds(convention, record)
-        == (whole.may_hold(convention, held_back, record) and kept.holds(convention, record))
+      every member in members {
+        member.shape.holds(convention, record)
+          == (member.shape.may_hold(convention, leeway, record)
+            and (member.shape.is_firm(leeway) or member.shape.holds(convention, record)))
+      }
     }
   } by {
-    prove every member in members {
-      member.shape.holds(convention, record)
-        == (member.shape.may_hold(convention, held_back, record)
-          and (member.shape.avoids(held_back) or member.shape.holds(convention, record)))
-    } by {
-      branches.freedom_helps(member.shape, convention, held_back, record)
-    }
+    branches.freedom_helps(member.shape, convention, leeway, record)
   }
 }

@@ -60,8 +60,8 @@ fn rewrite<Test: Owned + Copy>(
 
     if descent.enter_part() { continue }
     parts = descent.take_values()
-    rewritten = if descent.current.branch.shape is :group(join, originals) {
-      rewrite_group(join, originals, parts, pass, fields, convention)
+    rewritten = if descent.current.branch.shape is :group(join, _) {
+      rewrite_group(join, parts, pass, fields, convention)
     } else {
       rewrite_leaf(descent.current.branch, pass, fields, descent.settled, edit in_doubt)
     }
@@ -78,7 +78,6 @@ fn rewrite<Test: Owned + Copy>(
 
 fn rewrite_group<Test: Owned>(
   join: Join,
-  originals: [Branch<Test>],
   take parts: List<Branch<Test>>,
   pass: Pass,
   fields: Set<Text>,
@@ -87,12 +86,12 @@ fn rewrite_group<Test: Owned>(
   // The user's nested `or`s aren't merged yet, since each may share a check among its parts.
   if pass == :drop_impossible { return branches.group(join, parts) }
   if pass == :drop_covered and join == :any_of {
-    covered = fields_accepted(originals, convention)
-    for at, part in originals {
-      if part.shape is :presence(field, false, _) and fields.has(field) and covered.has(field) {
-        parts[at] = branches.constant(false)
-      }
-    }
+    covered = fields_accepted(parts, convention)
+    parts.retain(
+      part => not (part.shape is :presence(field, false, _)
+        and fields.has(field)
+        and covered.has(field))
+    )
   }
 
   sending.group(join, parts)

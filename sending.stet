@@ -2,7 +2,7 @@
 
 part proofs/sending
 
-import ./branches { Branch, Join, Shape }
+import ./branches { Branch, Join, Leeway, Shape, only }
 import ./conditions { Comparison, Convention }
 import ./meaning { Record, holds_back, is_listed }
 import ./settling { Descent, Visit, is_settled, parts_of }
@@ -22,6 +22,7 @@ pub fn branch_to_send<Test: Owned + Copy>(
 ) -> Branch<Test> {
   claim terminates
   claim is_sent(result.shape, root.shape, source, target, can_run, always_present)
+  claim is_narrow(result.shape, root.shape, source, target, can_run, always_present)
 
   var descent = Descent<Test, Branch<Test>>.new(root, source, always_present, :deciding)
   loop {
@@ -33,11 +34,23 @@ pub fn branch_to_send<Test: Owned + Copy>(
       (branch, around, sent) => is_sent(sent.shape, branch.shape, source, target, can_run, around),
       :deciding,
     )
+    invariant descent.is_sound(
+      root,
+      source,
+      always_present,
+      (branch, around, sent) => is_narrow(
+        sent.shape, branch.shape, source, target, can_run, around,
+      ),
+      :deciding,
+    )
 
     if descent.enter_part() { continue }
     parts = descent.take_values()
     sent = finish(descent.current, parts, source, target, can_run)
     prove is_sent(
+      sent.shape, descent.current.branch.shape, source, target, can_run, descent.current.around,
+    )
+    prove is_narrow(
       sent.shape, descent.current.branch.shape, source, target, can_run, descent.current.around,
     )
     if descent.leave(sent) is some(whole) {
@@ -70,6 +83,18 @@ fn finish<Test: Owned + Copy>(
     is_sent(result.shape, visit.branch.shape, source, target, can_run, visit.around)
   }
 
+  claim if visit.settles_fields(source, :deciding)
+      and are_narrow(
+        old parts,
+        parts_of(visit.branch.shape),
+        source,
+        target,
+        can_run,
+        visit.inside(),
+      ) {
+    is_narrow(result.shape, visit.branch.shape, source, target, can_run, visit.around)
+  }
+
   inside: ProofOnly<List<Text>> = proof_only(visit.inside())
   inner = without_held_back(visit.branch, parts, can_run, source, target, inside)
   add_checks(inner, visit, target, source)
@@ -90,10 +115,30 @@ fn without_held_back<Test: Owned + Copy>(
     is_sent(result.shape, branch.shape, _source, _target, can_run, _settled)
   }
 
+  spec has_narrow_parts = is_settled(branch, _source, _settled)
+    and are_narrow(old parts, parts_of(branch.shape), _source, _target, can_run, _settled)
+
+  claim if has_narrow_parts {
+    is_narrow(result.shape, branch.shape, _source, _target, can_run, _settled)
+  }
+
   if branch.shape is :group(join, _) {
     whole = group(join, parts)
     proof if is_ready {
       group_is_sent(whole.shape, old parts, branch.shape, join, _source, _target, can_run, _settled)
+    }
+
+    proof if has_narrow_parts {
+      group_is_narrow(
+        whole.shape,
+        old parts,
+        branch.shape,
+        join,
+        _source,
+        _target,
+        can_run,
+        _settled,
+      )
     }
 
     return whole
@@ -101,7 +146,7 @@ fn without_held_back<Test: Owned + Copy>(
 
   is_held_back = branch.shape is :compare(comparison, _) and not can_run(comparison)
   leaf = if is_held_back { branches.constant<Test>(true) } else { copy branch }
-  proof if is_ready {
+  proof if is_settled(branch, _source, _settled) {
     leaf_is_sent(leaf.shape, branch.shape, _source, _target, can_run, _settled)
   }
 
@@ -122,6 +167,13 @@ fn add_checks<Test: Owned>(
     if is_ready
         and is_sendable((old inner).shape, shape, _source, target, held_back, visit.inside()) {
       is_sendable(result.shape, shape, _source, target, held_back, visit.around)
+    }
+  }
+
+  claim every leeway: Leeway<Test> {
+    if is_ready
+        and stays_within((old inner).shape, shape, _source, target, leeway, visit.inside()) {
+      stays_within(result.shape, shape, _source, target, leeway, visit.around)
     }
   }
 
@@ -177,12 +229,32 @@ fn add_checks<Test: Owned>(
     fewer_can_be_sent(checked.shape, middle.shape, shape, held_back)
   }
 
+  prove every leeway: Leeway<Test> {
+    if is_ready
+        and stays_within((old inner).shape, shape, _source, target, leeway, visit.inside()) {
+      stays_within(checked.shape, shape, _source, target, leeway, visit.around)
+    }
+  } by {
+    checks_stay_within(
+      checked.shape,
+      middle.shape,
+      (old inner).shape,
+      visit,
+      to_accept,
+      to_reject,
+      _source,
+      target,
+      leeway,
+    )
+  }
+
   checked
 }
 
 // Makes `a is present and inner`, or `a is missing or inner`.
 fn with_checks<Test: Owned>(join: Join, fields: [Text], take inner: Branch<Test>) -> Branch<Test> {
   claim is_checked(result.shape, join, fields, (old inner).shape)
+  claim is_loosely_checked(result.shape, join, fields, (old inner).shape)
 
   if fields.is_empty() { return inner }
   var parts = fields.map(field => branches.added_check<Test>(field, not join.deciding))
@@ -190,6 +262,7 @@ fn with_checks<Test: Owned>(join: Join, fields: [Text], take inner: Branch<Test>
   parts.push(inner)
   checked = group(join, parts)
   proof group_is_checked(checked.shape, join, fields, added, old inner)
+  proof group_is_loosely_checked(checked.shape, join, fields, added, old inner)
   checked
 }
 
@@ -305,7 +378,7 @@ spec fn is_faithful<Test: Owned>(
   record: Record<Test>,
 ) -> Bool {
   (not record.has_all(settled)
-      or sent.holds(target, record) == shape.may_hold(source, held_back, record))
+      or sent.holds(target, record) == shape.may_hold(source, only(held_back), record))
     and still_accepts(sent, shape, source, target, record)
 }
 
@@ -336,8 +409,57 @@ spec fn are_sent<Test: Owned>(
   }
 }
 
+// What's sent stays within the shape, whichever fields turn out to be in doubt.
+pub spec fn is_narrow<Test: Owned>(
+  sent: Shape<Test>,
+  shape: Shape<Test>,
+  source: Convention,
+  target: Convention,
+  can_run: fn(Comparison<Test>) -> Bool,
+  settled: [Text],
+) -> Bool {
+  every leeway: Leeway<Test> {
+    if holds_back(can_run, leeway.held_back) {
+      stays_within(sent, shape, source, target, leeway, settled)
+    }
+  }
+}
+
+// Waiving the checks of the fields in doubt lets in only records for which the shape may hold.
+pub spec fn stays_within<Test: Owned>(
+  sent: Shape<Test>,
+  shape: Shape<Test>,
+  source: Convention,
+  target: Convention,
+  leeway: Leeway<Test>,
+  settled: [Text],
+) -> Bool {
+  opaque
+
+  every record: Record<Test> {
+    if (leeway.covers_negations or source == target)
+        and leeway.allows(settled, record)
+        and sent.may_hold(target, leeway, record) {
+      shape.may_hold(source, leeway, record)
+    }
+  }
+}
+
+spec fn are_narrow<Test: Owned>(
+  sent: [Branch<Test>],
+  parts: [Branch<Test>],
+  source: Convention,
+  target: Convention,
+  can_run: fn(Comparison<Test>) -> Bool,
+  settled: [Text],
+) -> Bool {
+  sent.size == parts.size and every at, part in parts {
+    is_narrow(sent[at].shape, part.shape, source, target, can_run, settled)
+  }
+}
+
 // It holds just when the other does, and has no check or comparison that the other doesn't.
-spec fn is_trimmed<Test: Owned>(shape: Shape<Test>, other: Shape<Test>) -> Bool {
+pub spec fn is_trimmed<Test: Owned>(shape: Shape<Test>, other: Shape<Test>) -> Bool {
   opaque
 
   (every convention: Convention {
@@ -345,12 +467,19 @@ spec fn is_trimmed<Test: Owned>(shape: Shape<Test>, other: Shape<Test>) -> Bool 
       shape.holds(convention, record) == other.holds(convention, record)
     }
   })
+    and (every convention: Convention {
+      every leeway: Leeway<Test> {
+        every record: Record<Test> {
+          shape.may_hold(convention, leeway, record) == other.may_hold(convention, leeway, record)
+        }
+      }
+    })
     and (every field: Text { not shape.checks(field) or other.checks(field) })
     and is_subsequence(shape.comparisons(), other.comparisons())
 }
 
 // The same, for a group of these parts.
-spec fn is_trimmed_group<Test: Owned>(
+pub spec fn is_trimmed_group<Test: Owned>(
   shape: Shape<Test>,
   join: Join,
   parts: [Branch<Test>],
@@ -358,6 +487,7 @@ spec fn is_trimmed_group<Test: Owned>(
   opaque
 
   shape.holds_as_group(join, parts)
+    and shape.may_hold_as_group(join, parts)
     and (every field: Text {
       not shape.checks(field) or any part in parts { part.shape.checks(field) }
     })
@@ -380,4 +510,27 @@ spec fn is_checked<Test: Owned>(
       not whole.checks(field) or fields.has(field) or inner.checks(field)
     })
     and is_subsequence(whole.comparisons(), inner.comparisons())
+}
+
+// The same checks, where one of a field that's in doubt is true.
+spec fn is_loosely_checked<Test: Owned>(
+  whole: Shape<Test>,
+  join: Join,
+  fields: [Text],
+  inner: Shape<Test>,
+) -> Bool {
+  opaque
+
+  every convention: Convention {
+    every leeway: Leeway<Test> {
+      every record: Record<Test> {
+        whole.may_hold(convention, leeway, record) == match join {
+          :all_of => leeway.allows(fields, record) and inner.may_hold(convention, leeway, record)
+          :any_of => (any field in fields {
+            not record.fields.has(field) or leeway.fields.has(field)
+          }) or inner.may_hold(convention, leeway, record)
+        }
+      }
+    }
+  }
 }

@@ -6,7 +6,7 @@ pub module
 // No condition can make the package panic, however deep it is.
 must not panic
 
-import ./branches { Branch }
+import ./branches { Branch, only }
 import ./conditions
 import ./keeping { Doubts }
 import ./loosening
@@ -272,7 +272,7 @@ fn plan<Test: Owned + Copy>(
     every record: Record<Test> {
       if holds_back(can_run, held_back) and record.has_all(always_present) {
         selects(result.sent, target, record)
-            == (old branch).shape.may_hold(source, held_back, record)
+            == (old branch).shape.may_hold(source, only(held_back), record)
           and finds(result, source, target, record) == (old branch).shape.holds(source, record)
       }
     }

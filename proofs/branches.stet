@@ -229,18 +229,18 @@ proof fn members_merge<Test: Owned>(
         == join.holds(front + parts + back, convention, record)
     }
   } by {
-    merging_holds(join, front, member, parts, back, convention, [], record)
+    merging_holds(join, front, member, parts, back, convention, only<Test>([]), record)
   }
 
   prove every convention: Convention {
-    every held_back: List<Comparison<Test>> {
+    every leeway: Leeway<Test> {
       every record: Record<Test> {
-        join.may_hold(front + [member] + back, convention, held_back, record)
-          == join.may_hold(front + parts + back, convention, held_back, record)
+        join.may_hold(front + [member] + back, convention, leeway, record)
+          == join.may_hold(front + parts + back, convention, leeway, record)
       }
     }
   } by {
-    merging_holds(join, front, member, parts, back, convention, held_back, record)
+    merging_holds(join, front, member, parts, back, convention, leeway, record)
   }
 }
 
@@ -251,7 +251,7 @@ proof fn merging_holds<Test: Owned>(
   parts: [Branch<Test>],
   back: [Branch<Test>],
   convention: Convention,
-  held_back: [Comparison<Test>],
+  leeway: Leeway<Test>,
   record: Record<Test>,
 ) {
   require member.shape is :group(its_join, its_parts)
@@ -260,31 +260,30 @@ proof fn merging_holds<Test: Owned>(
 
   claim join.holds(front + [member] + back, convention, record)
     == join.holds(front + parts + back, convention, record)
-  claim join.may_hold(front + [member] + back, convention, held_back, record)
-    == join.may_hold(front + parts + back, convention, held_back, record)
+  claim join.may_hold(front + [member] + back, convention, leeway, record)
+    == join.may_hold(front + parts + back, convention, leeway, record)
 }
 
-// Freedom can only help a record, and makes no difference if nothing is held back.
+// Freedom can only help a record, and makes no difference to a branch that's firm.
 pub proof fn freedom_helps<Test: Owned>(
   shape: Shape<Test>,
   convention: Convention,
-  held_back: [Comparison<Test>],
+  leeway: Leeway<Test>,
   record: Record<Test>,
 ) {
-  claim if shape.holds(convention, record) { shape.may_hold(convention, held_back, record) }
-  claim if shape.avoids(held_back) and shape.may_hold(convention, held_back, record) {
+  claim if shape.holds(convention, record) { shape.may_hold(convention, leeway, record) }
+  claim if shape.is_firm(leeway) and shape.may_hold(convention, leeway, record) {
     shape.holds(convention, record)
   }
 
   if shape is :group(_, parts) {
     prove every part in parts {
-      (not part.shape.holds(convention, record)
-          or part.shape.may_hold(convention, held_back, record))
-        and (not part.shape.avoids(held_back)
-          or part.shape.may_hold(convention, held_back, record)
+      (not part.shape.holds(convention, record) or part.shape.may_hold(convention, leeway, record))
+        and (not part.shape.is_firm(leeway)
+          or part.shape.may_hold(convention, leeway, record)
             == part.shape.holds(convention, record))
     } by {
-      freedom_helps(part.shape, convention, held_back, record)
+      freedom_helps(part.shape, convention, leeway, record)
     }
   }
 }
@@ -293,20 +292,53 @@ pub proof fn freedom_helps<Test: Owned>(
 pub proof fn outcome_leaves_no_freedom<Test: Owned>(
   shape: Shape<Test>,
   convention: Convention,
-  held_back: [Comparison<Test>],
+  leeway: Leeway<Test>,
   record: Record<Test>,
   field: Text,
 ) {
-  require not record.fields.has(field)
+  require not record.fields.has(field), not leeway.fields.has(field)
 
-  claim shape.outcome(convention, field) != not shape.may_hold(convention, held_back, record)
+  claim shape.outcome(convention, field) != not shape.may_hold(convention, leeway, record)
 
   if shape is :group(_, parts) {
     prove every part in parts {
-      part.shape.outcome(convention, field)
-        != not part.shape.may_hold(convention, held_back, record)
+      part.shape.outcome(convention, field) != not part.shape.may_hold(convention, leeway, record)
     } by {
-      outcome_leaves_no_freedom(part.shape, convention, held_back, record, field)
+      outcome_leaves_no_freedom(part.shape, convention, leeway, record, field)
+    }
+  }
+}
+
+// Only a field's own checks and negated comparisons can make a branch hold without it.
+pub proof fn doubt_accepts<Test: Owned>(
+  shape: Shape<Test>,
+  convention: Convention,
+  leeway: Leeway<Test>,
+  record: Record<Test>,
+  field: Text,
+) {
+  require leeway.fields.has(field), leeway.covers_negations
+
+  claim if shape.outcome(convention, field) == true { shape.may_hold(convention, leeway, record) }
+
+  if shape is :group(_, parts) {
+    prove every part in parts {
+      part.shape.outcome(convention, field) != true
+        or part.shape.may_hold(convention, leeway, record)
+    } by {
+      doubt_accepts(part.shape, convention, leeway, record, field)
+    }
+  }
+}
+
+pub proof fn doubt_only_weakens<Test: Owned>(shape: Shape<Test>, leeway: Leeway<Test>) {
+  claim if shape.is_firm(leeway) { shape.is_firm(only(leeway.held_back)) }
+
+  if shape is :group(_, parts) {
+    prove every part in parts {
+      not part.shape.is_firm(leeway) or part.shape.is_firm(only(leeway.held_back))
+    } by {
+      doubt_only_weakens(part.shape, leeway)
     }
   }
 }

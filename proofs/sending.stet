@@ -19,6 +19,7 @@ proof fn leaf_is_sent<Test: Owned>(
   }
 
   claim is_sent(sent, shape, source, target, can_run, settled)
+  claim is_narrow(sent, shape, source, target, can_run, settled)
 
   if shape is :compare(comparison, _) {
     prove every field in comparison.fields {
@@ -167,16 +168,17 @@ proof fn checks_decide<Test: Owned>(
     == if record.has_all(accepting) and record.has_all(rejecting) {
       inner.shape.holds(target, record)
     } else {
-      branch.shape.may_hold(source, held_back, record)
+      branch.shape.may_hold(source, only(held_back), record)
     }
 
   branches.false_selects_more(branch.shape)
   prove every field: Text {
     if not record.fields.has(field) {
-      branch.shape.outcome(source, field) != not branch.shape.may_hold(source, held_back, record)
+      branch.shape.outcome(source, field)
+        != not branch.shape.may_hold(source, only(held_back), record)
     }
   } by {
-    branches.outcome_leaves_no_freedom(branch.shape, source, held_back, record, field)
+    branches.outcome_leaves_no_freedom(branch.shape, source, only(held_back), record, field)
   }
 }
 
@@ -238,6 +240,7 @@ proof fn group_of_trimmed<Test: Owned>(
   parts: [Branch<Test>],
 ) {
   require group.holds_as_group(join, trimmed),
+    group.may_hold_as_group(join, trimmed),
     group.has_leaves_of(trimmed),
     trimmed.size == parts.size
   require every at, part in parts { is_trimmed(trimmed[at].shape, part.shape) }
@@ -285,6 +288,7 @@ proof fn repeats_are_spare<Test: Owned>(
 ) {
   require shape.has_members(:any_of, all),
     group.holds_as_group(:any_of, left),
+    group.may_hold_as_group(:any_of, left),
     group.has_leaves_of(left)
   require every kept in left {
     any member in all { identical(member, kept) }
@@ -305,6 +309,100 @@ proof fn repeats_are_spare<Test: Owned>(
   } by {
     prove every member in all {
       not member.shape.holds(convention, record) or Join.any_of.holds(left, convention, record)
+    }
+  }
+
+  prove every convention: Convention {
+    every leeway: Leeway<Test> {
+      every record: Record<Test> {
+        group.may_hold(convention, leeway, record) == shape.may_hold(convention, leeway, record)
+      }
+    }
+  } by {
+    prove every member in all {
+      not member.shape.may_hold(convention, leeway, record)
+        or Join.any_of.may_hold(left, convention, leeway, record)
+    }
+  }
+}
+
+proof fn group_is_narrow<Test: Owned>(
+  group: Shape<Test>,
+  sent: [Branch<Test>],
+  shape: Shape<Test>,
+  join: Join,
+  source: Convention,
+  target: Convention,
+  can_run: fn(Comparison<Test>) -> Bool,
+  settled: [Text],
+) {
+  require shape is :group(its_join, _) and its_join == join
+  require is_trimmed_group(group, join, sent),
+    are_narrow(sent, parts_of(shape), source, target, can_run, settled)
+
+  claim is_narrow(group, shape, source, target, can_run, settled)
+}
+
+proof fn group_is_loosely_checked<Test: Owned>(
+  group: Shape<Test>,
+  join: Join,
+  fields: [Text],
+  added: [Branch<Test>],
+  inner: Branch<Test>,
+) {
+  require is_trimmed_group(group, join, added + [inner]), added.size == fields.size
+  require every at, check in added {
+    check.shape is :presence(field, wanted, _) and field == fields[at] and wanted != join.deciding
+  }
+
+  claim is_loosely_checked(group, join, fields, inner.shape)
+}
+
+// A field that the visit settles is either in doubt, or still decides what's sent.
+proof fn checks_stay_within<Test: Owned>(
+  checked: Shape<Test>,
+  accepted: Shape<Test>,
+  inner: Shape<Test>,
+  visit: Visit<Test, Branch<Test>>,
+  to_accept: [Text],
+  to_reject: [Text],
+  source: Convention,
+  target: Convention,
+  leeway: Leeway<Test>,
+) {
+  require visit.settles_fields(source, :deciding)
+  require is_loosely_checked(accepted, :any_of, to_accept, inner),
+    is_loosely_checked(checked, :all_of, to_reject, accepted)
+  require are_enough(
+    to_accept, visit.accepting, true, visit.branch.shape, visit.branch.shape, source, target,
+  )
+  require are_enough(to_reject, visit.rejecting, false, visit.branch.shape, inner, source, target)
+  require stays_within(inner, visit.branch.shape, source, target, leeway, visit.inside())
+
+  claim stays_within(checked, visit.branch.shape, source, target, leeway, visit.around)
+
+  shape = visit.branch.shape
+  prove every record: Record<Test> {
+    if (leeway.covers_negations or source == target)
+        and leeway.allows(visit.around, record)
+        and checked.may_hold(target, leeway, record) {
+      shape.may_hold(source, leeway, record)
+    }
+  } by {
+    prove every field: Text {
+      if not record.fields.has(field) and not leeway.fields.has(field) {
+        shape.outcome(source, field) != not shape.may_hold(source, leeway, record)
+          and inner.outcome(target, field) != not inner.may_hold(target, leeway, record)
+      }
+    } by {
+      branches.outcome_leaves_no_freedom(shape, source, leeway, record, field)
+      branches.outcome_leaves_no_freedom(inner, target, leeway, record, field)
+    }
+
+    prove every field in to_accept {
+      if leeway.fields.has(field) { shape.may_hold(source, leeway, record) }
+    } by {
+      branches.doubt_accepts(shape, source, leeway, record, field)
     }
   }
 }
