@@ -1,9 +1,13 @@
 // Takes the checks that the target can't make out of what's sent to it.
 
-import ./branches { Branch, Join }
+part proofs/loosening
+
+import ./branches { Branch, Join, Leeway, Shape }
 import ./conditions { Convention }
-import ./sending
-import ./settling { Descent }
+import ./meaning { Record }
+import ./sending { is_trimmed, is_trimmed_group }
+import ./settling { Descent, Visit, parts_of }
+import ./subsequences { is_subsequence }
 
 // What one pass over a branch does with the checks of the fields that the target can't check.
 // A check that's made true takes its whole `or` with it, so those that can be false go first.
@@ -14,8 +18,8 @@ type Pass =
   | waive_present
   // Takes `is missing` out of an `or` whose other parts take a record without the field.
   | drop_covered
-  // Makes each `is missing` true.
-  | waive_missing
+  // Makes each check that's left true.
+  | waive_rest
 
 // Returns a branch that holds for the same records, without those checks of these fields that no
 // match can pass. That can leave more fields ruled out, so it's done before any checks are added.
@@ -24,6 +28,15 @@ pub fn without_impossible_checks<Test: Owned + Copy>(
   fields: Set<Text>,
   source: Convention,
 ) -> Branch<Test> {
+  claim is_looser(result.shape, branch.shape, source, [])
+  claim every leeway: Leeway<Test> {
+    every record: Record<Test> {
+      if result.shape.may_hold(source, leeway, record) {
+        branch.shape.may_hold(source, leeway, record)
+      }
+    }
+  }
+
   var in_doubt = Set<Text>()
   rewrite(branch, :drop_impossible, fields, source, [], edit in_doubt)
 }
@@ -38,10 +51,30 @@ pub fn without_checks<Test: Owned + Copy>(
   assured: [Text],
   edit in_doubt: Set<Text>,
 ) -> Branch<Test> {
+  claim is_looser(result.shape, sent.shape, target, assured)
+  claim every field in fields { not result.shape.checks(field) }
+  claim every leeway: Leeway<Test> {
+    every record: Record<Test> {
+      if has_doubts(leeway, in_doubt)
+          and record.has_all(assured)
+          and result.shape.may_hold(target, leeway, record) {
+        sent.shape.may_hold(target, leeway, record)
+      }
+    }
+  }
+
   looser = rewrite(sent, :waive_present, fields, target, assured, edit in_doubt)
-  shorter =
-    rewrite(sending.without_repeats(looser), :drop_covered, fields, target, assured, edit in_doubt)
-  sending.without_repeats(rewrite(shorter, :waive_missing, fields, target, assured, edit in_doubt))
+  spec first = looser.shape
+  merged = sending.without_repeats(looser)
+  shorter = rewrite(merged, :drop_covered, fields, target, assured, edit in_doubt)
+  loosest = rewrite(shorter, :waive_rest, fields, target, assured, edit in_doubt)
+  spec last = loosest.shape
+  whole = sending.without_repeats(loosest)
+  proof trimmed_is_looser(merged.shape, first, sent.shape, target, assured)
+  proof looser_again(shorter.shape, merged.shape, sent.shape, target, assured)
+  proof looser_again(last, shorter.shape, sent.shape, target, assured)
+  proof trimmed_is_looser(whole.shape, last, sent.shape, target, assured)
+  whole
 }
 
 fn rewrite<Test: Owned + Copy>(
@@ -53,27 +86,155 @@ fn rewrite<Test: Owned + Copy>(
   edit in_doubt: Set<Text>,
 ) -> Branch<Test> {
   claim terminates
+  claim is_rewritten(result.shape, root.shape, pass, fields, convention, assured)
+  claim every field in old in_doubt { in_doubt.has(field) }
+  claim if pass == :drop_impossible {
+    every field in in_doubt { (old in_doubt).has(field) }
+  }
+
+  claim every leeway: Leeway<Test> {
+    if has_doubts(leeway, in_doubt) {
+      adds_only_doubt(result.shape, root.shape, pass, fields, convention, leeway, assured)
+    }
+  }
 
   var descent = Descent<Test, Branch<Test>>.new(root, convention, assured, :rejecting)
   loop {
     decreases descent.steps_left()
+    invariant every field in old in_doubt { in_doubt.has(field) }
+    invariant if pass == :drop_impossible {
+      every field in in_doubt { (old in_doubt).has(field) }
+    }
+
+    invariant descent.is_sound(
+      root,
+      convention,
+      assured,
+      (branch, around, value) => is_rewritten(
+        value.shape, branch.shape, pass, fields, convention, around,
+      ),
+      :rejecting,
+    )
+    invariant every leeway: Leeway<Test> {
+      if has_doubts(leeway, in_doubt) {
+        descent.is_sound(
+          root,
+          convention,
+          assured,
+          (branch, around, value) => adds_only_doubt(
+            value.shape, branch.shape, pass, fields, convention, leeway, around,
+          ),
+          :rejecting,
+        )
+      }
+    }
 
     if descent.enter_part() { continue }
     parts = descent.take_values()
-    rewritten = if descent.current.branch.shape is :group(join, _) {
-      rewrite_group(join, parts, pass, fields, convention)
-    } else {
-      rewrite_leaf(descent.current.branch, pass, fields, descent.settled, edit in_doubt)
-    }
-
-    // Waiving `is present` loses nothing if what's left of the branch still rules the field out.
-    if pass == :waive_present {
-      waived = descent.current.rejecting.filter(field => fields.has(field))
-      in_doubt.extend(rewritten.fields_not_giving(waived, false, convention))
-    }
-
+    rewritten =
+      finish(descent.current, parts, pass, fields, convention, descent.settled, edit in_doubt)
     if descent.leave(rewritten) is some(whole) { return whole }
   }
+}
+
+fn finish<Test: Owned + Copy>(
+  visit: Visit<Test, Branch<Test>>,
+  take parts: List<Branch<Test>>,
+  pass: Pass,
+  fields: Set<Text>,
+  convention: Convention,
+  ruled_out: Set<Text>,
+  edit in_doubt: Set<Text>,
+) -> Branch<Test> {
+  spec shape = visit.branch.shape
+  spec is_ready = visit.settles_fields(convention, :rejecting)
+    and (every field in ruled_out { visit.inside().has(field) })
+    and (old parts).size == parts_of(shape).size
+
+  claim every field in old in_doubt { in_doubt.has(field) }
+  claim if pass == :drop_impossible {
+    every field in in_doubt { (old in_doubt).has(field) }
+  }
+
+  claim if is_ready
+      and (every at, part in parts_of(shape) {
+        is_rewritten((old parts)[at].shape, part.shape, pass, fields, convention, visit.inside())
+      }) {
+    is_rewritten(result.shape, shape, pass, fields, convention, visit.around)
+  }
+
+  claim every leeway: Leeway<Test> {
+    if is_ready
+        and has_doubts(leeway, in_doubt)
+        and (every at, part in parts_of(shape) {
+          adds_only_doubt(
+            (old parts)[at].shape,
+            part.shape,
+            pass,
+            fields,
+            convention,
+            leeway,
+            visit.inside(),
+          )
+        }) {
+      adds_only_doubt(result.shape, shape, pass, fields, convention, leeway, visit.around)
+    }
+  }
+
+  rewritten = if visit.branch.shape is :group(join, _) {
+    rewrite_group(join, parts, pass, fields, convention)
+  } else {
+    rewrite_leaf(visit.branch, pass, fields, ruled_out, edit in_doubt)
+  }
+
+  // Waiving `is present` loses nothing if what's left of the branch still rules the field out.
+  if pass == :waive_present {
+    waived = visit.rejecting.filter(field => fields.has(field))
+    in_doubt.extend(rewritten.fields_not_giving(waived, false, convention))
+  }
+
+  proof if is_ready {
+    visit_is_rewritten(
+      rewritten.shape,
+      old parts,
+      visit,
+      pass,
+      fields,
+      convention,
+      ruled_out,
+      in_doubt,
+    )
+    prove every leeway: Leeway<Test> {
+      if has_doubts(leeway, in_doubt)
+          and (every at, part in parts_of(shape) {
+            adds_only_doubt(
+              (old parts)[at].shape,
+              part.shape,
+              pass,
+              fields,
+              convention,
+              leeway,
+              visit.inside(),
+            )
+          }) {
+        adds_only_doubt(rewritten.shape, shape, pass, fields, convention, leeway, visit.around)
+      }
+    } by {
+      visit_adds_only_doubt(
+        rewritten.shape,
+        old parts,
+        visit,
+        pass,
+        fields,
+        convention,
+        ruled_out,
+        in_doubt,
+        leeway,
+      )
+    }
+  }
+
+  rewritten
 }
 
 fn rewrite_group<Test: Owned>(
@@ -83,24 +244,39 @@ fn rewrite_group<Test: Owned>(
   fields: Set<Text>,
   convention: Convention,
 ) -> Branch<Test> {
+  claim is_joined(result.shape, join, old parts, convention)
+
   // The user's nested `or`s aren't merged yet, since each may share a check among its parts.
   if pass == :drop_impossible { return branches.group(join, parts) }
   if pass == :drop_covered and join == :any_of {
     covered = fields_accepted(parts, convention)
-    parts.retain(
-      part => not (part.shape is :presence(field, false, _)
-        and fields.has(field)
-        and covered.has(field))
+    proof filter_flat_map(
+      parts,
+      part => not is_covered(part, fields, covered),
+      part => part.shape.comparisons(),
     )
+    parts.retain(part => not is_covered(part, fields, covered))
+    spec left = parts
+    shorter = sending.group(join, parts)
+    proof covered_are_spare(shorter.shape, left, old parts, convention)
+    return shorter
   }
 
   sending.group(join, parts)
 }
 
+fn is_covered<Test: Owned>(part: Branch<Test>, fields: Set<Text>, covered: Set<Text>) -> Bool {
+  part.shape is :presence(field, false, _) and fields.has(field) and covered.has(field)
+}
+
 // Returns the fields whose absence makes one of the parts hold, other than a part that's a check.
 fn fields_accepted<Test: Owned>(parts: [Branch<Test>], convention: Convention) -> Set<Text> {
+  claim every field in result { is_accepted(field, parts, convention) }
+
   var accepted = Set<Text>()
   for part in parts {
+    invariant every field in accepted { is_accepted(field, parts, convention) }
+
     if part.shape is not :presence(_, _, _) {
       accepted.add_all(part.fields_giving(true, convention))
     }
@@ -120,7 +296,7 @@ fn rewrite_leaf<Test: Owned + Copy>(
     match pass {
       :drop_impossible if not wanted and ruled_out.has(field) => return branches.constant(false)
       :waive_present if wanted => return branches.constant(true)
-      :waive_missing if not wanted => {
+      :waive_rest => {
         in_doubt.add(field)
         return branches.constant(true)
       }
@@ -129,4 +305,105 @@ fn rewrite_leaf<Test: Owned + Copy>(
   }
 
   copy leaf
+}
+
+// It holds wherever the shape does, if no settled field is missing. It has no check or comparison
+// that the shape doesn't.
+pub spec fn is_looser<Test: Owned>(
+  loose: Shape<Test>,
+  shape: Shape<Test>,
+  convention: Convention,
+  settled: [Text],
+) -> Bool {
+  (every record: Record<Test> {
+    if record.has_all(settled) and shape.holds(convention, record) {
+      loose.holds(convention, record)
+    }
+  })
+    and (every field: Text { not loose.checks(field) or shape.checks(field) })
+    and is_subsequence(loose.comparisons(), shape.comparisons())
+}
+
+spec fn is_rewritten<Test: Owned>(
+  loose: Shape<Test>,
+  shape: Shape<Test>,
+  pass: Pass,
+  fields: Set<Text>,
+  convention: Convention,
+  settled: [Text],
+) -> Bool {
+  opaque
+
+  is_looser(loose, shape, convention, settled)
+    and (pass != :waive_rest or every field in fields { not loose.checks(field) })
+}
+
+pub spec fn has_doubts<Test: Owned>(leeway: Leeway<Test>, in_doubt: Set<Text>) -> Bool {
+  every field in in_doubt { leeway.fields.has(field) }
+}
+
+// It may hold only where the shape may. A waived `is present` is made up for by the branch that
+// settles its field.
+spec fn adds_only_doubt<Test: Owned>(
+  loose: Shape<Test>,
+  shape: Shape<Test>,
+  pass: Pass,
+  fields: Set<Text>,
+  convention: Convention,
+  leeway: Leeway<Test>,
+  settled: [Text],
+) -> Bool {
+  opaque
+
+  every record: Record<Test> {
+    if (pass != :waive_present or allows_listed(leeway, settled, fields, record))
+        and loose.may_hold(convention, leeway, record) {
+      shape.may_hold(convention, leeway, record)
+    }
+  }
+}
+
+spec fn allows_listed<Test: Owned>(
+  leeway: Leeway<Test>,
+  settled: [Text],
+  fields: Set<Text>,
+  record: Record<Test>,
+) -> Bool {
+  every field in settled {
+    not fields.has(field) or record.fields.has(field) or leeway.fields.has(field)
+  }
+}
+
+// It holds just when a group of the parts does, and may hold only when that may.
+spec fn is_joined<Test: Owned>(
+  shape: Shape<Test>,
+  join: Join,
+  parts: [Branch<Test>],
+  convention: Convention,
+) -> Bool {
+  opaque
+
+  (every record: Record<Test> {
+    shape.holds(convention, record) == join.holds(parts, convention, record)
+  })
+    and (every leeway: Leeway<Test> {
+      every record: Record<Test> {
+        not shape.may_hold(convention, leeway, record)
+          or join.may_hold(parts, convention, leeway, record)
+      }
+    })
+    and (every field: Text {
+      not shape.checks(field) or any part in parts { part.shape.checks(field) }
+    })
+    and is_subsequence(shape.comparisons(), parts.flat_map(part => part.shape.comparisons()))
+}
+
+spec fn is_accepted<Test: Owned>(
+  field: Text,
+  parts: [Branch<Test>],
+  convention: Convention,
+) -> Bool {
+  any part in parts {
+    part.shape is not :presence(_, _, _) and part.shape.outcome(convention, field) == true
+  }
 }
