@@ -235,3 +235,23 @@ proof fn unsure_parts_complete<Test: Owned>(
     branches.freedom_helps(member.shape, convention, leeway, record)
   }
 }
+
+pub proof fn kept_has_assured<Test: Owned>(
+  kept: Shape<Test>,
+  parts: [Branch<Test>],
+  assured: [Text],
+  source: Convention,
+  leeway: Leeway<Test>,
+  record: Record<Test>,
+) {
+  require completes(kept, parts, leeway), kept.holds(source, record)
+  require every field in assured { is_assured(field, parts, leeway.held_back, source) }
+
+  claim record.has_all(assured)
+
+  prove every part in parts {
+    part.shape.is_firm(only(leeway.held_back)) or part.shape.holds(source, record)
+  } by {
+    branches.doubt_only_weakens(part.shape, leeway)
+  }
+}

@@ -1,6 +1,6 @@
 // A generic function is proved for the types that it's called with, so this file calls the package.
 import ./unknowns { Comparison, Condition, Convention, Split, Translation, Truth }
-import ./meaning { Record, comparisons, selects, truth_of }
+import ./meaning { Record, checks, comparisons, selects, truth_of }
 
 pub fn translate_text(
   condition: Condition<Text>,
@@ -18,6 +18,7 @@ pub fn split_text(
   target: Convention,
   held_back: [Comparison<Text>],
   always_present: [Text],
+  cannot_check: [Text],
 ) -> Split<Text> {
   // Each record gets through the plan for its own value, and an unknown gets through neither.
   claim every record: Record<Text> {
@@ -34,7 +35,41 @@ pub fn split_text(
   claim every comparison in comparisons(result.condition.sent) { not held_back.has(comparison) }
   claim every comparison in comparisons(result.negation.sent) { not held_back.has(comparison) }
 
-  unknowns.split(condition, source, target, found => not held_back.has(found), always_present)
+  claim every field in cannot_check {
+    not checks(result.condition.sent, field) and not checks(result.negation.sent, field)
+  }
+
+  unknowns.split(
+    condition,
+    source,
+    target,
+    found => not held_back.has(found),
+    always_present,
+    cannot_check,
+  )
+}
+
+// A plan that has no check of a listed field is the same with the list as without it.
+pub proof fn list_changes_no_other_plan(
+  condition: Condition<Text>,
+  source: Convention,
+  target: Convention,
+  held_back: [Comparison<Text>],
+  always_present: [Text],
+  cannot_check: [Text],
+) {
+  spec usual = split_text(condition, source, target, held_back, always_present, [])
+  spec listed = split_text(condition, source, target, held_back, always_present, cannot_check)
+
+  claim if every field in cannot_check { not checks(usual.condition.sent, field) } {
+    identical(listed.condition, usual.condition)
+  }
+
+  claim if every field in cannot_check { not checks(usual.negation.sent, field) } {
+    identical(listed.negation, usual.negation)
+  }
+
+  claim listed.required_fields == usual.required_fields
 }
 
 // `evaluate` gives just the value that `truth_of` defines.

@@ -24,6 +24,9 @@ pub fn rebuild<Test: Owned + Copy>(
 ) -> Condition<Test> {
   claim terminates
   claim is_rebuilt(result, root.shape, source, target, always_present)
+  claim every field: Text {
+    if source == target and checks(result, field) { root.shape.checks(field) }
+  }
 
   var descent = Descent<Test, Condition<Test>>.new(root, source, always_present, :deciding)
   loop {
@@ -43,6 +46,13 @@ pub fn rebuild<Test: Owned + Copy>(
       spec nested = whole
       flat = flattened(whole)
       proof alike_is_rebuilt(flat, nested, root.shape, source, target, always_present)
+      prove every field: Text {
+        if source == target and checks(flat, field) { root.shape.checks(field) }
+      } by {
+        meaning.checks_are_counted(flat, field)
+        branches.counted_are_checks(root.shape, field)
+      }
+
       return flat
     }
   }

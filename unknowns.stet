@@ -6,7 +6,7 @@ pub module
 // No condition can make the package panic, however deep it is.
 must not panic
 
-import ./branches { Branch, only }
+import ./branches { Branch, Leeway, only }
 import ./conditions
 import ./keeping { Doubts }
 import ./loosening
@@ -176,21 +176,75 @@ pub fn split<Test: Owned + Copy>(
 ) -> Split<Test> {
   claim terminates
 
+  // A record matches just when both steps select it, whichever fields are missing. The claims name
+  // what's held back by a list, and proved.stet shows that one can be given.
+  claim every held_back: List<Comparison<Test>> {
+    every record: Record<Test> {
+      if holds_back(can_run, held_back) and record.has_all(always_present) {
+        finds(result.condition, source, target, record) == selects(condition, source, record)
+          and finds(result.negation, source, target, record)
+            == selects(:negate(condition), source, record)
+      }
+    }
+  }
+
+  // A target that can check every field sends back just the records that could match.
+  claim every held_back: List<Comparison<Test>> {
+    every record: Record<Test> {
+      if holds_back(can_run, held_back)
+          and record.has_all(always_present)
+          and cannot_check.is_empty() {
+        selects(result.condition.sent, target, record)
+            == at_best(condition, true, source, held_back, record)
+          and selects(result.negation.sent, target, record)
+            == at_best(condition, false, source, held_back, record)
+      }
+    }
+  }
+
+  claim every held_back: List<Comparison<Test>> {
+    if holds_back(can_run, held_back) {
+      is_well_formed(result.condition, condition, held_back, always_present)
+        and is_well_formed(result.negation, condition, held_back, always_present)
+    }
+  }
+
+  // Skipping the records that lack a required field loses no match.
+  claim every record: Record<Test> {
+    if record.has_all(always_present) and selects(condition, source, record) {
+      record.has_all(result.required_fields)
+    }
+  }
+
+  // The target is sent no check that it can't make.
+  claim every field in cannot_check {
+    not checks(result.condition.sent, field) and not checks(result.negation.sent, field)
+  }
+
+  // The list changes only a plan that has such a check.
+  spec usual = split_with_checks(condition, source, target, can_run, always_present)
+
+  claim has_check_of(cannot_check, usual.condition) or identical(result.condition, usual.condition)
+  claim has_check_of(cannot_check, usual.negation) or identical(result.negation, usual.negation)
+  claim result.required_fields == usual.required_fields
+
   var whole = split_with_checks(condition, source, target, can_run, always_present)
   if checks_any(whole.condition.sent, cannot_check) {
-    when_true = branches.derive(condition, true, source, Set.of(always_present))
-    whole.condition = loose_plan(when_true, source, target, can_run, always_present, cannot_check)
+    whole.condition =
+      loose_plan(condition, true, source, target, can_run, always_present, cannot_check)
   }
 
   if checks_any(whole.negation.sent, cannot_check) {
-    when_false = branches.derive(condition, false, source, Set.of(always_present))
-    whole.negation = loose_plan(when_false, source, target, can_run, always_present, cannot_check)
+    whole.negation =
+      loose_plan(condition, false, source, target, can_run, always_present, cannot_check)
   }
 
   whole
 }
 
 fn checks_any<Test: Owned>(condition: Condition<Test>, fields: [Text]) -> Bool {
+  claim result == any field in fields { checks(condition, field) }
+
   if fields.is_empty() { return false }
   checked = keeping.fields_used(condition, :check)
   fields.any(field => checked.has(field))
@@ -206,8 +260,6 @@ fn split_with_checks<Test: Owned + Copy>(
 ) -> Split<Test> {
   claim terminates
 
-  // A record matches just when both steps select it, whichever fields are missing. The claims name
-  // what's held back by a list, and proved.stet shows that one can be given.
   claim every held_back: List<Comparison<Test>> {
     every record: Record<Test> {
       if holds_back(can_run, held_back) and record.has_all(always_present) {
@@ -218,7 +270,6 @@ fn split_with_checks<Test: Owned + Copy>(
     }
   }
 
-  // The target sends back just the records that could match.
   claim every held_back: List<Comparison<Test>> {
     every record: Record<Test> {
       if holds_back(can_run, held_back) and record.has_all(always_present) {
@@ -237,7 +288,6 @@ fn split_with_checks<Test: Owned + Copy>(
     }
   }
 
-  // Skipping the records that lack a required field loses no match.
   claim every record: Record<Test> {
     if record.has_all(always_present) and selects(condition, source, record) {
       record.has_all(result.required_fields)
@@ -296,19 +346,39 @@ fn plan<Test: Owned + Copy>(
 
   to_send = sending.branch_to_send(branch, source, target, can_run, always_present)
   to_keep = keeping.branch_to_keep(branch.into_members(:all_of), can_run, Doubts {})
-  plan_of(to_send, to_keep, source, target, always_present)
+  plan_of(to_send, to_keep, source, target)
 }
 
 // The plan for a target that can't make some of the checks that `plan` sends. Whatever it may get
 // wrong without them is kept too.
 fn loose_plan<Test: Owned + Copy>(
-  take branch: Branch<Test>,
+  condition: Condition<Test>,
+  wanted: Bool,
   source: Convention,
   target: Convention,
   can_run: fn(Comparison<Test>) -> Bool,
   always_present: [Text],
   cannot_check: [Text],
 ) -> Plan<Test> {
+  claim every held_back: List<Comparison<Test>> {
+    every record: Record<Test> {
+      if holds_back(can_run, held_back) and record.has_all(always_present) {
+        finds(result, source, target, record)
+          == (truth_of(condition, source, record) == if wanted { :yes } else { :no })
+      }
+    }
+  }
+
+  claim every held_back: List<Comparison<Test>> {
+    if holds_back(can_run, held_back) {
+      is_well_formed(result, condition, held_back, always_present)
+    }
+  }
+
+  claim not has_check_of(cannot_check, result)
+
+  branch = branches.derive(condition, wanted, source, Set.of(always_present))
+  spec whole = branch
   listed = Set.of(cannot_check)
   possible = loosening.without_impossible_checks(branch, listed, source)
   checked = sending.branch_to_send(possible, source, target, can_run, always_present)
@@ -316,8 +386,71 @@ fn loose_plan<Test: Owned + Copy>(
   assured = keeping.assured_fields(parts, can_run, source)
   var doubts = Doubts { covers_negations: source != target }
   to_send = loosening.without_checks(checked, listed, target, assured, edit doubts.fields)
+  spec members = parts
   to_keep = keeping.branch_to_keep(parts, can_run, doubts)
-  plan_of(to_send, to_keep, source, target, always_present)
+  prove every held_back: List<Comparison<Test>> {
+    every record: Record<Test> {
+      if holds_back(can_run, held_back) and record.has_all(always_present) {
+        whole.shape.holds(source, record)
+          == (to_send.shape.holds(target, record) and to_keep.shape.holds(source, record))
+      }
+    }
+  } by {
+    leeway = Leeway<Test> {
+      held_back,
+      fields: doubts.fields.keys(),
+      covers_negations: source != target,
+    }
+
+    prove keeping.is_leeway_for(can_run, doubts, leeway)
+    prove keeping.completes(to_keep.shape, members, leeway)
+    if to_keep.shape.holds(source, record) {
+      keeping.kept_has_assured(to_keep.shape, members, assured, source, leeway, record)
+    }
+
+    // A match gets through each step to what's sent.
+    prove if whole.shape.holds(source, record) { to_send.shape.holds(target, record) } by {
+      branches.freedom_helps(possible.shape, source, only(held_back), record)
+      prove sending.is_sendable(
+        checked.shape, possible.shape, source, target, held_back, always_present,
+      )
+      prove checked.shape.holds(target, record)
+    }
+
+    // A record that comes back may match, and what's kept settles that.
+    prove if to_send.shape.holds(target, record) and to_keep.shape.holds(source, record) {
+      whole.shape.holds(source, record)
+    } by {
+      branches.freedom_helps(to_send.shape, target, leeway, record)
+      prove checked.shape.may_hold(target, leeway, record)
+      prove sending.stays_within(
+        checked.shape, possible.shape, source, target, leeway, always_present,
+      )
+      prove possible.shape.may_hold(source, leeway, record)
+      prove whole.shape.may_hold(source, leeway, record)
+    }
+  }
+
+  prove every held_back: List<Comparison<Test>> {
+    if holds_back(can_run, held_back) {
+      to_send.shape.avoids(held_back)
+        and is_subsequence(to_send.shape.comparisons(), comparisons(condition))
+        and every field in always_present { not to_send.shape.checks(field) }
+    }
+  } by {
+    prove sending.is_sendable(
+      checked.shape, possible.shape, source, target, held_back, always_present,
+    )
+    sending.fewer_can_be_sent(to_send.shape, checked.shape, possible.shape, held_back)
+    is_transitive(
+      to_send.shape.comparisons(),
+      possible.shape.comparisons(),
+      whole.shape.comparisons(),
+    )
+    is_transitive(to_send.shape.comparisons(), whole.shape.comparisons(), comparisons(condition))
+  }
+
+  plan_of(to_send, to_keep, source, target)
 }
 
 fn plan_of<Test: Owned + Copy>(
@@ -325,11 +458,26 @@ fn plan_of<Test: Owned + Copy>(
   to_keep: Branch<Test>,
   source: Convention,
   target: Convention,
-  always_present: [Text],
 ) -> Plan<Test> {
+  claim every record: Record<Test> {
+    selects(result.sent, target, record) == to_send.shape.holds(target, record)
+      and selects(result.kept, source, record) == to_keep.shape.holds(source, record)
+  }
+
+  claim every field: Text {
+    (not checks(result.sent, field) or to_send.shape.checks(field))
+      and (not checks(result.kept, field) or to_keep.shape.checks(field))
+  }
+
+  claim identical(comparisons(result.sent), to_send.shape.comparisons())
+  claim is_ascending(result.fields_to_fetch)
+  claim every field: Text {
+    result.fields_to_fetch.has(field) == reads(result.kept, field)
+  }
+
   // Rebuilding a branch under its own convention only tidies it.
-  sent = rebuilding.rebuild(to_send, target, target, always_present)
-  kept = rebuilding.rebuild(to_keep, source, source, always_present)
+  sent = rebuilding.rebuild(to_send, target, target, [])
+  kept = rebuilding.rebuild(to_keep, source, source, [])
   fields_to_fetch = keeping.fields_used(kept, :any_use).keys().sorted()
   Plan { sent, kept, fields_to_fetch }
 }
@@ -381,6 +529,10 @@ spec fn is_well_formed<Test: Owned>(
     })
     and (every field: Text { plan.fields_to_fetch.has(field) == reads(plan.kept, field) })
     and is_ascending(plan.fields_to_fetch)
+}
+
+spec fn has_check_of<Test: Owned>(fields: [Text], plan: Plan<Test>) -> Bool {
+  any field in fields { checks(plan.sent, field) }
 }
 
 spec fn is_ascending(fields: [Text]) -> Bool {

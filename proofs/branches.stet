@@ -342,3 +342,15 @@ pub proof fn doubt_only_weakens<Test: Owned>(shape: Shape<Test>, leeway: Leeway<
     }
   }
 }
+
+pub proof fn counted_are_checks<Test: Owned>(shape: Shape<Test>, field: Text) {
+  claim shape.checks(field) or shape.check_count(field) == 0
+
+  if shape is :group(_, parts) {
+    prove every part in parts {
+      part.shape.checks(field) or part.shape.check_count(field) == 0
+    } by {
+      counted_are_checks(part.shape, field)
+    }
+  }
+}

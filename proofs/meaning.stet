@@ -83,3 +83,14 @@ proof fn removal_shows<Test: Owned>(
     }
   }
 }
+
+pub proof fn checks_are_counted<Test: Owned>(condition: Condition<Test>, field: Text) {
+  claim if checks(condition, field) { check_count(condition, field) > 0 }
+
+  if condition is :negate(inner) { checks_are_counted(inner, field) }
+  if condition is :all_of(parts) | :any_of(parts) {
+    prove every part in parts { not checks(part, field) or check_count(part, field) > 0 } by {
+      checks_are_counted(part, field)
+    }
+  }
+}

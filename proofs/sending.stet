@@ -127,7 +127,7 @@ spec fn are_enough<Test: Owned>(
   }
 }
 
-proof fn fewer_can_be_sent<Test: Owned>(
+pub proof fn fewer_can_be_sent<Test: Owned>(
   fewer: Shape<Test>,
   sent: Shape<Test>,
   shape: Shape<Test>,
