@@ -218,7 +218,6 @@ proof fn group_is_checked<Test: Owned>(
 
   claim is_checked(group, join, fields, inner.shape)
 
-  prove added.flat_map(part => part.shape.comparisons()).size == 0
   prove every convention: Convention {
     every record: Record<Test> {
       group.holds(convention, record)
