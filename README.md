@@ -76,9 +76,9 @@ Parts aren't regrouped to share a check. `not (a = 1) or not (a = 2) or b < 1` g
 `a` from a database, and only one if you put its first two parts in a group of their own.
 
 ## Splitting
-`split(condition, source, target, can_run, always_present)` is for a target that can't run every
-comparison. One for which `can_run` is false is *held back*. You send the target what it can run,
-and apply the rest to the records that come back.
+`split(condition, source, target, can_run, always_present, cannot_check)` is for a target that can't
+run every comparison. One for which `can_run` is false is *held back*. You send the target what it
+can run, and apply the rest to the records that come back. The two lists are optional.
 
 ```stet
 import logic/unknowns { Condition, compare, split }
@@ -112,9 +112,49 @@ The result's `condition` has:
 - `fields_to_fetch`, the fields that `kept` compares or checks, sorted.
 
 Its `negation` has the same three for the negation of yours. **Use it in place of negating `sent`,**
-which loses matches. `required_fields` is as in a translation. If the target runs every comparison,
-it's sent just the translation. `can_run` may be asked about a comparison more than once, and has to
-give the same answer each time.
+which loses matches. `required_fields` is as in a translation. If the target runs every comparison
+and check, it's sent just the translation. `can_run` may be asked about a comparison more than once,
+and has to give the same answer each time.
+
+### Fields that the target can't check
+If the target has no `is present` or `is missing` for some fields, list them in `cannot_check`.
+
+```stet
+import logic/unknowns { Comparison, Condition, compare, split }
+
+fn can_run(found: Comparison<Text>) -> Bool { not found.test.contains(" like ") }
+
+fn main() {
+  filter: Condition<Text> = :all_of([
+    compare(["name"], "name like 'A%'"),
+    :negate(compare(["age"], "age < 18")),
+  ])
+
+  plan = split(filter, :gives_unknown, :gives_false, can_run, cannot_check: ["name"]).condition
+  Console.print("{plan.sent}")  // age is present and not (age < 18)
+  Console.print("{plan.kept}")  // name like 'A%'
+
+  both = split(filter, :gives_unknown, :gives_false, can_run, cannot_check: ["name", "age"])
+  Console.print("{both.condition.sent}")  // not (age < 18)
+  Console.print("{both.condition.kept}")  // name like 'A%' and not (age < 18)
+  Console.print(both.condition.fields_to_fetch.join(", "))  // age, name
+}
+```
+
+Neither plan then sends a check of a listed field, so the target may send back more records. The
+field's comparisons are still sent, and so are the checks of other fields. A plan that had no such
+check stays just as it was.
+
+**Always apply `kept`, even if the target runs every comparison.** It now also has the parts that
+relied on a check that wasn't sent. Above, a program selects a record with no age by
+`not (age < 18)`, so that part is kept and age is fetched. This is judged field by field, so a part
+is sometimes kept that the target gets right. NOTES.md has the rule.
+
+An `or` goes whole if it needs a check that can't be sent. From a program to a database,
+`not (age < 18)` is sent as `true`, since no comparison there selects a record with no age. Your own
+`age is missing` is just left out if it's inside an `and` that needs an age anyway, or directly in an
+`or` that takes a record with no age anyway. Anywhere else it's sent as `true`, even where a deeper
+look would show that the comparisons beside it could stay.
 
 ### Where a sent check can be spare
 Judging one missing field at a time, no check is added anywhere inside an `and` whose other parts
@@ -125,17 +165,18 @@ arise wherever it can in a translation, and also:
   its fields. `a like b or a like 'A%' or c < 1` is sent as
   `(a is present and b is present) or a is present or c < 1`, whose first part adds nothing. Two
   parts that come to the same group of checks are both sent, whether in an `or` or in an `and`.
-- where a held-back comparison that's sent as `true` hid what a missing field does to its group.
+- where a comparison or check that's sent as `true` hid what a missing field does to its group.
   From a program to a database, `(not (c like 'A%') and not (a = 1)) or (not (a = 2) and b < 1)` is
   sent as `a is missing or not (a = 1) or ((a is missing or not (a = 2)) and b < 1)`.
 
 The right records are still selected.
 
 ## Size
-Time and memory grow in step with a condition's size, however it's nested. A million comparisons
-take about 1 s and 1 GB to translate, and about 5 s and 1.5 GB to split, so limit the size of trees
-from strangers. Nothing in the package recurses. test/large.stet translates four shapes 250,000
-levels deep, and test/large_split.stet splits three that are 100,000 deep. Your own `==` on a
+Time and memory grow in step with the size of the lists and of the condition, however it's nested. A
+million comparisons take about 1 s and 1 GB to translate, and about 5 s and 1.5 GB to split, so
+limit the size of trees from strangers. A split that has checks to take out takes two or three times
+as long. Nothing in the package recurses. test/large.stet translates four shapes 250,000 levels
+deep, and test/large_split.stet splits five that are 100,000 deep or wide. Your own `==` on a
 condition does recurse.
 
 ## What's proved
@@ -153,18 +194,23 @@ For every condition, and for both the translation and the negation:
   conventions are the same.
 - The comparisons are the original's, unchanged and in the same order, though some may be gone.
 
-For a split, whichever comparisons are held back, and for both the condition and its negation:
+For a split, whichever comparisons are held back and whichever fields are in `cannot_check`, and for
+both the condition and its negation:
 
 - A record that has the fields declared always present matches exactly when the target selects it by
   `sent` and the source selects it by `kept`. So an unknown gets through neither plan.
-- `sent` selects such a record exactly when it would match if each held-back comparison whose fields
-  it has went its way.
+- `sent` has no check of a field in `cannot_check`.
+- If `sent` has no such check without the list, the whole plan is the same with it. The required
+  fields always are.
+- Without the list, `sent` selects a record that has the fields declared always present exactly when
+  it would match if each held-back comparison whose fields it has went its way.
 - `sent` has no held-back comparison. Its others are the original's, unchanged and in the same
   order.
 - Neither `sent` nor `kept` checks a field that's declared always present.
 - The fields to fetch are just those that `kept` compares or checks, sorted and without repeats.
 
-Such a record that matches the condition also has every field that the split lists as required.
+A matching record that has the fields declared always present also has every field that the split
+lists as required.
 
 These are proved too:
 
@@ -182,6 +228,8 @@ These are proved too:
 - The two in bold don't say that there *is* such a record. There may not be, if a comparison is
   repeated or comparisons depend on each other.
 - A check that can't be removed isn't proof that no other form of the condition has fewer.
+- Where a listed check is taken out, the proofs don't say how much is still sent, or how little is
+  kept. That's only tested.
 - Nothing is claimed of what you get by negating a translation yourself.
 - meaning.stet defines what a condition means in the claims. It takes a comparison to be true or
   false when its fields are present, which is up to you.
@@ -206,6 +254,9 @@ Nothing is left to a check at run time.
 - That a condition with no constants keeps all its comparisons, and that the result is tidied.
 - That a split keeps just the parts described above, that `sent` is tidied, and that it has no added
   check in the two places where it mustn't. These are tried on thousands of random conditions.
+- That with `cannot_check`, the target sends back no more than if each listed check were `true`, and
+  that the list's order and repeats don't matter. Just which parts are kept for want of a check, and
+  where an `is missing` is left out, are tried only on examples.
 - That a split lists the same required fields as a translation, and that a target that runs every
   comparison is sent just the translation, with nothing kept.
 - That `evaluate` doesn't run a comparison with a missing field, a condition's text, and where an

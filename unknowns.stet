@@ -165,7 +165,8 @@ pub data Split<Test: Owned> {
 // Splits a condition into what the target can run and what's left to apply afterward. A comparison
 // is held back if `can_run` is false for it. That may be asked more than once, and has to give the
 // same answer each time. It trusts that no record lacks a field that's in `always_present`.
-// The target is sent no presence check of a field that's in `cannot_check`.
+// The target is sent no presence check of a field that's in `cannot_check`, and the parts that
+// relied on one are kept.
 pub fn split<Test: Owned + Copy>(
   condition: Condition<Test>,
   source: Convention,
