@@ -22,7 +22,6 @@ pub fn branch_to_send<Test: Owned + Copy>(
 ) -> Branch<Test> {
   claim terminates
   claim is_sent(result.shape, root.shape, source, target, can_run, always_present)
-  claim is_narrow(result.shape, root.shape, source, target, can_run, always_present)
 
   var descent = Descent<Test, Branch<Test>>.new(root, source, always_present, :deciding)
   loop {
@@ -34,23 +33,11 @@ pub fn branch_to_send<Test: Owned + Copy>(
       (branch, around, sent) => is_sent(sent.shape, branch.shape, source, target, can_run, around),
       :deciding,
     )
-    invariant descent.is_sound(
-      root,
-      source,
-      always_present,
-      (branch, around, sent) => is_narrow(
-        sent.shape, branch.shape, source, target, can_run, around,
-      ),
-      :deciding,
-    )
 
     if descent.enter_part() { continue }
     parts = descent.take_values()
     sent = finish(descent.current, parts, source, target, can_run)
     prove is_sent(
-      sent.shape, descent.current.branch.shape, source, target, can_run, descent.current.around,
-    )
-    prove is_narrow(
       sent.shape, descent.current.branch.shape, source, target, can_run, descent.current.around,
     )
     if descent.leave(sent) is some(whole) {
@@ -83,18 +70,6 @@ fn finish<Test: Owned + Copy>(
     is_sent(result.shape, visit.branch.shape, source, target, can_run, visit.around)
   }
 
-  claim if visit.settles_fields(source, :deciding)
-      and are_narrow(
-        old parts,
-        parts_of(visit.branch.shape),
-        source,
-        target,
-        can_run,
-        visit.inside(),
-      ) {
-    is_narrow(result.shape, visit.branch.shape, source, target, can_run, visit.around)
-  }
-
   inside: ProofOnly<List<Text>> = proof_only(visit.inside())
   inner = without_held_back(visit.branch, parts, can_run, source, target, inside)
   add_checks(inner, visit, target, source)
@@ -115,30 +90,10 @@ fn without_held_back<Test: Owned + Copy>(
     is_sent(result.shape, branch.shape, _source, _target, can_run, _settled)
   }
 
-  spec has_narrow_parts = is_settled(branch, _source, _settled)
-    and are_narrow(old parts, parts_of(branch.shape), _source, _target, can_run, _settled)
-
-  claim if has_narrow_parts {
-    is_narrow(result.shape, branch.shape, _source, _target, can_run, _settled)
-  }
-
   if branch.shape is :group(join, _) {
     whole = group(join, parts)
     proof if is_ready {
       group_is_sent(whole.shape, old parts, branch.shape, join, _source, _target, can_run, _settled)
-    }
-
-    proof if has_narrow_parts {
-      group_is_narrow(
-        whole.shape,
-        old parts,
-        branch.shape,
-        join,
-        _source,
-        _target,
-        can_run,
-        _settled,
-      )
     }
 
     return whole
@@ -146,7 +101,7 @@ fn without_held_back<Test: Owned + Copy>(
 
   is_held_back = branch.shape is :compare(comparison, _) and not can_run(comparison)
   leaf = if is_held_back { branches.constant<Test>(true) } else { copy branch }
-  proof if is_settled(branch, _source, _settled) {
+  proof if is_ready {
     leaf_is_sent(leaf.shape, branch.shape, _source, _target, can_run, _settled)
   }
 
@@ -206,6 +161,15 @@ fn add_checks<Test: Owned>(
         visit.inside(),
         record,
       )
+
+      // An accepting field that isn't checked makes `inner` hold. An importer can't prove this
+      // inside the lemma.
+      prove every field in visit.accepting {
+        to_accept.has(field) or record.fields.has(field) or (old inner).shape.holds(target, record)
+      } by {
+        prove to_accept.has(field) or shape.outcome(stricter(_source, target), field) == true
+      }
+
       checks_decide(
         checked.shape,
         old inner,
@@ -339,11 +303,12 @@ pub spec fn is_sent<Test: Owned>(
 ) -> Bool {
   opaque
 
-  every held_back: List<Comparison<Test>> {
-    if holds_back(can_run, held_back) {
-      is_sendable(sent, shape, source, target, held_back, settled)
+  is_narrow(sent, shape, source, target, can_run, settled)
+    and every held_back: List<Comparison<Test>> {
+      if holds_back(can_run, held_back) {
+        is_sendable(sent, shape, source, target, held_back, settled)
+      }
     }
-  }
 }
 
 // All that's claimed of the branch that's sent in place of this shape.
@@ -390,10 +355,15 @@ spec fn still_accepts<Test: Owned>(
   target: Convention,
   record: Record<Test>,
 ) -> Bool {
-  stricter = if source == :gives_unknown { source } else { target }
   every field: Text {
-    record.fields.has(field) or shape.outcome(stricter, field) != true or sent.holds(target, record)
+    record.fields.has(field)
+      or shape.outcome(stricter(source, target), field) != true
+      or sent.holds(target, record)
   }
+}
+
+spec fn stricter(one: Convention, other: Convention) -> Convention {
+  if one == :gives_unknown { one } else { other }
 }
 
 spec fn are_sent<Test: Owned>(
@@ -410,7 +380,7 @@ spec fn are_sent<Test: Owned>(
 }
 
 // What's sent stays within the shape, whichever fields turn out to be in doubt.
-pub spec fn is_narrow<Test: Owned>(
+spec fn is_narrow<Test: Owned>(
   sent: Shape<Test>,
   shape: Shape<Test>,
   source: Convention,
@@ -442,19 +412,6 @@ pub spec fn stays_within<Test: Owned>(
         and sent.may_hold(target, leeway, record) {
       shape.may_hold(source, leeway, record)
     }
-  }
-}
-
-spec fn are_narrow<Test: Owned>(
-  sent: [Branch<Test>],
-  parts: [Branch<Test>],
-  source: Convention,
-  target: Convention,
-  can_run: fn(Comparison<Test>) -> Bool,
-  settled: [Text],
-) -> Bool {
-  sent.size == parts.size and every at, part in parts {
-    is_narrow(sent[at].shape, part.shape, source, target, can_run, settled)
   }
 }
 
@@ -524,13 +481,34 @@ spec fn is_loosely_checked<Test: Owned>(
   every convention: Convention {
     every leeway: Leeway<Test> {
       every record: Record<Test> {
-        whole.may_hold(convention, leeway, record) == match join {
-          :all_of => leeway.allows(fields, record) and inner.may_hold(convention, leeway, record)
-          :any_of => (any field in fields {
-            not record.fields.has(field) or leeway.fields.has(field)
-          }) or inner.may_hold(convention, leeway, record)
-        }
+        whole.may_hold(convention, leeway, record)
+          == may_hold_checked(join, fields, inner, convention, leeway, record)
       }
     }
+  }
+}
+
+spec fn may_hold_checked<Test: Owned>(
+  join: Join,
+  fields: [Text],
+  inner: Shape<Test>,
+  convention: Convention,
+  leeway: Leeway<Test>,
+  record: Record<Test>,
+) -> Bool {
+  if may_pass(join, fields, leeway, record) == join.deciding { return join.deciding }
+  inner.may_hold(convention, leeway, record)
+}
+
+// Whether the checks that are added to a group of this kind may hold by themselves.
+spec fn may_pass<Test: Owned>(
+  join: Join,
+  fields: [Text],
+  leeway: Leeway<Test>,
+  record: Record<Test>,
+) -> Bool {
+  match join {
+    :all_of => leeway.allows(fields, record)
+    :any_of => any field in fields { not record.fields.has(field) or leeway.fields.has(field) }
   }
 }

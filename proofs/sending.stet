@@ -19,7 +19,6 @@ proof fn leaf_is_sent<Test: Owned>(
   }
 
   claim is_sent(sent, shape, source, target, can_run, settled)
-  claim is_narrow(sent, shape, source, target, can_run, settled)
 
   if shape is :compare(comparison, _) {
     prove every field in comparison.fields {
@@ -51,6 +50,8 @@ proof fn group_is_sent<Test: Owned>(
   } by {
     group_is_sendable(group, sent, shape, join, parts_of(shape), source, target, held_back, settled)
   }
+
+  group_is_narrow(group, sent, shape, join, source, target, can_run, settled)
 }
 
 proof fn group_is_sendable<Test: Owned>(
@@ -121,10 +122,13 @@ spec fn are_enough<Test: Owned>(
   source: Convention,
   target: Convention,
 ) -> Bool {
-  every field: Text {
-    (not fields.has(field) or shape.outcome(source, field) == outcome)
-      and checked.has(field) == (fields.has(field) and asked.outcome(target, field) != outcome)
-  }
+  (every field in fields {
+    shape.outcome(source, field) == outcome
+      and (checked.has(field) or asked.outcome(target, field) == outcome)
+  })
+    and every field in checked {
+      fields.has(field) and asked.outcome(target, field) != outcome
+    }
 }
 
 pub proof fn fewer_can_be_sent<Test: Owned>(
@@ -162,6 +166,9 @@ proof fn checks_decide<Test: Owned>(
   require are_enough(to_accept, accepting, true, branch.shape, branch.shape, source, target)
   require are_enough(to_reject, rejecting, false, branch.shape, inner.shape, source, target)
   require still_accepts(inner.shape, branch.shape, source, target, record)
+  require record.has_all(accepting)
+    or not record.has_all(to_accept)
+    or inner.shape.holds(target, record)
 
   claim still_accepts(checked, branch.shape, source, target, record)
   claim checked.holds(target, record)
@@ -171,14 +178,47 @@ proof fn checks_decide<Test: Owned>(
       branch.shape.may_hold(source, only(held_back), record)
     }
 
-  branches.false_selects_more(branch.shape)
-  prove every field: Text {
-    if not record.fields.has(field) {
-      branch.shape.outcome(source, field)
-        != not branch.shape.may_hold(source, only(held_back), record)
-    }
+  shape = branch.shape
+  leeway = only(held_back)
+  branches.false_selects_more(shape)
+  branches.freedom_helps(shape, source, leeway, record)
+  missing_field_decides(shape, accepting, true, source, leeway, record)
+  missing_field_decides(shape, rejecting, false, source, leeway, record)
+
+  // An importer's proof needs these steps, though this package's own may not.
+  prove (record.has_all(to_accept) or not record.has_all(accepting))
+    and (record.has_all(to_reject) or not record.has_all(rejecting))
+
+  // A rejecting field that isn't checked makes `inner` fail.
+  if record.has_all(to_reject) and inner.shape.holds(target, record) {
+    branches.freedom_helps(inner.shape, target, leeway, record)
+    rejecting_are_allowed(shape, inner.shape, rejecting, to_reject, source, target, leeway, record)
+  }
+
+  // The stricter convention selects no more than the source.
+  prove shape.holds(source, record) or not shape.holds(stricter(source, target), record)
+}
+
+// If one of the fields that give the shape this outcome is missing, no leeway can change that.
+proof fn missing_field_decides<Test: Owned>(
+  shape: Shape<Test>,
+  fields: [Text],
+  outcome: Bool,
+  convention: Convention,
+  leeway: Leeway<Test>,
+  record: Record<Test>,
+) {
+  require every field in fields { shape.outcome(convention, field) == outcome }
+  claim leeway.allows(fields, record) or shape.may_hold(convention, leeway, record) == outcome
+
+  prove every field in fields {
+    record.fields.has(field)
+      or leeway.fields.has(field)
+      or shape.may_hold(convention, leeway, record) == outcome
   } by {
-    branches.outcome_leaves_no_freedom(branch.shape, source, only(held_back), record, field)
+    if not record.fields.has(field) and not leeway.fields.has(field) {
+      branches.outcome_leaves_no_freedom(shape, convention, leeway, record, field)
+    }
   }
 }
 
@@ -337,9 +377,19 @@ proof fn group_is_narrow<Test: Owned>(
 ) {
   require shape is :group(its_join, _) and its_join == join
   require is_trimmed_group(group, join, sent),
-    are_narrow(sent, parts_of(shape), source, target, can_run, settled)
+    are_sent(sent, parts_of(shape), source, target, can_run, settled)
 
   claim is_narrow(group, shape, source, target, can_run, settled)
+
+  prove every leeway: Leeway<Test> {
+    if holds_back(can_run, leeway.held_back) {
+      stays_within(group, shape, source, target, leeway, settled)
+    }
+  } by {
+    prove every at, part in parts_of(shape) {
+      stays_within(sent[at].shape, part.shape, source, target, leeway, settled)
+    }
+  }
 }
 
 proof fn group_is_loosely_checked<Test: Owned>(
@@ -355,6 +405,24 @@ proof fn group_is_loosely_checked<Test: Owned>(
   }
 
   claim is_loosely_checked(group, join, fields, inner.shape)
+
+  prove every convention: Convention {
+    every leeway: Leeway<Test> {
+      every record: Record<Test> {
+        group.may_hold(convention, leeway, record)
+          == may_hold_checked(join, fields, inner.shape, convention, leeway, record)
+      }
+    }
+  } by {
+    prove group.may_hold(convention, leeway, record)
+      == join.may_hold(added + [inner], convention, leeway, record)
+    prove every at, check in added {
+      check.shape.may_hold(convention, leeway, record)
+        == (leeway.fields.has(fields[at]) or record.fields.has(fields[at]) != join.deciding)
+    }
+
+    prove join.may_hold(added, convention, leeway, record) == may_pass(join, fields, leeway, record)
+  }
 }
 
 // A field that the visit settles is either in doubt, or still decides what's sent.
@@ -388,20 +456,59 @@ proof fn checks_stay_within<Test: Owned>(
       shape.may_hold(source, leeway, record)
     }
   } by {
-    prove every field: Text {
-      if not record.fields.has(field) and not leeway.fields.has(field) {
-        shape.outcome(source, field) != not shape.may_hold(source, leeway, record)
-          and inner.outcome(target, field) != not inner.may_hold(target, leeway, record)
-      }
-    } by {
-      branches.outcome_leaves_no_freedom(shape, source, leeway, record, field)
-      branches.outcome_leaves_no_freedom(inner, target, leeway, record, field)
+    prove may_hold_checked(:all_of, to_reject, accepted, target, leeway, record)
+    prove may_hold_checked(:any_of, to_accept, inner, target, leeway, record)
+    if not shape.may_hold(source, leeway, record) {
+      accepting_are_allowed(shape, visit.accepting, to_accept, source, target, leeway, record)
+      prove inner.may_hold(target, leeway, record)
+      rejecting_are_allowed(
+        shape, inner, visit.rejecting, to_reject, source, target, leeway, record,
+      )
+      prove leeway.allows(visit.inside(), record)
     }
+  }
+}
 
-    prove every field in to_accept {
-      if leeway.fields.has(field) { shape.may_hold(source, leeway, record) }
-    } by {
-      branches.doubt_accepts(shape, source, leeway, record, field)
+proof fn accepting_are_allowed<Test: Owned>(
+  shape: Shape<Test>,
+  accepting: [Text],
+  to_accept: [Text],
+  source: Convention,
+  target: Convention,
+  leeway: Leeway<Test>,
+  record: Record<Test>,
+) {
+  require are_enough(to_accept, accepting, true, shape, shape, source, target)
+  require leeway.covers_negations or source == target, not shape.may_hold(source, leeway, record)
+
+  claim leeway.allows(accepting, record)
+  claim not may_pass(:any_of, to_accept, leeway, record)
+
+  missing_field_decides(shape, accepting, true, source, leeway, record)
+  prove every field in to_accept { record.fields.has(field) and not leeway.fields.has(field) } by {
+    prove shape.outcome(source, field) == true and source != target
+    if leeway.fields.has(field) { branches.doubt_accepts(shape, source, leeway, record, field) }
+  }
+}
+
+proof fn rejecting_are_allowed<Test: Owned>(
+  shape: Shape<Test>,
+  inner: Shape<Test>,
+  rejecting: [Text],
+  to_reject: [Text],
+  source: Convention,
+  target: Convention,
+  leeway: Leeway<Test>,
+  record: Record<Test>,
+) {
+  require are_enough(to_reject, rejecting, false, shape, inner, source, target)
+  require leeway.allows(to_reject, record), inner.may_hold(target, leeway, record)
+
+  claim leeway.allows(rejecting, record)
+
+  prove every field in rejecting { record.fields.has(field) or leeway.fields.has(field) } by {
+    if not record.fields.has(field) and not leeway.fields.has(field) {
+      branches.outcome_leaves_no_freedom(inner, target, leeway, record, field)
     }
   }
 }
