@@ -3,8 +3,8 @@
 ## Open question
 - **Is it right that listing a field can make the kept condition longer?** The ticket for
   `cannot_check` doesn't say what's kept when a match depends on a check that can't be sent, as in
-  `not (age < 18)` from a database to a program. Keeping only held-back parts would let a record with
-  no age through, against rule 10. So that part is kept too, and its fields are fetched.
+  `not (age < 18)` from a database to a program. Keeping only held-back parts would let a record
+  with no age through, against rule 10. So that part is kept too, and its fields are fetched.
 
 ## Rules that must always hold
 1. The translated condition selects exactly the records that mine did, whichever fields are missing.

@@ -145,16 +145,16 @@ Neither plan then sends a check of a listed field, so the target may send back m
 field's comparisons are still sent, and so are the checks of other fields. A plan that had no such
 check stays just as it was.
 
-**Always apply `kept`, even if the target runs every comparison.** It now also has the parts that
+**Always apply `kept`, even if the target runs every comparison.** It also has the parts that
 relied on a check that wasn't sent. Above, a program selects a record with no age by
 `not (age < 18)`, so that part is kept and age is fetched. This is judged field by field, so a part
 is sometimes kept that the target gets right. NOTES.md has the rule.
 
 An `or` goes whole if it needs a check that can't be sent. From a program to a database,
 `not (age < 18)` is sent as `true`, since no comparison there selects a record with no age. Your own
-`age is missing` is just left out if it's inside an `and` that needs an age anyway, or directly in an
-`or` that takes a record with no age anyway. Anywhere else it's sent as `true`, even where a deeper
-look would show that the comparisons beside it could stay.
+`age is missing` is taken as `false` if it's inside an `and` that needs an age anyway, or directly
+in an `or` that takes a record with no age anyway. Anywhere else it's sent as `true`, even where a
+deeper look would show that the comparisons beside it could stay.
 
 ### Where a sent check can be spare
 Judging one missing field at a time, no check is added anywhere inside an `and` whose other parts
@@ -238,7 +238,7 @@ These are proved too:
   or `split`, or in the code that shows your tests.
 - A split's claims are checked for a `can_run` that looks each comparison up in a list. On any one
   condition, that covers every function that always gives the same answers.
-- `stet add` says that ten loops may not terminate, since it doesn't run the proofs that they do.
+- `stet add` says that 11 loops may not terminate, since it doesn't run the proofs that they do.
   `stet prove deps` runs them. A program that says `must not panic` and `must terminate` can use
   the package, and test/importer.sh releases one.
 
