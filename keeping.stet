@@ -254,10 +254,4 @@ pub proof fn kept_has_assured<Test: Owned>(
   } by {
     branches.doubt_only_weakens(part.shape, leeway)
   }
-
-  prove every field in assured { record.fields.has(field) } by {
-    prove any part in parts {
-      part.shape.holds(source, record) and part.shape.outcome(source, field) == false
-    }
-  }
 }

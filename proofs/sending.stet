@@ -420,8 +420,6 @@ proof fn group_is_loosely_checked<Test: Owned>(
       check.shape.may_hold(convention, leeway, record)
         == (leeway.fields.has(fields[at]) or record.fields.has(fields[at]) != join.deciding)
     }
-
-    prove join.may_hold(added, convention, leeway, record) == may_pass(join, fields, leeway, record)
   }
 }
 
@@ -456,15 +454,11 @@ proof fn checks_stay_within<Test: Owned>(
       shape.may_hold(source, leeway, record)
     }
   } by {
-    prove may_hold_checked(:all_of, to_reject, accepted, target, leeway, record)
-    prove may_hold_checked(:any_of, to_accept, inner, target, leeway, record)
     if not shape.may_hold(source, leeway, record) {
       accepting_are_allowed(shape, visit.accepting, to_accept, source, target, leeway, record)
-      prove inner.may_hold(target, leeway, record)
       rejecting_are_allowed(
         shape, inner, visit.rejecting, to_reject, source, target, leeway, record,
       )
-      prove leeway.allows(visit.inside(), record)
     }
   }
 }
@@ -486,7 +480,6 @@ proof fn accepting_are_allowed<Test: Owned>(
 
   missing_field_decides(shape, accepting, true, source, leeway, record)
   prove every field in to_accept { record.fields.has(field) and not leeway.fields.has(field) } by {
-    prove shape.outcome(source, field) == true and source != target
     if leeway.fields.has(field) { branches.doubt_accepts(shape, source, leeway, record, field) }
   }
 }
