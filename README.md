@@ -180,56 +180,56 @@ deep, and test/large_split.stet splits five that are 100,000 deep or wide. Your 
 condition does recurse.
 
 ## What's proved
-For every condition and each pair of conventions, and every record that has the fields declared
-always present:
+These hold for every condition and each pair of conventions. Those about records trust that no
+record lacks a field that you declared always present.
 
-- The translation selects the record exactly when the original does, and so does the negation.
-- If the original is unknown for the record, neither the translation nor the negation selects it.
-- If the record matches, it has every required field.
+For a translation, and for its `negation` too:
 
-For every condition, and for both the translation and the negation:
-
+- It selects exactly the records that the original does. So if the original is unknown for a record,
+  neither selects it.
 - No field that's declared always present is checked.
 - A field gains at most one check for each negated comparison that reads it, and none if the two
   conventions are the same.
 - The comparisons are the original's, unchanged and in the same order, though some may be gone.
+- **Each added check is needed,** if the condition has no checks of its own. Take one out, and the
+  answer changes for a record that lacks just that field and whose other comparisons leave the
+  decision to that check.
 
-For a split, whichever comparisons are held back and whichever fields are in `cannot_check`, and for
-both the condition and its negation:
+For a split, and for its `negation` too, whatever is held back or listed in `cannot_check`:
 
-- A record that has the fields declared always present matches exactly when the target selects it by
-  `sent` and the source selects it by `kept`. So an unknown gets through neither plan.
-- `sent` has no check of a field in `cannot_check`.
-- If `sent` has no such check without the list, the whole plan is the same with it. The required
-  fields always are.
-- Without the list, `sent` selects a record that has the fields declared always present exactly when
-  it would match if each held-back comparison whose fields it has went its way.
+- A record matches exactly when the target selects it by `sent` and the source selects it by `kept`.
+  So an unknown gets through neither plan.
 - `sent` has no held-back comparison. Its others are the original's, unchanged and in the same
   order.
+- `sent` has no check of a field in `cannot_check`. If it would have had none anyway, the list
+  changes nothing in that plan.
+- With no `cannot_check`, `sent` selects just the records that would match if each held-back
+  comparison went their way. One whose field is missing follows the source's convention.
 - Neither `sent` nor `kept` checks a field that's declared always present.
 - The fields to fetch are just those that `kept` compares or checks, sorted and without repeats.
 
-A matching record that has the fields declared always present also has every field that the split
-lists as required.
+For the required fields, which are about the condition and **not its negation**:
 
-These are proved too:
+- A record that matches has them all, whether a translation or a split lists them.
+- `cannot_check` doesn't change them.
+- A translation's are sorted, have no repeats, and include those always present.
+- **A translation leaves none out,** if the condition can match at all and has no check of some
+  other field. Where a field isn't listed, a record that lacks just that field matches whenever the
+  other comparisons all go its way.
 
-- `evaluate` gives just the value that the claims above speak of.
-- A translation's required fields are sorted, have no repeats, and include those always present.
-- **No check that a translation adds can be removed,** if the condition has no checks of its own,
-  apart from those of fields that are always present. Without the check, the answer changes for any
-  record that lacks just that field and whose other comparisons leave the decision to it.
-- **No required field is left out,** if the condition can match at all, and its own checks are only
-  of that field or of those always present. If a field isn't listed, a record that lacks just that
-  field matches whenever the other comparisons all go its way.
+For the whole package:
+
+- `evaluate` selects just the records that these rules speak of, and tells false from unknown.
 - No condition makes the package panic or run forever, unless memory runs out.
 
 ### Where the proofs stop
-- The two in bold don't say that there *is* such a record. There may not be, if a comparison is
-  repeated or comparisons depend on each other.
-- A check that can't be removed isn't proof that no other form of the condition has fewer.
-- Where a listed check is taken out, the proofs don't say how much is still sent, or how little is
-  kept. That's only tested.
+- "Each added check is needed" and "leaves none out" each describe a record, but don't say that
+  there *is* one. If a comparison is repeated or comparisons depend on each other, there may not be,
+  and a check can be spare or a field left out. For both rules, your own checks of fields that are
+  always present don't count.
+- Even if each check is needed, another form of the condition may have fewer.
+- The proofs don't say how little a split keeps and fetches. Where a listed check is taken out, they
+  don't say how much is still sent, either. Those are only tested.
 - Nothing is claimed of what you get by negating a translation yourself.
 - meaning.stet defines what a condition means in the claims. It takes a comparison to be true or
   false when its fields are present, which is up to you.
@@ -245,8 +245,8 @@ These are proved too:
 Nothing is left to a check at run time.
 
 ## What's only tested
-- That the records in the two bold claims exist when the comparisons all differ. Each is built and
-  tried, on random conditions with up to 40 comparisons and 6 fields.
+- That the records for "each added check is needed" and "leaves none out" exist when the comparisons
+  all differ. Each is built and tried, on random conditions with up to 40 comparisons and 6 fields.
 - That an added check is needed when the condition has its own checks of that same field.
 - That SQLite agrees with `evaluate`, and about the records that are selected, on 2,000 random
   conditions. The script skips itself if sqlite3 isn't installed.
