@@ -47,3 +47,43 @@ From programs that add the package, as a user's would:
 3. **NOTES.md's open question can hurt.** From a database to a program, with age listed,
    `not (age < 18)` is both sent and kept. A caller who skips `kept` because nothing was held back
    gets the records with no age. README.md warns of this in bold.
+
+## 2027-01-08, of 76d9203
+A second review of the same code, looking where the first didn't. No new bug was found. The one
+above is still there.
+
+### Tried
+From programs that add the package:
+
+- 20,000 random conditions of 10 to 60 leaves, with both plans of each split run by SQLite on every
+  mix of values, and `kept` given only the fields to fetch. They had empty, non-ASCII and look-alike
+  field names, and comparisons that read no field, or one field twice.
+- Translating those back and forth eight times. One round trip selected the same records, and their
+  total size never grew after the first translation.
+- 400,000 random splits of up to 12 leaves, for what a list does: a part kept with no field in
+  doubt, a check that's new or spare, or a required field that could be checked and isn't ruled out.
+- JavaScript and Wasm builds, on five shapes of 100,000 levels, parts or fields. None overflowed the
+  stack, the slowest split took 9 s, and odd names were sorted as in a native build.
+- Growth on balanced trees whose comparisons share 30 fields, on long names that barely differ, and
+  with up to 57,000 fields always present. Time grew in step with size.
+- Four deep splits in tasks at once, and a test that's NaN.
+
+### For the owner to decide
+4. **Should one comparison be able to protect another?** In `count != 0 and total / count > 2`, a
+   program never divides by zero. But `evaluate` asks about every comparison whose fields are there,
+   even once the group is decided, so with a count of 0 the caller's division panicked. And a split
+   that holds back `count != 0` sends `total / count > 2` alone. README.md rules such a test out,
+   since it isn't always true or false, but doesn't say that `evaluate` never stops early.
+5. **Should `can_run` be asked just once about each comparison?** README.md says that it has to give
+   the same answer each time. If it doesn't, records can be wrong with no warning. Between two
+   databases, with one that says no only the first time that it's called,
+   `age < 18 and city = 'Rome'` sends `age is present and city = 'Rome'` and keeps `true`, so nothing
+   applies `age < 18`.
+6. **Should the two lists be harder to mix up?** `split(filter, source, target, can_run, ["age"])`
+   declares age always present, though the caller may have meant `cannot_check`. From a database to
+   a program, `not (age < 18)` is sent the same either way, so the slip doesn't show at the target.
+   But nothing is kept, and the records with no age get through.
+
+Question 1 has another case. For a program as the target, with age and zip listed,
+`age is missing or (not (age < 18) and zip is missing)` is sent as `true`, where `not (age < 18)`
+could be. With `zip is present` in its place, that's what is sent.
