@@ -1,6 +1,6 @@
 // What `evaluate` asks its caller, and in which order.
 import unknowns { Condition, Convention, Truth }
-import ./model { Row, comparison }
+import ./model { Row, Sketch, comparison }
 
 // Returns the answer, and the comparisons that were asked about.
 fn evaluated(condition: Condition<Text>, convention: Convention, row: Row) -> (Truth, List<Text>) {
@@ -48,4 +48,57 @@ test "an unknown part doesn't decide its group" {
   expect evaluated(condition, :gives_unknown, in_oslo) == (:no, ["city = 'Rome'"])
   expect evaluated(condition, :gives_unknown, in_rome) == (:unknown, ["city = 'Rome'", "zip < 200"])
   for row in [in_oslo, in_rome] { expect evaluated(condition, :gives_false, row) == (:no, []) }
+}
+
+// Returns the questions about each part up to the one that decides its group. A field's name stands
+// for asking whether it's there.
+fn needed_questions(condition: Condition<Text>, convention: Convention, row: Row) -> List<Text> {
+  match condition {
+    :constant(_) | :compare_with_null => []
+    :compare(found) => match found.fields.find_where(field => not row.fields.has(field)) {
+      some(at) => found.fields[..at + 1]
+      none => found.fields + [found.test]
+    }
+    :present(field) | :missing(field) => [field]
+    :negate(inner) => needed_questions(inner, convention, row)
+    :all_of(parts) | :any_of(parts) => {
+      deciding = if condition is :all_of(_) { 0 } else { 2 }
+      last = parts.find_where(part => model.score(part, convention, row) == deciding)
+      needed = if last is some(at) { parts[..at + 1] } else { parts[..] }
+      needed.flat_map(part => needed_questions(part, convention, row))
+    }
+  }
+}
+
+fn expect_needed_questions(condition: Condition<Text>, convention: Convention) {
+  for row in model.rows_for(condition) {
+    var fields = List<Text>(), tests = List<Text>()
+    truth = condition.evaluate(
+      convention,
+      field => {
+        fields.push(field)
+        row.fields.has(field)
+      },
+      found => {
+        tests.push(found.test)
+        row.passed.has(found.test)
+      },
+    )
+
+    needed = needed_questions(condition, convention, row)
+    expect tests == needed.filter(question => not model.field_names.has(question))
+    expect fields == needed.filter(question => model.field_names.has(question))
+    expect Int(truth) == model.score(condition, convention, row)
+  }
+}
+
+test "parts are asked about in order, and nothing is asked once their group is decided" {
+  convention = each(Convention.all)
+  for seed in 0..300 {
+    expect_needed_questions(model.random_filter(seed, 16).condition, convention)
+  }
+}
+
+test "the same goes for odd shapes" (sketch: Sketch, convention: Convention) {
+  expect_needed_questions(sketch.condition(), convention)
 }
