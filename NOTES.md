@@ -27,6 +27,7 @@
 12. The target is never sent a presence check of a field that I said it can't check.
 13. Where what's sent without that list has no check of a listed field, I get the same sent
     condition, kept condition and fields to fetch with it.
+14. Evaluating never asks me about a comparison in a group that its earlier parts have decided.
 
 ## Other rules
 - **One field at a time.** Finding the fewest checks, or every required field, is as hard as Boolean

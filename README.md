@@ -42,7 +42,9 @@ missing value too.** If yours gives true, write it as the negation of `==`.
 
 To make a query from a condition, `match` on it. `"{condition}"` is for people, and escapes nothing.
 `condition.evaluate(convention, has_field, passes)` gives `:yes`, `:no` or `:unknown` for one
-record.
+record. It takes a group's parts from left to right, and asks nothing about the rest once a false
+part has decided an `and`, or a true part an `or`. So `count != 0 and total / count > 2` never
+divides by zero. An unknown part decides neither.
 
 ## Translating
 `translate(condition, source, target, always_present)` takes `:gives_unknown` (a database) or
@@ -259,5 +261,6 @@ Nothing is left to a check at run time.
   where an `is missing` is left out, are tried only on examples.
 - That a split lists the same required fields as a translation, and that a target that runs every
   comparison is sent just the translation, with nothing kept.
-- That `evaluate` doesn't run a comparison with a missing field, a condition's text, and where an
-  added check is put.
+- That `evaluate` asks nothing about the rest of a decided group, and doesn't run a comparison with
+  a missing field. Its questions are compared with a model's, on hundreds of random conditions.
+- A condition's text, and where an added check is put.

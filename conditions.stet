@@ -26,7 +26,8 @@ pub type Condition<Test: Owned> =
   | any_of(List<Condition<Test>>)
 
 // Works out the condition for one record, which the two functions describe. `passes` is only asked
-// about a comparison whose fields are all present.
+// about a comparison whose fields are all present. A group's parts are taken from left to right,
+// and nothing is asked about those after one that decides it. An unknown part decides no group.
 pub fn Condition.evaluate(
   self,
   convention: Convention,

@@ -96,8 +96,10 @@ fn open_group<Test: Owned>(
   OpenGroup { rest: parts, deciding, so_far: known(not deciding), is_negated }
 }
 
+// A part that decides the group skips the rest, which the caller may not be able to run.
 fn OpenGroup.add(edit self, part: Truth) {
   if part == known(@deciding) or @so_far == known(not @deciding) { @so_far = part }
+  if part == known(@deciding) { @rest = [] }
 }
 
 fn missing_result(convention: Convention, is_negated: Bool) -> Truth {
