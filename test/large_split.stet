@@ -95,10 +95,31 @@ fn is_collapsing_split_without_checks() -> Bool {
   parts.size == size + 1 and plan.fields_to_fetch.size == 2 * size + 1
 }
 
+// In `c1 and (f1 is missing or c2) and (f2 is missing or c3) and …`, each part rules out the `is
+// missing` of the next.
+fn is_chain_of_missing_split(is_reversed: Bool) -> Bool {
+  fields = List.filled_by(size / 2, at => "f{at + 1}")
+  var comparisons = List.filled_by(fields.size, at => compare([fields[at]], 2 * at))
+  var parts: List<Condition<Int>> = [comparisons[0]]
+  for at in 1..fields.size {
+    parts.push(:any_of([:missing(fields[at - 1]), comparisons[at]]))
+  }
+
+  if is_reversed {
+    parts.reverse()
+    comparisons.reverse()
+  }
+
+  plan = split_cheaply(:all_of(parts), :gives_unknown, :gives_false, fields).condition
+  plan.sent == :all_of(comparisons) and plan.kept == :constant(true)
+}
+
 fn main() {
   if not is_alternating_split() { panic("alternating is wrong") }
   if not is_collapsing_split() { panic("collapsing is wrong") }
   if not is_long_and_split() { panic("the long `and` is wrong") }
   if not is_wide_and_split_without_checks() { panic("the wide `and` without checks is wrong") }
   if not is_collapsing_split_without_checks() { panic("collapsing without checks is wrong") }
+  if not is_chain_of_missing_split(is_reversed: false) { panic("the chain is wrong") }
+  if not is_chain_of_missing_split(is_reversed: true) { panic("the reversed chain is wrong") }
 }

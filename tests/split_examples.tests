@@ -175,3 +175,51 @@ test "nothing is kept for an `is missing` that the target doesn't need" {
   expect shown(result.condition) == ["age < 18", "true", ""]
   expect shown(result.negation) == ["not (age < 18)", "true", ""]
 }
+
+fn is_roman() -> Condition<Text> { compare(["city"], "city = 'Rome'") }
+
+fn missing_or(field: Str, other: Condition<Text>) -> Condition<Text> {
+  :any_of([:missing(field), other])
+}
+
+// A minor has an age, so is in Rome, so has a city.
+fn chained_parts() -> List<Condition<Text>> {
+  [is_minor(), missing_or("age", is_roman()), missing_or("city", compare(["zip"], "zip < 200"))]
+}
+
+test "an `is missing` that can't be true rules out another, in any order" {
+  (source, target) = (each(Convention.all), each(Convention.all))
+  listed: List<Text> = ["age", "city"]
+  forward = without_like(:all_of(chained_parts()), source, target, cannot_check: listed)
+  expect shown(forward.condition) == ["age < 18 and city = 'Rome' and zip < 200", "true", ""]
+  expect forward.required_fields == ["age"]
+
+  backward = without_like(:all_of(chained_parts().reversed()), source, target, cannot_check: listed)
+  expect shown(backward.condition) == ["zip < 200 and city = 'Rome' and age < 18", "true", ""]
+  expect backward.required_fields == ["age"]
+}
+
+test "it does so even if its own field isn't listed" {
+  (source, target) = (each(Convention.all), each(Convention.all))
+  result = without_like(:all_of(chained_parts()), source, target, cannot_check: ["city"])
+  expect shown(result.condition)
+    == ["age < 18 and (age is missing or city = 'Rome') and zip < 200", "true", ""]
+}
+
+test "a negated comparison needs no check of a field that's ruled out that way" {
+  (source, target) = (each(Convention.all), each(Convention.all))
+  is_late: Condition<Text> = :negate(compare(["city"], "city < 'M'"))
+  for last in [is_late, missing_or("city", is_late)] {
+    condition: Condition<Text> = :all_of([is_minor(), missing_or("age", is_roman()), last])
+    expect shown(without_like(condition, source, target, cannot_check: ["city"]).condition)
+      == ["age < 18 and (age is missing or city = 'Rome') and not (city < 'M')", "true", ""]
+  }
+}
+
+test "two that would each rule out the other can both be true" {
+  (source, target) = (each(Convention.all), each(Convention.all))
+  condition: Condition<Text> =
+    :all_of([missing_or("age", is_roman()), missing_or("city", is_minor())])
+  result = without_like(condition, source, target, cannot_check: ["age", "city"])
+  expect shown(result.condition) == ["true", "{condition}", "age, city"]
+}
