@@ -60,6 +60,23 @@ fn going_toward(
   }
 }
 
+// Whether a tidy condition is selected, if the field's absence settles that by itself.
+pub fn without(field: Str, condition: Condition<Text>, convention: Convention) -> Bool? {
+  match condition {
+    :compare(found) if found.fields.has(field) => false
+    :negate(:compare(found)) if found.fields.has(field) => convention == :gives_false
+    :present(checked) if checked == field => false
+    :missing(checked) if checked == field => true
+    :all_of(parts) | :any_of(parts) => {
+      deciding = condition is :any_of(_)
+      outcomes = parts.map(part => without(field, part, convention))
+      if outcomes.has(deciding) { return deciding }
+      if outcomes.all(outcome => outcome == not deciding) { not deciding } else { none }
+    }
+    else => none
+  }
+}
+
 // Makes a comparison from text such as "a < b". Its fields are the words that start with a letter.
 pub fn comparison(text: Str) -> Condition<Text> {
   fields = text.words().filter(word => word[0].is_letter()).map(word => Text(word))

@@ -1,24 +1,7 @@
 // Where a sent condition has its checks, and where it mustn't.
 import unknowns { Condition, Convention, split, translate }
-import ./model { comparison }
+import ./model { comparison, without }
 import ./plans { listed_for, trials }
-
-// Whether the condition is selected, if the field's absence settles that by itself.
-fn without(field: Str, condition: Condition<Text>, convention: Convention) -> Bool? {
-  match condition {
-    :compare(found) if found.fields.has(field) => false
-    :negate(:compare(found)) if found.fields.has(field) => convention == :gives_false
-    :present(checked) if checked == field => false
-    :missing(checked) if checked == field => true
-    :all_of(parts) | :any_of(parts) => {
-      deciding = condition is :any_of(_)
-      outcomes = parts.map(part => without(field, part, convention))
-      if outcomes.has(deciding) { return deciding }
-      if outcomes.all(outcome => outcome == not deciding) { not deciding } else { none }
-    }
-    else => none
-  }
-}
 
 // Returns the checks inside an `and` whose other parts rule out their field, and all copies of one
 // that an `or` has twice.

@@ -1,0 +1,116 @@
+// A comparison beside an `is missing` that can't be sent still has to narrow the target's answer,
+// wherever NOTES.md says that the check is dropped. This tries that against a slow model.
+import random
+import unknowns { Condition, Convention, translate }
+import ./model { Filter, Row, comparison, selects, without }
+import ./plans { trials }
+
+const fields: List<Text> = ["a", "b", "c", "d"]
+
+// Returns the fields that the outermost `and` of a tidy condition needs, going over its parts until
+// no more can be found.
+fn needed_fields(tidy: Condition<Text>, source: Convention) -> List<Text> {
+  :all_of(parts) = tidy else return []
+  var needed = List<Text>()
+  for _ in fields {
+    possible = parts.map(part => without_missing(part, needed))
+    needed = fields.filter(field => possible.any(part => without(field, part, source) == false))
+  }
+
+  needed
+}
+
+fn without_missing(part: Condition<Text>, needed: [Text]) -> Condition<Text> {
+  :any_of(choices) = part else return part
+  :any_of(choices.filter(choice => not (choice is :missing(field) and needed.has(field))))
+}
+
+// Takes the checks of the listed fields out of what's sent without the list.
+fn widest(sent: Condition<Text>, listed: [Text], needed: [Text]) -> Condition<Text> {
+  match sent {
+    :present(field) if listed.has(field) => :constant(true)
+    :missing(field) if listed.has(field) => :constant(not needed.has(field))
+    :all_of(parts) => :all_of(parts.map(part => widest(part, listed, needed)))
+    :any_of(parts) => :any_of(parts.map(part => widest(part, listed, needed)))
+    else => sent
+  }
+}
+
+// Returns a row for each way that the fields can be missing, 0 or 1.
+fn all_rows() -> List<Row> {
+  var rows: List<Row> = [Row { fields: [], passed: [] }]
+  for field in fields {
+    rows = rows.flat_map(row => [
+      row,
+      Row { fields: row.fields + [field], passed: row.passed + ["{field} < 1"] },
+      Row { fields: row.fields + [field], passed: row.passed },
+    ])
+  }
+
+  for edit row in rows {
+    if row.passed.has("a < 1") == row.passed.has("b < 1") { row.passed.push("a = b") }
+  }
+
+  rows
+}
+
+fn any_field(edit rng: random.Rng) -> Text { fields[rng.below(fields.size)] }
+
+// Grows a part in which most groups have an `is missing`.
+fn grown(edit rng: random.Rng, depth: Int) -> Condition<Text> {
+  if depth == 0 {
+    return match rng.below(10) {
+      0 => :present(any_field(edit rng))
+      1 => comparison("a = b")
+      2 => :negate(comparison("a = b"))
+      3..=5 => :negate(comparison("{any_field(edit rng)} < 1"))
+      else => comparison("{any_field(edit rng)} < 1")
+    }
+  }
+
+  var parts: List<Condition<Text>> = [grown(edit rng, depth - 1)]
+  for _ in 0..1 + rng.below(2) {
+    other: Condition<Text> = if rng.below(4) > 0 {
+      :missing(any_field(edit rng))
+    } else {
+      grown(edit rng, depth - 1)
+    }
+
+    parts.insert(rng.below(parts.size + 1), other)
+  }
+
+  if rng.below(4) > 0 { :any_of(parts) } else { :all_of(parts) }
+}
+
+fn filter_for(seed: Int) -> Filter {
+  var rng = random.new(seed), parts = List<Condition<Text>>()
+  for depth in [0, 1, 1, 1, 2, 3] {
+    if rng.below(3) > 0 { parts.push(grown(edit rng, depth)) }
+  }
+
+  rng.shuffle(edit parts)
+  held_back = fields.filter(_ => rng.below(6) == 0).map(field => "{field} < 1")
+  always_present = fields.filter(_ => rng.below(12) == 0)
+  Filter { condition: :all_of(parts), held_back, always_present }
+}
+
+test "an `is missing` that can be dropped lets no more records come back, and loses no match" {
+  every_row = all_rows()
+  for seed in 0..600 {
+    filter = filter_for(seed)
+    listed = fields[seed % fields.size..]
+    rows = every_row.filter(row => filter.always_present.all(field => row.fields.has(field)))
+    usual = trials(filter)
+    for at, trial in trials(filter, listed) {
+      tidied = translate(filter.condition, trial.source, trial.source, filter.always_present)
+      tidy = if trial.wanted { tidied.condition } else { tidied.negation }
+      limit = widest(usual[at].plan.sent, listed, needed_fields(tidy, trial.source))
+      for row in rows {
+        is_sent_back = selects(trial.plan.sent, trial.target, row)
+        expect not is_sent_back or selects(limit, trial.target, row)
+        expect selects(tidy, trial.source, row)
+          == (is_sent_back and selects(trial.plan.kept, trial.source, row))
+      }
+    }
+  }
+}
