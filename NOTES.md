@@ -67,6 +67,12 @@ records are sent back, which parts are kept, and which of the user's own checks 
 - An `is missing` is instead dropped as `false` in two places, so that the comparisons beside it are
   still sent: anywhere inside an `and` whose other parts rule out a record without that field, and
   directly in an `or` whose other parts take such a record at the target.
+- Here the tidied condition's outermost `and` also rules a field out if that follows from an
+  `is missing` that can't be true, whether or not that one's field is listed. This is followed as
+  far as it leads, in any order, through each `is missing` that's directly in an `or` that's a part
+  of that `and`.
+- A deeper `is missing` is dropped in the same two places, but nothing that follows from it is used
+  to drop another.
 - A field is *in doubt* if a check of it was sent as `true`. An `is present` doesn't count if the
   rest of what's sent around it, or a kept part with a held-back comparison, rules out a record
   without that field.

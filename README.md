@@ -158,6 +158,13 @@ An `or` goes whole if it needs a check that can't be sent. From a program to a d
 in an `or` that takes a record with no age anyway. Anywhere else it's sent as `true`, even where a
 deeper look would show that the comparisons beside it could stay.
 
+An `and` also needs a field if that follows from another `is missing` that can't be true, whether or
+not that one's field is listed. So
+`age < 18 and (age is missing or city = 'Rome') and (city is missing or zip < 200)` needs a city,
+and `zip < 200` is sent. This is followed as far as it leads, in any order, but only through an
+`is missing` that's directly in an `or` that's a part of your tidied condition's outermost `and`. A
+deeper one can still be taken as `false`, but what follows from that isn't used to drop another.
+
 ### Where a sent check can be spare
 Judging one missing field at a time, no check is added anywhere inside an `and` whose other parts
 rule out a record without that field, and none to an `or` that already has it. A spare one can still

@@ -4,6 +4,7 @@ part proofs/loosening
 
 import ./branches { Branch, Join, Leeway, Shape }
 import ./conditions { Convention }
+import ./implying { implied_fields }
 import ./meaning { Record }
 import ./sending { is_trimmed, is_trimmed_group }
 import ./settling { Descent, Visit, parts_of }
@@ -23,6 +24,8 @@ type Pass =
 
 // Returns a branch that holds for the same records, without those checks of these fields that no
 // match can pass. That can leave more fields ruled out, so it's done before any checks are added.
+// It gains an `is present` for each of them that's implied, so that no `is missing` is added
+// either.
 pub fn without_impossible_checks<Test: Owned + Copy>(
   branch: Branch<Test>,
   fields: Set<Text>,
@@ -37,8 +40,10 @@ pub fn without_impossible_checks<Test: Owned + Copy>(
     }
   }
 
+  implied = implied_fields(branch, source).intersection(fields).into_list()
   var in_doubt = Set<Text>()
-  rewrite(branch, :drop_impossible, fields, source, [], edit in_doubt)
+  possible = rewrite(branch, :drop_impossible, fields, source, implied, edit in_doubt)
+  sending.with_checks(:all_of, implied, possible)
 }
 
 // Returns a branch with no check of these fields, which holds wherever the sent one does. It may
@@ -63,13 +68,18 @@ pub fn without_checks<Test: Owned + Copy>(
     }
   }
 
-  looser = rewrite(sent, :waive_present, fields, target, assured, edit in_doubt)
+  var waived = Set<Text>()
+  looser = rewrite(sent, :waive_present, fields, target, assured, edit waived)
   spec first = looser.shape
   merged = sending.without_repeats(looser)
   shorter = rewrite(merged, :drop_covered, fields, target, assured, edit in_doubt)
   loosest = rewrite(shorter, :waive_rest, fields, target, assured, edit in_doubt)
   spec last = loosest.shape
   whole = sending.without_repeats(loosest)
+
+  // Waiving `is present` loses nothing if what's sent implies the field.
+  if not waived.is_empty() { waived.remove_all(implied_fields(whole, target)) }
+  in_doubt.add_all(waived)
   proof trimmed_is_looser(merged.shape, first, sent.shape, target, assured)
   proof looser_again(shorter.shape, merged.shape, sent.shape, target, assured)
   proof looser_again(last, shorter.shape, sent.shape, target, assured)

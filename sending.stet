@@ -216,7 +216,11 @@ fn add_checks<Test: Owned>(
 }
 
 // Makes `a is present and inner`, or `a is missing or inner`.
-fn with_checks<Test: Owned>(join: Join, fields: [Text], take inner: Branch<Test>) -> Branch<Test> {
+pub fn with_checks<Test: Owned>(
+  join: Join,
+  fields: [Text],
+  take inner: Branch<Test>,
+) -> Branch<Test> {
   claim is_checked(result.shape, join, fields, (old inner).shape)
   claim is_loosely_checked(result.shape, join, fields, (old inner).shape)
 
