@@ -81,11 +81,11 @@ fn is_wide_and_split_without_checks() -> Bool {
 
 // Each `and` has a check that can't be sent, so they all go. What's left is one long `or`, whose
 // innermost comparison takes a record without any of the fields that it has to find missing.
-fn is_collapsing_split_without_checks() -> Bool {
+fn is_collapsing_split_without_checks(check_of: fn(Text) -> Condition<Int>) -> Bool {
   fields = List.filled_by(size, number => "f{number}")
   var chain: Condition<Int> = :negate(compare(fields, 0))
   for number, field in fields {
-    below: Condition<Int> = :all_of([:present("g{number}"), take chain])
+    below: Condition<Int> = :all_of([check_of("g{number}"), take chain])
     chain = :any_of([:missing(field), compare(["age"], 2 * number), below])
   }
 
@@ -95,8 +95,8 @@ fn is_collapsing_split_without_checks() -> Bool {
   parts.size == size + 1 and plan.fields_to_fetch.size == 2 * size + 1
 }
 
-// In `c1 and (f1 is missing or c2) and (f2 is missing or c3) and …`, each part rules out the `is
-// missing` of the next.
+// In `c1 and (f1 is missing or c2) and (f2 is missing or c3) and …`, each part rules out the
+// `is missing` of the next.
 fn is_chain_of_missing_split(is_reversed: Bool) -> Bool {
   fields = List.filled_by(size / 2, at => "f{at + 1}")
   var comparisons = List.filled_by(fields.size, at => compare([fields[at]], 2 * at))
@@ -119,7 +119,14 @@ fn main() {
   if not is_collapsing_split() { panic("collapsing is wrong") }
   if not is_long_and_split() { panic("the long `and` is wrong") }
   if not is_wide_and_split_without_checks() { panic("the wide `and` without checks is wrong") }
-  if not is_collapsing_split_without_checks() { panic("collapsing without checks is wrong") }
+  if not is_collapsing_split_without_checks(field => :present(field)) {
+    panic("collapsing without `is present` is wrong")
+  }
+
+  if not is_collapsing_split_without_checks(field => :missing(field)) {
+    panic("collapsing without `is missing` is wrong")
+  }
+
   if not is_chain_of_missing_split(is_reversed: false) { panic("the chain is wrong") }
   if not is_chain_of_missing_split(is_reversed: true) { panic("the reversed chain is wrong") }
 }

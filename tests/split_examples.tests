@@ -223,3 +223,14 @@ test "two that would each rule out the other can both be true" {
   result = without_like(condition, source, target, cannot_check: ["age", "city"])
   expect shown(result.condition) == ["true", "{condition}", "age, city"]
 }
+
+test "whether an `or` takes a record without the field goes by what's sent for its other parts" {
+  source = each(Convention.all)
+  for check in [Condition<Text>.missing("zip"), :present("zip")] {
+    condition = missing_or("age", :all_of([:negate(is_minor()), check]))
+    expect shown(without_like(condition, source, program, cannot_check: ["age", "zip"]).condition)
+      == ["not (age < 18)", "{condition}", "age, zip"]
+    expect shown(without_like(condition, source, database, cannot_check: ["age", "zip"]).condition)
+      == ["true", "{condition}", "age, zip"]
+  }
+}
