@@ -3,7 +3,7 @@
 import random
 import unknowns { Condition, Convention, translate }
 import ./model { Filter, Row, comparison, selects, without }
-import ./plans { trials }
+import ./plans { split_of, trials }
 
 const fields: List<Text> = ["a", "b", "c", "d"]
 
@@ -111,6 +111,30 @@ test "an `is missing` that can be dropped lets no more records come back, and lo
         expect selects(tidy, trial.source, row)
           == (is_sent_back and selects(trial.plan.kept, trial.source, row))
       }
+    }
+  }
+}
+
+fn sent_for(
+  parts: [Condition<Text>],
+  source: Convention,
+  target: Convention,
+  listed: [Text],
+) -> Condition<Text> {
+  filter = Filter { condition: :any_of(parts), held_back: ["d < 1"], always_present: [] }
+  split_of(filter, source, target, listed).condition.sent
+}
+
+test "an `or` loses just its `is missing`, if what's sent for the rest takes such a record" {
+  (source, target) = (each(Convention.all), each(Convention.all))
+  for seed in 0..1000 {
+    var rng = random.new(seed)
+    rest = grown(edit rng, rng.below(4))
+    listed = fields[seed % fields.size..]
+    alone = sent_for([rest], source, target, listed)
+    for field in listed {
+      expect sent_for([:missing(field), rest], source, target, listed)
+        == if without(field, alone, target) == true { alone } else { :constant(true) }
     }
   }
 }
