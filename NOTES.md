@@ -66,7 +66,8 @@ records are sent back, which parts are kept, and which of the user's own checks 
 - Such a check is sent as `true`, so an `or` that has one goes whole. The rest is sent as usual.
 - An `is missing` is instead dropped as `false` in two places, so that the comparisons beside it are
   still sent: anywhere inside an `and` whose other parts rule out a record without that field, and
-  directly in an `or` whose other parts take such a record at the target.
+  directly in an `or` whose other parts take such a record at the target. That goes by what's sent
+  for those parts, once their own listed checks are out.
 - Here the tidied condition's outermost `and` also rules a field out if that follows from an
   `is missing` that can't be true, whether or not that one's field is listed. This is followed as
   far as it leads, in any order, through each `is missing` that's directly in an `or` that's a part

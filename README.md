@@ -155,8 +155,10 @@ is sometimes kept that the target gets right. NOTES.md has the rule.
 An `or` goes whole if it needs a check that can't be sent. From a program to a database,
 `not (age < 18)` is sent as `true`, since no comparison there selects a record with no age. Your own
 `age is missing` is taken as `false` if it's inside an `and` that needs an age anyway, or directly
-in an `or` that takes a record with no age anyway. Anywhere else it's sent as `true`, even where a
-deeper look would show that the comparisons beside it could stay.
+in an `or` that takes a record with no age anyway, going by what's sent for its other parts. So a
+program that can't check age or zip is sent `not (age < 18)` for
+`age is missing or (not (age < 18) and zip is missing)`. Anywhere else it's sent as `true`, even
+where a deeper look would show that the comparisons beside it could stay.
 
 An `and` also needs a field if that follows from another `is missing` that can't be true, whether or
 not that one's field is listed. So

@@ -4,6 +4,7 @@ part proofs/loosening
 
 import ./branches { Branch, Join, Leeway, Shape }
 import ./conditions { Convention }
+import ./covering
 import ./implying { implied_fields }
 import ./meaning { Record }
 import ./sending { is_trimmed, is_trimmed_group }
@@ -17,10 +18,6 @@ type Pass =
   | drop_impossible
   // Makes each `is present` true.
   | waive_present
-  // Takes `is missing` out of an `or` whose other parts take a record without the field.
-  | drop_covered
-  // Makes each check that's left true.
-  | waive_rest
 
 // Returns a branch that holds for the same records, without those checks of these fields that no
 // match can pass. That can leave more fields ruled out, so it's done before any checks are added.
@@ -40,7 +37,7 @@ pub fn without_impossible_checks<Test: Owned + Copy>(
     }
   }
 
-  implied = implied_fields(branch, source).intersection(fields).into_list()
+  implied = implied_fields(branch, source).filter(field => fields.has(field)).into_list()
   var in_doubt = Set<Text>()
   possible = rewrite(branch, :drop_impossible, fields, source, implied, edit in_doubt)
   sending.with_checks(:all_of, implied, possible)
@@ -72,8 +69,7 @@ pub fn without_checks<Test: Owned + Copy>(
   looser = rewrite(sent, :waive_present, fields, target, assured, edit waived)
   spec first = looser.shape
   merged = sending.without_repeats(looser)
-  shorter = rewrite(merged, :drop_covered, fields, target, assured, edit in_doubt)
-  loosest = rewrite(shorter, :waive_rest, fields, target, assured, edit in_doubt)
+  loosest = covering.without_missing_checks(merged, fields, target, edit in_doubt)
   spec last = loosest.shape
   whole = sending.without_repeats(loosest)
 
@@ -81,8 +77,7 @@ pub fn without_checks<Test: Owned + Copy>(
   if not waived.is_empty() { waived.remove_all(implied_fields(whole, target)) }
   in_doubt.add_all(waived)
   proof trimmed_is_looser(merged.shape, first, sent.shape, target, assured)
-  proof looser_again(shorter.shape, merged.shape, sent.shape, target, assured)
-  proof looser_again(last, shorter.shape, sent.shape, target, assured)
+  proof looser_again(last, merged.shape, sent.shape, target, assured)
   proof trimmed_is_looser(whole.shape, last, sent.shape, target, assured)
   whole
 }
@@ -96,7 +91,7 @@ fn rewrite<Test: Owned + Copy>(
   edit in_doubt: Set<Text>,
 ) -> Branch<Test> {
   claim terminates
-  claim is_rewritten(result.shape, root.shape, pass, fields, convention, assured)
+  claim is_looser(result.shape, root.shape, convention, assured)
   claim every field in old in_doubt { in_doubt.has(field) }
   claim if pass == :drop_impossible {
     every field in in_doubt { (old in_doubt).has(field) }
@@ -120,9 +115,7 @@ fn rewrite<Test: Owned + Copy>(
       root,
       convention,
       assured,
-      (branch, around, value) => is_rewritten(
-        value.shape, branch.shape, pass, fields, convention, around,
-      ),
+      (branch, around, value) => is_looser(value.shape, branch.shape, convention, around),
       :rejecting,
     )
     invariant every leeway: Leeway<Test> {
@@ -168,9 +161,9 @@ fn finish<Test: Owned + Copy>(
 
   claim if is_ready
       and (every at, part in parts_of(shape) {
-        is_rewritten((old parts)[at].shape, part.shape, pass, fields, convention, visit.inside())
+        is_looser((old parts)[at].shape, part.shape, convention, visit.inside())
       }) {
-    is_rewritten(result.shape, shape, pass, fields, convention, visit.around)
+    is_looser(result.shape, shape, convention, visit.around)
   }
 
   claim every leeway: Leeway<Test> {
@@ -192,9 +185,9 @@ fn finish<Test: Owned + Copy>(
   }
 
   rewritten = if visit.branch.shape is :group(join, _) {
-    rewrite_group(join, parts, pass, fields, convention)
+    rewrite_group(join, parts, pass)
   } else {
-    rewrite_leaf(visit.branch, pass, fields, ruled_out, edit in_doubt)
+    rewrite_leaf(visit.branch, pass, fields, ruled_out)
   }
 
   // Waiving `is present` loses nothing if what's left of the branch still rules the field out.
@@ -251,48 +244,12 @@ fn rewrite_group<Test: Owned>(
   join: Join,
   take parts: List<Branch<Test>>,
   pass: Pass,
-  fields: Set<Text>,
-  convention: Convention,
 ) -> Branch<Test> {
-  claim is_joined(result.shape, join, old parts, convention)
+  claim is_trimmed_group(result.shape, join, old parts)
 
   // The user's nested `or`s aren't merged yet, since each may share a check among its parts.
   if pass == :drop_impossible { return branches.group(join, parts) }
-  if pass == :drop_covered and join == :any_of {
-    covered = fields_accepted(parts, convention)
-    proof filter_flat_map(
-      parts,
-      part => not is_covered(part, fields, covered),
-      part => part.shape.comparisons(),
-    )
-    parts.retain(part => not is_covered(part, fields, covered))
-    spec left = parts
-    shorter = sending.group(join, parts)
-    proof covered_are_spare(shorter.shape, left, old parts, convention)
-    return shorter
-  }
-
   sending.group(join, parts)
-}
-
-fn is_covered<Test: Owned>(part: Branch<Test>, fields: Set<Text>, covered: Set<Text>) -> Bool {
-  part.shape is :presence(field, false, _) and fields.has(field) and covered.has(field)
-}
-
-// Returns the fields whose absence makes one of the parts hold, other than a part that's a check.
-fn fields_accepted<Test: Owned>(parts: [Branch<Test>], convention: Convention) -> Set<Text> {
-  claim every field in result { is_accepted(field, parts, convention) }
-
-  var accepted = Set<Text>()
-  for part in parts {
-    invariant every field in accepted { is_accepted(field, parts, convention) }
-
-    if part.shape is not :presence(_, _, _) {
-      accepted.add_all(part.fields_giving(true, convention))
-    }
-  }
-
-  accepted
 }
 
 fn rewrite_leaf<Test: Owned + Copy>(
@@ -300,16 +257,11 @@ fn rewrite_leaf<Test: Owned + Copy>(
   pass: Pass,
   fields: Set<Text>,
   ruled_out: Set<Text>,
-  edit in_doubt: Set<Text>,
 ) -> Branch<Test> {
   if leaf.shape is :presence(field, wanted, _) and fields.has(field) {
     match pass {
       :drop_impossible if not wanted and ruled_out.has(field) => return branches.constant(false)
       :waive_present if wanted => return branches.constant(true)
-      :waive_rest => {
-        in_doubt.add(field)
-        return branches.constant(true)
-      }
       else => {}
     }
   }
@@ -332,20 +284,6 @@ pub spec fn is_looser<Test: Owned>(
   })
     and (every field: Text { not loose.checks(field) or shape.checks(field) })
     and is_subsequence(loose.comparisons(), shape.comparisons())
-}
-
-spec fn is_rewritten<Test: Owned>(
-  loose: Shape<Test>,
-  shape: Shape<Test>,
-  pass: Pass,
-  fields: Set<Text>,
-  convention: Convention,
-  settled: [Text],
-) -> Bool {
-  opaque
-
-  is_looser(loose, shape, convention, settled)
-    and (pass != :waive_rest or every field in fields { not loose.checks(field) })
 }
 
 pub spec fn has_doubts<Test: Owned>(leeway: Leeway<Test>, in_doubt: Set<Text>) -> Bool {
@@ -381,39 +319,5 @@ spec fn allows_listed<Test: Owned>(
 ) -> Bool {
   every field in settled {
     not fields.has(field) or record.fields.has(field) or leeway.fields.has(field)
-  }
-}
-
-// It holds just when a group of the parts does, and may hold only when that may.
-spec fn is_joined<Test: Owned>(
-  shape: Shape<Test>,
-  join: Join,
-  parts: [Branch<Test>],
-  convention: Convention,
-) -> Bool {
-  opaque
-
-  (every record: Record<Test> {
-    shape.holds(convention, record) == join.holds(parts, convention, record)
-  })
-    and (every leeway: Leeway<Test> {
-      every record: Record<Test> {
-        not shape.may_hold(convention, leeway, record)
-          or join.may_hold(parts, convention, leeway, record)
-      }
-    })
-    and (every field: Text {
-      not shape.checks(field) or any part in parts { part.shape.checks(field) }
-    })
-    and is_subsequence(shape.comparisons(), parts.flat_map(part => part.shape.comparisons()))
-}
-
-spec fn is_accepted<Test: Owned>(
-  field: Text,
-  parts: [Branch<Test>],
-  convention: Convention,
-) -> Bool {
-  any part in parts {
-    part.shape is not :presence(_, _, _) and part.shape.outcome(convention, field) == true
   }
 }

@@ -9,17 +9,13 @@ spec fn is_finished<Test: Owned>(
   shape: Shape<Test>,
   pass: Pass,
   fields: Set<Text>,
-  convention: Convention,
   ruled_out: Set<Text>,
-  in_doubt: Set<Text>,
 ) -> Bool {
   match shape {
-    :group(join, originals) =>
-      parts.size == originals.size and is_joined(loose, join, parts, convention)
-    :presence(field, wanted, _) if fields.has(field) => (pass != :waive_rest
-        and identical(loose, shape))
+    :group(join, originals) => parts.size == originals.size and is_trimmed_group(loose, join, parts)
+    :presence(field, wanted, _) if fields.has(field) => identical(loose, shape)
       or (loose is :constant(false) and not wanted and ruled_out.has(field))
-      or (loose is :constant(true) and ((pass == :waive_present and wanted) or in_doubt.has(field)))
+      or (loose is :constant(true) and pass == :waive_present and wanted)
     else => identical(loose, shape)
   }
 }
@@ -37,19 +33,17 @@ proof fn visit_is_rewritten<Test: Owned>(
   require visit.settles_fields(convention, :rejecting),
     every field in ruled_out { visit.inside().has(field) }
   require parts.size == parts_of(visit.branch.shape).size
-  require is_finished(
-    loose, parts, visit.branch.shape, pass, fields, convention, ruled_out, in_doubt,
-  )
+  require is_finished(loose, parts, visit.branch.shape, pass, fields, ruled_out)
 
   claim if (every at, part in parts_of(visit.branch.shape) {
-    is_rewritten(parts[at].shape, part.shape, pass, fields, convention, visit.inside())
+    is_looser(parts[at].shape, part.shape, convention, visit.inside())
   }) {
-    is_rewritten(loose, visit.branch.shape, pass, fields, convention, visit.around)
+    is_looser(loose, visit.branch.shape, convention, visit.around)
   }
 
   shape = visit.branch.shape
   if (every at, part in parts_of(shape) {
-    is_rewritten(parts[at].shape, part.shape, pass, fields, convention, visit.inside())
+    is_looser(parts[at].shape, part.shape, convention, visit.inside())
   }) {
     if shape is :group(_, originals) {
       subsequences.flat_maps(
@@ -88,9 +82,7 @@ proof fn visit_adds_only_doubt<Test: Owned>(
 ) {
   require visit.settles_fields(convention, :rejecting), has_doubts(leeway, in_doubt)
   require parts.size == parts_of(visit.branch.shape).size
-  require is_finished(
-    loose, parts, visit.branch.shape, pass, fields, convention, ruled_out, in_doubt,
-  )
+  require is_finished(loose, parts, visit.branch.shape, pass, fields, ruled_out)
   require pass != :waive_present or every field in visit.rejecting {
     not fields.has(field) or in_doubt.has(field) or loose.outcome(convention, field) == false
   }
@@ -118,38 +110,6 @@ proof fn visit_adds_only_doubt<Test: Owned>(
     prove pass != :waive_present or allows_listed(leeway, visit.inside(), fields, record)
     if visit.branch.shape is :presence(field, true, _) {
       prove visit.branch.shape.outcome(convention, field) == false and visit.inside().has(field)
-    }
-  }
-}
-
-proof fn covered_are_spare<Test: Owned>(
-  group: Shape<Test>,
-  left: [Branch<Test>],
-  all: [Branch<Test>],
-  convention: Convention,
-) {
-  require is_trimmed_group(group, :any_of, left)
-  require every kept in left {
-    any part in all { identical(part, kept) }
-  }
-
-  require every part in all {
-    (any kept in left { identical(part, kept) })
-      or (part.shape is :presence(field, false, _) and is_accepted(field, all, convention))
-  }
-
-  require identical(
-    left.flat_map(part => part.shape.comparisons()),
-    all.flat_map(part => part.shape.comparisons()),
-  )
-
-  claim is_joined(group, :any_of, all, convention)
-
-  prove every record: Record<Test> {
-    group.holds(convention, record) == Join.any_of.holds(all, convention, record)
-  } by {
-    prove every part in all {
-      not part.shape.holds(convention, record) or Join.any_of.holds(left, convention, record)
     }
   }
 }
