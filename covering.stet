@@ -2,11 +2,13 @@
 // `or` whose other parts, as they're sent, take a record without its field. It can then be false,
 // and any other has to be true.
 
+part proofs/covering
+
 import ./branches { Branch, Join, Leeway, Shape }
 import ./conditions { Convention }
 import ./loosening { has_doubts, is_looser }
 import ./meaning { Record }
-import ./sending
+import ./sending { is_trimmed_group }
 import ./settling { Descent, parts_of }
 import ./subsequences
 
@@ -23,19 +25,43 @@ pub fn without_missing_checks<Test: Owned + Copy>(
   edit in_doubt: Set<Text>,
 ) -> Branch<Test> {
   claim terminates
+  claim is_looser(result.shape, root.shape, target, [])
+  claim every field in fields { not result.shape.checks(field) }
+  claim every leeway: Leeway<Test> {
+    if has_doubts(leeway, in_doubt) { adds_only_doubt(result.shape, root.shape, target, leeway) }
+  }
+
+  if root.shape is :presence(field, _, _) and fields.has(field) {
+    in_doubt.add(field)
+    return branches.constant(true)
+  }
 
   var descent = Descent<Test, Sent<Test>>.new(root, target, [], :rejecting)
   loop {
     decreases descent.steps_left()
+    invariant descent.is_sound(
+      root,
+      target,
+      [],
+      (branch, _, sent) => sent.stands_for(branch.shape, fields, target),
+      :rejecting,
+    )
+    invariant every leeway: Leeway<Test> {
+      if has_doubts(leeway, in_doubt) {
+        descent.is_sound(
+          root,
+          target,
+          [],
+          (branch, _, sent) => adds_only_doubt(sent.branch.shape, branch.shape, target, leeway),
+          :rejecting,
+        )
+      }
+    }
 
     if descent.enter_part() { continue }
     parts = descent.take_values()
     sent = finish(descent.current.branch, parts, fields, target, edit in_doubt)
-
-    // The root may be a check, so it's treated as the one part of an `and`.
-    if descent.leave(sent) is some(whole) {
-      return join_parts(:all_of, [whole], fields, edit in_doubt).branch
-    }
+    if descent.leave(sent) is some(whole) { return whole.branch }
   }
 }
 
@@ -47,48 +73,148 @@ fn finish<Test: Owned + Copy>(
   target: Convention,
   edit in_doubt: Set<Text>,
 ) -> Sent<Test> {
-  if branch.shape is :group(join, _) { return join_parts(join, parts, fields, edit in_doubt) }
-  Sent { branch, accepted: branch.fields_giving(true, target) }
+  spec is_ready = stand_for(old parts, parts_of(branch.shape), fields, target)
+
+  claim every field in old in_doubt { in_doubt.has(field) }
+  claim if is_ready { result.stands_for(branch.shape, fields, target) }
+  claim every leeway: Leeway<Test> {
+    if has_doubts(leeway, in_doubt)
+        and add_only_doubt(old parts, parts_of(branch.shape), target, leeway) {
+      adds_only_doubt(result.branch.shape, branch.shape, target, leeway)
+    }
+  }
+
+  :group(join, _) = branch.shape
+    else return Sent { branch, accepted: branch.fields_giving(true, target) }
+  (members, accepted) = separated(join, parts, fields)
+  spec before = members
+  replaced = with_constants(join, members, fields, accepted, edit in_doubt)
+  spec after = replaced
+  sent = Sent { branch: sending.group(join, replaced), accepted }
+  proof if is_ready {
+    group_stands_for(sent, after, before, old parts, branch.shape, join, fields, target, in_doubt)
+  }
+
+  prove every leeway: Leeway<Test> {
+    if has_doubts(leeway, in_doubt)
+        and add_only_doubt(old parts, parts_of(branch.shape), target, leeway) {
+      adds_only_doubt(sent.branch.shape, branch.shape, target, leeway)
+    }
+  } by {
+    group_adds_only_doubt(
+      sent,
+      after,
+      before,
+      old parts,
+      branch.shape,
+      join,
+      fields,
+      target,
+      in_doubt,
+      leeway,
+    )
+  }
+
+  sent
 }
 
-fn join_parts<Test: Owned>(
+// Returns the parts' branches, and the fields that their group accepts without its listed checks.
+fn separated<Test: Owned>(
   join: Join,
   take parts: List<Sent<Test>>,
   fields: Set<Text>,
-  edit in_doubt: Set<Text>,
-) -> Sent<Test> {
+) -> (List<Branch<Test>>, Set<Text>) {
+  claim are_branches_of(result.0, old parts)
+  claim every field in result.1 { is_accepted(field, join, old parts, fields) }
+
   var members = List<Branch<Test>>(), so_far: Set<Text>? = none
-  for part in take parts {
+  for at, part in take parts {
+    invariant are_branches_of(members, (old parts)[..at])
+    invariant if so_far is some(found) {
+      every field in found { is_accepted(field, join, (old parts)[..at], fields) }
+    } else {
+      every earlier in (old parts)[..at] { is_gone(earlier.branch, fields) }
+    }
+
     Sent { branch, accepted } = take part
-    if not is_check_of(fields, branch) and not branch.is_constant(true) {
+    if not is_gone(branch, fields) {
       so_far = if take so_far is some(earlier) { joined(join, earlier, accepted) } else { accepted }
     }
 
     members.push(branch)
   }
 
-  accepted = so_far else Set<Text>()
-  accepts_all = members.any(member => member.is_constant(true))
-  for edit member in members {
-    if member.shape is :presence(field, wanted, _) and fields.has(field) {
-      is_covered = join == :any_of and not wanted and (accepts_all or accepted.has(field))
-      if not is_covered { in_doubt.add(field) }
-      member = branches.constant(not is_covered)
-    }
-  }
-
-  Sent { branch: sending.group(join, members), accepted }
+  (members, so_far else Set<Text>())
 }
 
-fn is_check_of<Test: Owned>(fields: Set<Text>, branch: Branch<Test>) -> Bool {
-  branch.shape is :presence(field, _, _) and fields.has(field)
+// Whether nothing of the branch will be sent.
+fn is_gone<Test: Owned>(branch: Branch<Test>, fields: Set<Text>) -> Bool {
+  branch.is_constant(true) or (branch.shape is :presence(field, _, _) and fields.has(field))
 }
 
 // Only the smaller set is visited, so that a chain doesn't copy a large one at each level.
 fn joined(join: Join, take larger: Set<Text>, take smaller: Set<Text>) -> Set<Text> {
+  claim every field in result {
+    match join {
+      :all_of => (old larger).has(field) and (old smaller).has(field)
+      :any_of => (old larger).has(field) or (old smaller).has(field)
+    }
+  }
+
   if larger.size < smaller.size { swap(edit larger, edit smaller) }
   match join {
     :all_of => smaller.filter(field => larger.has(field))
     :any_of => larger.union(smaller)
+  }
+}
+
+// Replaces each member that's a listed check, with false if it's covered and otherwise with true.
+fn with_constants<Test: Owned>(
+  join: Join,
+  take members: List<Branch<Test>>,
+  fields: Set<Text>,
+  accepted: Set<Text>,
+  edit in_doubt: Set<Text>,
+) -> List<Branch<Test>> {
+  claim every field in old in_doubt { in_doubt.has(field) }
+  claim are_replaced(result, old members, join, fields, accepted, in_doubt)
+
+  accepts_all = members.any(member => member.is_constant(true))
+  for at in 0..members.size {
+    invariant every field in old in_doubt { in_doubt.has(field) }
+    invariant every later in at..members.size { identical(members[later], (old members)[later]) }
+    invariant every done in 0..at {
+      replaces(
+        members[done].shape,
+        (old members)[done].shape,
+        join,
+        fields,
+        accepted,
+        accepts_all,
+        in_doubt,
+      )
+    }
+
+    if members[at].shape is :presence(field, wanted, _) and fields.has(field) {
+      is_covered = join == :any_of and not wanted and (accepts_all or accepted.has(field))
+      if not is_covered { in_doubt.add(field) }
+      members[at] = branches.constant(not is_covered)
+    }
+  }
+
+  members
+}
+
+// It may hold only where the shape may.
+pub spec fn adds_only_doubt<Test: Owned>(
+  loose: Shape<Test>,
+  shape: Shape<Test>,
+  target: Convention,
+  leeway: Leeway<Test>,
+) -> Bool {
+  opaque
+
+  every record: Record<Test> {
+    not loose.may_hold(target, leeway, record) or shape.may_hold(target, leeway, record)
   }
 }

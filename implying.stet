@@ -1,7 +1,7 @@
 // Finds the fields that an `and` needs because an `is missing` in it can't be true. In
 // `a < 1 and (a is missing or b < 1)` that's b, which may in turn rule out a `b is missing`.
 
-import ./branches { Branch }
+import ./branches { Branch, Join }
 import ./conditions { Convention }
 import ./meaning { Record }
 
@@ -78,9 +78,19 @@ fn rule_of<Test: Owned>(take part: Branch<Test>, convention: Convention) -> Rule
   var members = part.into_members(:any_of)
   given = members.filter_map(member => missing_field(member))
   if given.is_empty() { return none }
+  spec all = members
   members.retain(member => member.shape is not :presence(_, false, _))
-  needed = branches.group(:any_of, members).fields_giving(false, convention)
-  Rule { given, needed: needed.into_list() }
+  spec others = members
+  rest = branches.group(:any_of, members)
+  prove every record: Record<Test> {
+    if (old part).shape.holds(convention, record) and record.has_all(given) {
+      rest.shape.holds(convention, record)
+    }
+  } by {
+    other_member_holds(others, all, given, convention, record)
+  }
+
+  Rule { given, needed: rest.fields_giving(false, convention).into_list() }
 }
 
 fn missing_field<Test: Owned>(branch: Branch<Test>) -> Text? {
@@ -99,4 +109,23 @@ spec fn steps_through(rules: [Rule]) -> Int {
   claim result >= 0
 
   rules.sum(rule => 1 + rule.given.size + rule.needed.size)
+}
+
+proof fn other_member_holds<Test: Owned>(
+  others: [Branch<Test>],
+  all: [Branch<Test>],
+  given: [Text],
+  convention: Convention,
+  record: Record<Test>,
+) {
+  require Join.any_of.holds(all, convention, record), record.has_all(given)
+  require every member in all {
+    if member.shape is :presence(field, false, _) {
+      given.has(field)
+    } else {
+      any other in others { identical(other, member) }
+    }
+  }
+
+  claim Join.any_of.holds(others, convention, record)
 }

@@ -28,7 +28,15 @@ pub fn without_impossible_checks<Test: Owned + Copy>(
   fields: Set<Text>,
   source: Convention,
 ) -> Branch<Test> {
-  claim is_looser(result.shape, branch.shape, source, [])
+  claim every record: Record<Test> {
+    if branch.shape.holds(source, record) { result.shape.holds(source, record) }
+  }
+
+  claim every field: Text {
+    if result.shape.checks(field) { branch.shape.checks(field) or fields.has(field) }
+  }
+
+  claim is_subsequence(result.shape.comparisons(), branch.shape.comparisons())
   claim every leeway: Leeway<Test> {
     every record: Record<Test> {
       if result.shape.may_hold(source, leeway, record) {
@@ -40,7 +48,14 @@ pub fn without_impossible_checks<Test: Owned + Copy>(
   implied = implied_fields(branch, source).filter(field => fields.has(field)).into_list()
   var in_doubt = Set<Text>()
   possible = rewrite(branch, :drop_impossible, fields, source, implied, edit in_doubt)
-  sending.with_checks(:all_of, implied, possible)
+  spec inner = possible.shape
+  checked = sending.with_checks(:all_of, implied, possible)
+  proof subsequences.is_transitive(
+    checked.shape.comparisons(),
+    inner.comparisons(),
+    branch.shape.comparisons(),
+  )
+  checked
 }
 
 // Returns a branch with no check of these fields, which holds wherever the sent one does. It may
@@ -59,7 +74,7 @@ pub fn without_checks<Test: Owned + Copy>(
     every record: Record<Test> {
       if has_doubts(leeway, in_doubt)
           and record.has_all(assured)
-          and result.shape.may_hold(target, leeway, record) {
+          and result.shape.holds(target, record) {
         sent.shape.may_hold(target, leeway, record)
       }
     }
@@ -72,6 +87,7 @@ pub fn without_checks<Test: Owned + Copy>(
   loosest = covering.without_missing_checks(merged, fields, target, edit in_doubt)
   spec last = loosest.shape
   whole = sending.without_repeats(loosest)
+  spec all_waived = waived
 
   // Waiving `is present` loses nothing if what's sent implies the field.
   if not waived.is_empty() { waived.remove_all(implied_fields(whole, target)) }
@@ -79,6 +95,21 @@ pub fn without_checks<Test: Owned + Copy>(
   proof trimmed_is_looser(merged.shape, first, sent.shape, target, assured)
   proof looser_again(last, merged.shape, sent.shape, target, assured)
   proof trimmed_is_looser(whole.shape, last, sent.shape, target, assured)
+  prove every leeway: Leeway<Test> {
+    every record: Record<Test> {
+      if has_doubts(leeway, in_doubt)
+          and record.has_all(assured)
+          and whole.shape.holds(target, record) {
+        sent.shape.may_hold(target, leeway, record)
+      }
+    }
+  } by {
+    branches.freedom_helps(whole.shape, target, leeway, record)
+    prove covering.adds_only_doubt(last, merged.shape, target, leeway)
+    prove first.may_hold(target, leeway, record)
+    prove allows_doubts(leeway, all_waived, record)
+  }
+
   whole
 }
 
@@ -98,8 +129,10 @@ fn rewrite<Test: Owned + Copy>(
   }
 
   claim every leeway: Leeway<Test> {
-    if has_doubts(leeway, in_doubt) {
-      adds_only_doubt(result.shape, root.shape, pass, fields, convention, leeway, assured)
+    every record: Record<Test> {
+      if allows_doubts(leeway, in_doubt, record) {
+        adds_only_doubt(result.shape, root.shape, pass, fields, convention, leeway, assured, record)
+      }
     }
   }
 
@@ -119,16 +152,18 @@ fn rewrite<Test: Owned + Copy>(
       :rejecting,
     )
     invariant every leeway: Leeway<Test> {
-      if has_doubts(leeway, in_doubt) {
-        descent.is_sound(
-          root,
-          convention,
-          assured,
-          (branch, around, value) => adds_only_doubt(
-            value.shape, branch.shape, pass, fields, convention, leeway, around,
-          ),
-          :rejecting,
-        )
+      every record: Record<Test> {
+        if allows_doubts(leeway, in_doubt, record) {
+          descent.is_sound(
+            root,
+            convention,
+            assured,
+            (branch, around, value) => adds_only_doubt(
+              value.shape, branch.shape, pass, fields, convention, leeway, around, record,
+            ),
+            :rejecting,
+          )
+        }
       }
     }
 
@@ -167,20 +202,12 @@ fn finish<Test: Owned + Copy>(
   }
 
   claim every leeway: Leeway<Test> {
-    if is_ready
-        and has_doubts(leeway, in_doubt)
-        and (every at, part in parts_of(shape) {
-          adds_only_doubt(
-            (old parts)[at].shape,
-            part.shape,
-            pass,
-            fields,
-            convention,
-            leeway,
-            visit.inside(),
-          )
-        }) {
-      adds_only_doubt(result.shape, shape, pass, fields, convention, leeway, visit.around)
+    every record: Record<Test> {
+      if is_ready
+          and allows_doubts(leeway, in_doubt, record)
+          and parts_add_only_doubt(old parts, visit, pass, fields, convention, leeway, record) {
+        adds_only_doubt(result.shape, shape, pass, fields, convention, leeway, visit.around, record)
+      }
     }
   }
 
@@ -197,30 +224,15 @@ fn finish<Test: Owned + Copy>(
   }
 
   proof if is_ready {
-    visit_is_rewritten(
-      rewritten.shape,
-      old parts,
-      visit,
-      pass,
-      fields,
-      convention,
-      ruled_out,
-      in_doubt,
-    )
+    visit_is_looser(rewritten.shape, old parts, visit, pass, fields, convention, ruled_out)
     prove every leeway: Leeway<Test> {
-      if has_doubts(leeway, in_doubt)
-          and (every at, part in parts_of(shape) {
-            adds_only_doubt(
-              (old parts)[at].shape,
-              part.shape,
-              pass,
-              fields,
-              convention,
-              leeway,
-              visit.inside(),
-            )
-          }) {
-        adds_only_doubt(rewritten.shape, shape, pass, fields, convention, leeway, visit.around)
+      every record: Record<Test> {
+        if allows_doubts(leeway, in_doubt, record)
+            and parts_add_only_doubt(old parts, visit, pass, fields, convention, leeway, record) {
+          adds_only_doubt(
+            rewritten.shape, shape, pass, fields, convention, leeway, visit.around, record,
+          )
+        }
       }
     } by {
       visit_adds_only_doubt(
@@ -233,6 +245,7 @@ fn finish<Test: Owned + Copy>(
         ruled_out,
         in_doubt,
         leeway,
+        record,
       )
     }
   }
@@ -277,6 +290,8 @@ pub spec fn is_looser<Test: Owned>(
   convention: Convention,
   settled: [Text],
 ) -> Bool {
+  opaque
+
   (every record: Record<Test> {
     if record.has_all(settled) and shape.holds(convention, record) {
       loose.holds(convention, record)
@@ -290,6 +305,15 @@ pub spec fn has_doubts<Test: Owned>(leeway: Leeway<Test>, in_doubt: Set<Text>) -
   every field in in_doubt { leeway.fields.has(field) }
 }
 
+// The same, but leaving out the fields that the record has.
+spec fn allows_doubts<Test: Owned>(
+  leeway: Leeway<Test>,
+  in_doubt: Set<Text>,
+  record: Record<Test>,
+) -> Bool {
+  every field in in_doubt { leeway.fields.has(field) or record.fields.has(field) }
+}
+
 // It may hold only where the shape may. A waived `is present` is made up for by the branch that
 // settles its field.
 spec fn adds_only_doubt<Test: Owned>(
@@ -300,14 +324,36 @@ spec fn adds_only_doubt<Test: Owned>(
   convention: Convention,
   leeway: Leeway<Test>,
   settled: [Text],
+  record: Record<Test>,
 ) -> Bool {
   opaque
 
-  every record: Record<Test> {
-    if (pass != :waive_present or allows_listed(leeway, settled, fields, record))
-        and loose.may_hold(convention, leeway, record) {
-      shape.may_hold(convention, leeway, record)
-    }
+  (pass == :waive_present and not allows_listed(leeway, settled, fields, record))
+    or not loose.may_hold(convention, leeway, record)
+    or shape.may_hold(convention, leeway, record)
+}
+
+spec fn parts_add_only_doubt<Test: Owned>(
+  loose: [Branch<Test>],
+  visit: Visit<Test, Branch<Test>>,
+  pass: Pass,
+  fields: Set<Text>,
+  convention: Convention,
+  leeway: Leeway<Test>,
+  record: Record<Test>,
+) -> Bool {
+  parts = parts_of(visit.branch.shape)
+  loose.size == parts.size and every at, part in parts {
+    adds_only_doubt(
+      loose[at].shape,
+      part.shape,
+      pass,
+      fields,
+      convention,
+      leeway,
+      visit.inside(),
+      record,
+    )
   }
 }
 

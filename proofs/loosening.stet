@@ -20,7 +20,7 @@ spec fn is_finished<Test: Owned>(
   }
 }
 
-proof fn visit_is_rewritten<Test: Owned>(
+proof fn visit_is_looser<Test: Owned>(
   loose: Shape<Test>,
   parts: [Branch<Test>],
   visit: Visit<Test, Branch<Test>>,
@@ -28,7 +28,6 @@ proof fn visit_is_rewritten<Test: Owned>(
   fields: Set<Text>,
   convention: Convention,
   ruled_out: Set<Text>,
-  in_doubt: Set<Text>,
 ) {
   require visit.settles_fields(convention, :rejecting),
     every field in ruled_out { visit.inside().has(field) }
@@ -79,26 +78,23 @@ proof fn visit_adds_only_doubt<Test: Owned>(
   ruled_out: Set<Text>,
   in_doubt: Set<Text>,
   leeway: Leeway<Test>,
+  record: Record<Test>,
 ) {
-  require visit.settles_fields(convention, :rejecting), has_doubts(leeway, in_doubt)
+  require visit.settles_fields(convention, :rejecting), allows_doubts(leeway, in_doubt, record)
   require parts.size == parts_of(visit.branch.shape).size
   require is_finished(loose, parts, visit.branch.shape, pass, fields, ruled_out)
   require pass != :waive_present or every field in visit.rejecting {
     not fields.has(field) or in_doubt.has(field) or loose.outcome(convention, field) == false
   }
 
-  require every at, part in parts_of(visit.branch.shape) {
-    adds_only_doubt(parts[at].shape, part.shape, pass, fields, convention, leeway, visit.inside())
-  }
+  require parts_add_only_doubt(parts, visit, pass, fields, convention, leeway, record)
 
-  claim adds_only_doubt(loose, visit.branch.shape, pass, fields, convention, leeway, visit.around)
+  claim adds_only_doubt(
+    loose, visit.branch.shape, pass, fields, convention, leeway, visit.around, record,
+  )
 
-  prove every record: Record<Test> {
-    if (pass != :waive_present or allows_listed(leeway, visit.around, fields, record))
-        and loose.may_hold(convention, leeway, record) {
-      visit.branch.shape.may_hold(convention, leeway, record)
-    }
-  } by {
+  if (pass != :waive_present or allows_listed(leeway, visit.around, fields, record))
+      and loose.may_hold(convention, leeway, record) {
     prove every field: Text {
       if not record.fields.has(field) and not leeway.fields.has(field) {
         loose.outcome(convention, field) != false
@@ -111,6 +107,8 @@ proof fn visit_adds_only_doubt<Test: Owned>(
     if visit.branch.shape is :presence(field, true, _) {
       prove visit.branch.shape.outcome(convention, field) == false and visit.inside().has(field)
     }
+
+    prove visit.branch.shape.may_hold(convention, leeway, record)
   }
 }
 
