@@ -148,6 +148,8 @@ proof fn group_stands_for<Test: Owned>(
     every field in sent.accepted {
       record.fields.has(field) or join.holds(replaced, target, record)
     }
+  } by {
+    group_accepts(field, replaced, parts, join, fields, target, record)
   }
 
   prove sent.has_right_fields(target)
@@ -162,6 +164,28 @@ proof fn group_stands_for<Test: Owned>(
   }
 
   prove is_looser(loose, shape, target, [])
+}
+
+proof fn group_accepts<Test: Owned>(
+  field: Text,
+  replaced: [Branch<Test>],
+  parts: [Sent<Test>],
+  join: Join,
+  fields: Set<Text>,
+  target: Convention,
+  record: Record<Test>,
+) {
+  require is_accepted(field, join, parts, fields), replaced.size == parts.size
+  require every part in parts { part.has_right_fields(target) }
+  require every at, part in parts {
+    if is_gone(part.branch, fields) {
+      join == :any_of or replaced[at].is_constant(true)
+    } else {
+      identical(replaced[at].shape, part.branch.shape)
+    }
+  }
+
+  claim record.fields.has(field) or join.holds(replaced, target, record)
 }
 
 proof fn covered_are_spare<Test: Owned>(
