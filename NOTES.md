@@ -1,11 +1,5 @@
 # Notes
 
-## Open question
-- **Is it right that listing a field can make the kept condition longer?** The ticket for
-  `cannot_check` doesn't say what's kept when a match depends on a check that can't be sent, as in
-  `not (age < 18)` from a database to a program. Keeping only held-back parts would let a record
-  with no age through, against rule 10. So that part is kept too, and its fields are fetched.
-
 ## Rules that must always hold
 1. The translated condition selects exactly the records that mine did, whichever fields are missing.
 2. I never get a presence check for a field that I declared always present, whether in a translation
@@ -76,7 +70,9 @@ records are sent back, which parts are kept, and which of the user's own checks 
   to drop another.
 - A field is *in doubt* if a check of it was sent as `true`. An `is present` doesn't count if the
   rest of what's sent around it, or a kept part with a held-back comparison, rules out a record
-  without that field.
+  without that field. What's sent can do that by way of an `is missing` too, as above.
 - A part of the outermost `and` is also kept if it checks a field that's in doubt. Between two
   different conventions, so is one that has a negated comparison of such a field.
-- The list doesn't change the required fields, and a kept condition may check a listed field.
+- Listing a field may make the kept condition longer, and that may check a listed field. The list
+  doesn't change the required fields.
+- Beyond these rules, a filter may be sent as `true` where a deeper look would narrow it.

@@ -56,6 +56,7 @@ divides by zero. An unknown part decides neither.
   rest are false and which unknown. For the same reason, build the whole condition before you
   translate it.
 - `required_fields`, the fields that a match must have, sorted. They include those always present.
+  They aren't the negation's. To get those, translate `:negate(condition)` and read its list.
 
 In the result, negations are moved down to the comparisons, groups are flattened, and constants are
 folded away. So are your own checks of a field that's always present. Your other checks are kept,
@@ -80,7 +81,9 @@ Parts aren't regrouped to share a check. `not (a = 1) or not (a = 2) or b < 1` g
 ## Splitting
 `split(condition, source, target, can_run, always_present, cannot_check)` is for a target that can't
 run every comparison. One for which `can_run` is false is *held back*. You send the target what it
-can run, and apply the rest to the records that come back. The two lists are optional.
+can run, and apply the rest to the records that come back. The two lists are optional. **Pass them
+by name,** as in `cannot_check: ["age"]`. A list by itself is taken as `always_present`, so if you
+meant the other, wrong records can get through though what's sent looks the same.
 
 ```stet
 import logic/unknowns { Condition, compare, split }
@@ -115,8 +118,15 @@ The result's `condition` has:
 
 Its `negation` has the same three for the negation of yours. **Use it in place of negating `sent`,**
 which loses matches. `required_fields` is as in a translation. If the target runs every comparison
-and check, it's sent just the translation. `can_run` may be asked about a comparison more than once,
-and has to give the same answer each time.
+and check, it's sent just the translation.
+
+**`can_run` has to give the same answer each time,** since it may be asked about a comparison more
+than once. Otherwise a comparison can be neither sent nor kept, and you get wrong records with no
+warning.
+
+**A split may send a comparison without the one that protects it.** If `count != 0` is held back,
+`count != 0 and total / count > 2` sends the division alone. So hold back any comparison that needs
+another to protect it.
 
 ### Fields that the target can't check
 If the target has no `is present` or `is missing` for some fields, list them in `cannot_check`.
@@ -187,8 +197,8 @@ Time and memory grow in step with the size of the lists and of the condition, ho
 million comparisons take about 1 s and 1 GB to translate, and about 5 s and 1.5 GB to split, so
 limit the size of trees from strangers. A split that has checks to take out takes two or three times
 as long. Nothing in the package recurses. test/large.stet translates four shapes 250,000 levels
-deep, and test/large_split.stet splits five that are 100,000 deep or wide. Your own `==` on a
-condition does recurse.
+deep, and test/large_split.stet splits eight that are 50,000 to 100,000 deep or wide. Your own `==`
+on a condition does recurse.
 
 ## What's proved
 These hold for every condition and each pair of conventions. Those about records trust that no
@@ -249,7 +259,7 @@ For the whole package:
   or `split`, or in the code that shows your tests.
 - A split's claims are checked for a `can_run` that looks each comparison up in a list. On any one
   condition, that covers every function that always gives the same answers.
-- `stet add` says that 11 loops may not terminate, since it doesn't run the proofs that they do.
+- `stet add` says that 13 loops may not terminate, since it doesn't run the proofs that they do.
   `stet prove deps` runs them. A program that says `must not panic` and `must terminate` can use
   the package, and test/importer.sh releases one.
 
@@ -266,8 +276,11 @@ Nothing is left to a check at run time.
 - That a split keeps just the parts described above, that `sent` is tidied, and that it has no added
   check in the two places where it mustn't. These are tried on thousands of random conditions.
 - That with `cannot_check`, the target sends back no more than if each listed check were `true`, and
-  that the list's order and repeats don't matter. Just which parts are kept for want of a check, and
-  where an `is missing` is left out, are tried only on examples.
+  that the list's order and repeats don't matter. Just which parts are kept for want of a check is
+  tried only on examples.
+- That an `is missing` is left out where the outermost `and` needs its field, or where what's sent
+  for the rest of its `or` takes a record without it. These are tried on hundreds of random
+  conditions, and one that a deeper `and` rules out is tried only on examples.
 - That a split lists the same required fields as a translation, and that a target that runs every
   comparison is sent just the translation, with nothing kept.
 - That `evaluate` asks nothing about the rest of a decided group, and doesn't run a comparison with

@@ -166,7 +166,7 @@ pub data Split<Test: Owned> {
 // is held back if `can_run` is false for it. That may be asked more than once, and has to give the
 // same answer each time. It trusts that no record lacks a field that's in `always_present`.
 // The target is sent no presence check of a field that's in `cannot_check`, and the parts that
-// relied on one are kept.
+// relied on one are kept. Pass the two lists by name, since mixing them up gives wrong records.
 pub fn split<Test: Owned + Copy>(
   condition: Condition<Test>,
   source: Convention,
