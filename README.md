@@ -197,7 +197,7 @@ Time and memory grow in step with the size of the lists and of the condition, ho
 million comparisons take about 1 s and 1 GB to translate, and about 5 s and 1.5 GB to split, so
 limit the size of trees from strangers. A split that has checks to take out takes two or three times
 as long. Nothing in the package recurses. test/large.stet translates four shapes 250,000 levels
-deep, and test/large_split.stet splits eight that are 50,000 to 100,000 deep or wide. Your own `==`
+deep, and test/large_split.stet splits eight that are 25,000 to 100,000 deep or wide. Your own `==`
 on a condition does recurse.
 
 ## What's proved
