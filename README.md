@@ -52,9 +52,9 @@ divides by zero. An unknown part decides neither.
 
 - `condition`, which selects at the target what yours does at the source.
 - `negation`, which does the same for the negation of yours. **Use it in place of negating
-  `condition`,** which is only right about which records are selected, and not about which of the
-  rest are false and which unknown. For the same reason, build the whole condition before you
-  translate it.
+  `condition`,** even between two databases. That's only right about which records are selected,
+  and not about which of the rest are false and which unknown. For the same reason, build the whole
+  condition before you translate it.
 - `required_fields`, the fields that a match must have, sorted. They include those always present.
   They aren't the negation's. To get those, translate `:negate(condition)` and read its list.
 
@@ -63,8 +63,9 @@ folded away. So are your own checks of a field that's always present. Your other
 even if they're spare, and a negation turns `is missing` into `is present`.
 
 ### Where the result isn't the shortest
-The package looks at one missing field at a time, and never inside a comparison (NOTES.md says why).
-So it may add a spare check of a field, or leave the field off the required list, if the condition:
+Finding the fewest checks, or every required field, is as hard as Boolean satisfiability. So the
+package looks at one missing field at a time, and never inside a comparison. It may add a spare
+check of a field, or leave the field off the required list, if the condition:
 
 - has its own check of some *other* field. From a database,
   `not (a = b) and (b is missing or a < 1)` gets a spare `a is present`. And
@@ -160,7 +161,7 @@ check stays just as it was.
 **Always apply `kept`, even if the target runs every comparison.** It also has the parts that
 relied on a check that wasn't sent. Above, a program selects a record with no age by
 `not (age < 18)`, so that part is kept and age is fetched. This is judged field by field, so a part
-is sometimes kept that the target gets right. NOTES.md has the rule.
+is sometimes kept that the target gets right. NOTES.md has the rule. `kept` may check a listed field.
 
 An `or` goes whole if it needs a check that can't be sent. From a program to a database,
 `not (age < 18)` is sent as `true`, since no comparison there selects a record with no age. Your own
