@@ -1,6 +1,7 @@
 // What `evaluate` asks its caller, and in which order.
 import unknowns { Condition, Convention, Truth }
-import ./model { Row, Sketch, comparison }
+import ./generators { Sketch, comparison }
+import ./model { Row }
 
 // Returns the answer, and the comparisons that were asked about.
 fn evaluated(condition: Condition<Text>, convention: Convention, row: Row) -> (Truth, List<Text>) {
@@ -71,7 +72,7 @@ fn needed_questions(condition: Condition<Text>, convention: Convention, row: Row
 }
 
 fn expect_needed_questions(condition: Condition<Text>, convention: Convention) {
-  for row in model.rows_for(condition) {
+  for row in generators.rows_for(condition) {
     var fields = List<Text>(), tests = List<Text>()
     truth = condition.evaluate(
       convention,
@@ -86,8 +87,8 @@ fn expect_needed_questions(condition: Condition<Text>, convention: Convention) {
     )
 
     needed = needed_questions(condition, convention, row)
-    expect tests == needed.filter(question => not model.field_names.has(question))
-    expect fields == needed.filter(question => model.field_names.has(question))
+    expect tests == needed.filter(question => not generators.field_names.has(question))
+    expect fields == needed.filter(question => generators.field_names.has(question))
     expect Int(truth) == model.score(condition, convention, row)
   }
 }
@@ -95,7 +96,7 @@ fn expect_needed_questions(condition: Condition<Text>, convention: Convention) {
 test "parts are asked about in order, and nothing is asked once their group is decided" {
   convention = each(Convention.all)
   for seed in 0..300 {
-    expect_needed_questions(model.random_filter(seed, 16).condition, convention)
+    expect_needed_questions(generators.random_filter(seed, 16).condition, convention)
   }
 }
 

@@ -1,6 +1,7 @@
 // Tries the rules for fields that the target can't check on random filters, against the model.
 import unknowns { Condition, Convention, translate }
-import ./model { Field, Filter, Sample, Sketch, comparisons, selects }
+import ./generators { Field, Filter, Sample, Sketch }
+import ./model { comparisons, selects }
 import ./plans { listed_for, split_of, trials }
 
 fn checks_any(condition: Condition<Text>, fields: [Text]) -> Bool {
@@ -19,7 +20,7 @@ fn waived(condition: Condition<Text>, fields: [Text]) -> Condition<Text> {
 }
 
 fn expect_right_records(filter: Filter, listed: [Text]) {
-  rows = model.rows_for(filter.condition, filter.always_present)
+  rows = generators.rows_for(filter.condition, filter.always_present)
   usual = trials(filter)
   for at, trial in trials(filter, listed) {
     expect not checks_any(trial.plan.sent, listed)
@@ -36,7 +37,7 @@ fn expect_right_records(filter: Filter, listed: [Text]) {
 
 test "the right records are found with no listed check, and the rest still narrows the answer" {
   for seed in 0..300 {
-    expect_right_records(model.random_filter(seed, 10), listed_for(seed))
+    expect_right_records(generators.random_filter(seed, 10), listed_for(seed))
   }
 }
 
@@ -48,7 +49,7 @@ test "the same goes for odd shapes" (sketch: Sketch, held_back: Set<Sample>, lis
 
 test "a plan that checks no listed field stays as it is" {
   for seed in 0..1000 {
-    filter = model.random_filter(seed, 10)
+    filter = generators.random_filter(seed, 10)
     usual = trials(filter)
     for at, trial in trials(filter, listed_for(seed)) {
       expect trial.plan == usual[at].plan or checks_any(usual[at].plan.sent, listed_for(seed))
@@ -58,7 +59,7 @@ test "a plan that checks no listed field stays as it is" {
 
 test "order, repeats, unmentioned fields and those always present don't matter" {
   for seed in 0..300 {
-    filter = model.random_filter(seed, 12)
+    filter = generators.random_filter(seed, 12)
     listed = listed_for(seed)
     padded = listed.reversed() + ["A", "z"] + filter.always_present + listed
     expect trials(filter, padded) == trials(filter, listed)
@@ -70,7 +71,7 @@ test "the list doesn't change the required fields" (
   target: Convention,
   seed: Int,
 ) {
-  filter = model.random_filter(seed, 10)
+  filter = generators.random_filter(seed, 10)
   expect split_of(filter, source, target, listed_for(seed)).required_fields
     == split_of(filter, source, target).required_fields
 }
@@ -85,7 +86,7 @@ fn members(condition: Condition<Text>) -> List<Condition<Text>> {
 
 test "what's sent is tidy and in order, and whole parts are kept, with those held back" {
   for seed in 0..600 {
-    filter = model.random_filter(seed, 20)
+    filter = generators.random_filter(seed, 20)
     runnable = comparisons(filter.condition)
       .filter(leaf => leaf is :compare(found) and not filter.held_back.has(found.test))
     usual = trials(filter)

@@ -1,5 +1,6 @@
 import unknowns { Condition, Convention, Truth, compare }
-import ./model { Sketch, comparison }
+import ./generators { Sketch, comparison }
+import ./model
 
 // The record has only the field a, and passes every comparison that it's asked about.
 fn with_only_a(condition: Condition<Text>, convention: Convention) -> Truth {
@@ -29,7 +30,7 @@ test "a comparison isn't run if one of its fields is missing" {
 
 test "evaluating agrees with the model" (sketch: Sketch, convention: Convention) {
   condition = sketch.condition()
-  for row in model.rows_for(condition) {
+  for row in generators.rows_for(condition) {
     truth = condition.evaluate(convention, f => row.fields.has(f), c => row.passed.has(c.test))
     expect Int(truth) == model.score(condition, convention, row)
   }

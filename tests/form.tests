@@ -1,6 +1,7 @@
 // The form of a translation: what's kept in order, and what's tidied away.
 import unknowns { Condition, Convention, translate }
-import ./model { Sketch, comparisons, is_tidy }
+import ./generators { Sketch }
+import ./model { comparisons, is_tidy }
 
 fn results(condition: Condition<Text>) -> List<Condition<Text>> {
   var found = List<Condition<Text>>()
@@ -16,7 +17,7 @@ fn results(condition: Condition<Text>) -> List<Condition<Text>> {
 
 test "a large condition is tidied, and keeps all its comparisons in order" {
   for seed in 0..300 {
-    condition = model.large_condition(seed, checked: "a")
+    condition = generators.large_condition(seed, checked: "a")
     for result in results(condition) {
       expect comparisons(result) == comparisons(condition)
       expect is_tidy(result)

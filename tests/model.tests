@@ -1,7 +1,6 @@
-// A plain model of what a condition selects, and small conditions and records to try it on. It's
-// written from the spec, and uses only the package's types.
-import random
-import unknowns { Comparison, Condition, Convention }
+// A plain model of what a condition selects, and of its form. It's written from the spec, and uses
+// only the package's types.
+import unknowns { Condition, Convention }
 
 // A record, reduced to the fields that it has and the tests that its values would pass.
 pub data Row { fields: List<Text>, passed: List<Text> }
@@ -77,12 +76,6 @@ pub fn without(field: Str, condition: Condition<Text>, convention: Convention) -
   }
 }
 
-// Makes a comparison from text such as "a < b". Its fields are the words that start with a letter.
-pub fn comparison(text: Str) -> Condition<Text> {
-  fields = text.words().filter(word => word[0].is_letter()).map(word => Text(word))
-  :compare(Comparison { fields, test: text })
-}
-
 // Returns the comparisons, presence checks and constants, from left to right.
 pub fn leaves(condition: Condition<Text>) -> List<Condition<Text>> {
   match condition {
@@ -110,127 +103,6 @@ pub fn is_tidy(condition: Condition<Text>) -> Bool {
   }
 }
 
-pub const field_names: List<Text> = ["a", "b", "c"]
-
-// Returns a row for each way that the fields can be missing and the condition's tests can turn out.
-pub fn rows_for(condition: Condition<Text>, always_present: [Text] = []) -> List<Row> {
-  var tests = List<Text>()
-  for leaf in leaves(condition) {
-    if leaf is :compare(found) { tests.push_unique(found.test) }
-  }
-
-  subsets(field_names)
-    .filter(present => always_present.all(field => present.has(field)))
-    .flat_map(present => subsets(tests).map(passed => Row { fields: present, passed }))
-}
-
-fn subsets(items: [Text]) -> List<List<Text>> {
-  var found: List<List<Text>> = [[]]
-  for item in items { found.append(found.map(subset => subset + [item])) }
-  found
-}
-
-// A generated tree. It has few fields and comparisons, so that they often repeat.
-pub type Sketch =
-  | constant(Bool)
-  | compare(Sample)
-  | compare_with_null
-  | present(Field)
-  | missing(Field)
-  | negate(Sketch)
-  | all_of(List<Sketch>)
-  | any_of(List<Sketch>)
-
-pub type Field = a | b | c
-
-pub table Sample | text: Str {
-  a_low          | "a < 1"
-  a_high         | "a > 9"
-  b_low          | "b < 1"
-  c_low          | "c < 1"
-  a_and_b        | "a = b"
-  neither        | "1 < 2"
-}
-
-pub fn Sketch.condition(self) -> Condition<Text> {
-  match self {
-    :constant(value) => :constant(value)
-    :compare(sample) => comparison(sample.text)
-    :compare_with_null => :compare_with_null
-    :present(field) => :present(field.name)
-    :missing(field) => :missing(field.name)
-    :negate(inner) => :negate(inner.condition())
-    :all_of(parts) => :all_of(parts.map(part => part.condition()))
-    :any_of(parts) => :any_of(parts.map(part => part.condition()))
-  }
-}
-
-// Grows a condition of the given size from a seed. It has no constants or presence checks, and no
-// two of its comparisons are the same, though they share fields.
-pub fn distinct_comparisons(seed: Int, count: Int) -> Condition<Text> {
-  var rng = random.new(seed)
-  grown(edit rng, 0, count)
-}
-
-fn grown(edit rng: random.Rng, first: Int, count: Int) -> Condition<Text> {
-  var condition: Condition<Text> = :constant(true)
-  if count == 1 {
-    operands = ["a", "a", "b", "c", "a + b", "c + b"]
-    condition = comparison("{operands[rng.below(operands.size)]} < {first}")
-  } else {
-    var parts = List<Condition<Text>>(), done = 0
-    while done < count {
-      size = 1 + rng.below(min(count - done, count - 1))
-      parts.push(grown(edit rng, first + done, size))
-      done += size
-    }
-
-    condition = if rng.below(2) == 0 { :all_of(parts) } else { :any_of(parts) }
-  }
-
-  if rng.below(2) == 0 { :negate(condition) } else { condition }
-}
-
-pub const many_fields: List<Text> = ["a", "b", "c", "d", "e", "f"]
-
-// Grows a condition with too many comparisons to try every row. They all differ, and about a
-// quarter of the leaves are the condition's own checks of `checked`, if that's given.
-pub fn large_condition(seed: Int, checked: Str? = none) -> Condition<Text> {
-  var rng = random.new(seed)
-
-  // With fewer fields, one of them more often decides a whole group.
-  fields = many_fields[..1 + rng.below(many_fields.size)]
-  count = 1 + rng.below(40)
-  grown_large(edit rng, fields, checked, 0, count)
-}
-
-fn grown_large(
-  edit rng: random.Rng,
-  fields: [Text],
-  checked: Str?,
-  first: Int,
-  count: Int,
-) -> Condition<Text> {
-  var condition: Condition<Text> = :constant(true)
-  if count > 1 or rng.below(10) == 0 {
-    var parts = List<Condition<Text>>(), done = 0
-    while done < count {
-      size = 1 + rng.below(count - done)
-      parts.push(grown_large(edit rng, fields, checked, first + done, size))
-      done += size
-    }
-
-    condition = if rng.below(2) == 0 { :all_of(parts) } else { :any_of(parts) }
-  } else if checked is some(field) and rng.below(4) == 0 {
-    condition = if rng.below(2) == 0 { :present(field) } else { :missing(field) }
-  } else {
-    operands = List.filled_by(1 + rng.below(3), _ => fields[rng.below(fields.size)])
-    condition = comparison("{operands.join(" + ")} < {first}")
-  }
-
-  if rng.below(2) == 0 { :negate(condition) } else { condition }
-}
-
 // Returns the tests that a row should pass to push the condition toward `aim`.
 pub fn tests_toward(condition: Condition<Text>, aim: Bool) -> List<Text> {
   match condition {
@@ -241,10 +113,6 @@ pub fn tests_toward(condition: Condition<Text>, aim: Bool) -> List<Text> {
   }
 }
 
-pub fn row_without(field: Str, passed: [Text]) -> Row {
-  Row { fields: many_fields.filter(other => other != field), passed }
-}
-
 pub fn is_subsequence(few: [Condition<Text>], all: [Condition<Text>]) -> Bool {
   var found = 0
   for item in all {
@@ -252,41 +120,4 @@ pub fn is_subsequence(few: [Condition<Text>], all: [Condition<Text>]) -> Bool {
   }
 
   found == few.size
-}
-
-// A condition, with the tests that the target can't run.
-pub data Filter { condition: Condition<Text>, held_back: List<Text>, always_present: List<Text> }
-
-// Grows a filter with up to `size` leaves over three fields. Generated Sketches are seldom deep
-// enough for what's held back in one group to matter to another.
-pub fn random_filter(seed: Int, size: Int, has_own_checks: Bool = true) -> Filter {
-  var rng = random.new(seed)
-  condition = grown_filter(edit rng, 1 + rng.below(size), has_own_checks)
-  held_back = Sample.all.filter(_ => rng.below(2) == 0).map(sample => Text(sample.text))
-  Filter { condition, held_back, always_present: field_names.filter(_ => rng.below(8) == 0) }
-}
-
-fn grown_filter(edit rng: random.Rng, count: Int, has_own_checks: Bool) -> Condition<Text> {
-  var condition: Condition<Text> = :compare_with_null
-  if count > 1 {
-    var parts = List<Condition<Text>>(), done = 0
-    while done < count {
-      size = 1 + rng.below(min(count - done, count - 1))
-      parts.push(grown_filter(edit rng, size, has_own_checks))
-      done += size
-    }
-
-    condition = if rng.below(2) == 0 { :all_of(parts) } else { :any_of(parts) }
-  } else {
-    field = field_names[rng.below(field_names.size)]
-    condition = match rng.below(30) {
-      0 => :compare_with_null
-      1 => :constant(rng.below(2) == 0)
-      2..=4 if has_own_checks => :present(field)
-      5..=7 if has_own_checks => :missing(field)
-      else => comparison(Sample.all[rng.below(Sample.all.size)].text)
-    }
-  }
-
-  if rng.below(3) == 0 { :negate(condition) } else { condition }
 }

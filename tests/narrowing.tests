@@ -2,7 +2,8 @@
 // wherever NOTES.md says that the check is dropped. This tries that against a slow model.
 import random
 import unknowns { Condition, Convention, translate }
-import ./model { Filter, Row, comparison, selects, without }
+import ./generators { Filter, comparison }
+import ./model { Row, selects, without }
 import ./plans { split_of, trials }
 
 const fields: List<Text> = ["a", "b", "c", "d"]

@@ -1,6 +1,7 @@
 // Tries "only the checks needed" on large conditions, and on those with checks of their own.
 import unknowns { Condition, Convention, translate }
-import ./model { comparison, selects }
+import ./generators { comparison }
+import ./model { selects }
 
 // One leaf of a translation, with what's left if it's taken out of its group. A row that passes
 // just the tests in `passed` leaves it to this leaf to decide the whole condition.
@@ -48,7 +49,7 @@ fn leaves_not_shown_needed(
   translated = translate(condition, source, target, always_present).condition
   removals(translated).filter_map(removal => {
     if removal.leaf is :present(field) | :missing(field) {
-      row = model.row_without(field, removal.passed)
+      row = generators.row_without(field, removal.passed)
       expected = selects(condition, source, row)
       expect selects(translated, target, row) == expected
       if not fields.has(field) or selects(removal.rest, target, row) != expected { return none }
@@ -65,10 +66,11 @@ const directions: List<(Convention, Convention)> = [
 
 test "every check that's added to a large condition is needed" {
   for seed in 0..500 {
-    condition = model.large_condition(seed)
+    condition = generators.large_condition(seed)
     always_present: List<Text> = if seed % 5 == 0 { ["b"] } else { [] }
     for (source, target) in directions {
-      left = leaves_not_shown_needed(condition, source, target, always_present, model.many_fields)
+      left =
+        leaves_not_shown_needed(condition, source, target, always_present, generators.many_fields)
       expect left.all(leaf => leaf is :compare(_))
     }
   }
@@ -76,7 +78,7 @@ test "every check that's added to a large condition is needed" {
 
 test "an added check is needed even if the condition has its own checks of that field" {
   for seed in 0..500 {
-    condition = model.large_condition(seed, checked: "a")
+    condition = generators.large_condition(seed, checked: "a")
     for (source, target) in directions {
       // Between systems of one convention nothing is added, so these checks are the user's own.
       own = model.leaves(translate(condition, source, source).condition)
@@ -96,7 +98,7 @@ test "the user's own check is kept, even if an added one makes it spare" {
     == "a is present and b is present and not (a = b) and (a is present or b is present)"
 
   // The first two checks were added, and neither can go. The last two are the user's, negated.
-  rows = model.rows_for(condition)
+  rows = generators.rows_for(condition)
   is_needed = removals(translated)
     .filter(removal => removal.leaf is :present(_))
     .map(removal => rows.any(row => {
@@ -115,7 +117,7 @@ test "the user's own check of one field can make an added check of another spare
     == "a is present and b is present and not (a = b) and (b is missing or a < 1)"
 
   rest = removals(translated)[0].rest
-  for row in model.rows_for(condition) {
+  for row in generators.rows_for(condition) {
     expect selects(rest, :gives_false, row) == selects(condition, :gives_unknown, row)
   }
 }

@@ -1,5 +1,6 @@
 import unknowns { Condition, Convention, translate }
-import ./model { Row, Sketch, comparison, selects }
+import ./generators { Sketch, comparison }
+import ./model { Row, selects }
 
 test "the negation leaves out an unknown that negating the translation would select" {
   translation = translate(comparison("a < 1"), :gives_unknown, :gives_false)
@@ -28,7 +29,7 @@ test "the negation selects just the records that are false" (sketch: Sketch, sou
   condition = sketch.condition()
   for target in Convention.all {
     negation = translate(condition, source, target).negation
-    for row in model.rows_for(condition) {
+    for row in generators.rows_for(condition) {
       expect selects(negation, target, row) == (model.score(condition, source, row) == 0)
     }
   }

@@ -1,6 +1,6 @@
 // Splits a filter in every way, for other tests.
 import unknowns { Convention, Plan, Split, split }
-import ./model { Filter }
+import ./generators { Filter }
 
 // A plan, with the value that the filter should have for the records that it finds.
 pub data Trial { source: Convention, target: Convention, wanted: Bool, plan: Plan<Text> }

@@ -1,5 +1,6 @@
 import unknowns { Condition, Convention, translate }
-import ./model { Field, Sketch, comparison, selects }
+import ./generators { Field, Sketch, comparison }
+import ./model { selects }
 
 fn required(
   condition: Condition<Text>,
@@ -35,17 +36,17 @@ test "no match lacks a required field" (sketch: Sketch, source: Convention, decl
   condition = sketch.condition()
   always_present = declared.map(field => Text(field.name))
   listed = required(condition, source, always_present)
-  for row in model.rows_for(condition, always_present) {
+  for row in generators.rows_for(condition, always_present) {
     if selects(condition, source, row) { expect listed.all(field => row.fields.has(field)) }
   }
 }
 
 test "a field that every match has is listed" {
   for seed in 0..300 {
-    condition = model.distinct_comparisons(seed, 1 + seed % 6)
+    condition = generators.distinct_comparisons(seed, 1 + seed % 6)
     for source in Convention.all {
-      matches = model.rows_for(condition).filter(row => selects(condition, source, row))
-      shared = model.field_names.filter(field => matches.all(row => row.fields.has(field)))
+      matches = generators.rows_for(condition).filter(row => selects(condition, source, row))
+      shared = generators.field_names.filter(field => matches.all(row => row.fields.has(field)))
       expect required(condition, source) == shared
     }
   }
@@ -55,12 +56,13 @@ test "a field of a large condition is listed unless there's a match without it" 
   for seed in 0..1000 {
     // A condition's own checks of `a` may hide another field, but not `a` itself.
     has_checks = seed % 2 == 0
-    condition = model.large_condition(seed, if has_checks { "a" } else { none })
+    condition = generators.large_condition(seed, if has_checks { "a" } else { none })
     passed = model.tests_toward(condition, true)
     for source in Convention.all {
       listed = required(condition, source)
-      for field in if has_checks { ["a"] } else { model.many_fields } {
-        expect listed.has(field) != selects(condition, source, model.row_without(field, passed))
+      for field in if has_checks { ["a"] } else { generators.many_fields } {
+        expect listed.has(field)
+          != selects(condition, source, generators.row_without(field, passed))
       }
     }
   }
@@ -73,7 +75,7 @@ test "the user's own check of one field can hide that another is required" {
   ])
 
   // Without a, the first part needs b to be present, and the second needs it to be missing.
-  matches = model.rows_for(condition).filter(row => selects(condition, :gives_unknown, row))
+  matches = generators.rows_for(condition).filter(row => selects(condition, :gives_unknown, row))
   expect not matches.is_empty() and matches.all(row => row.fields.has("a"))
   expect required(condition, :gives_unknown) == []
 }

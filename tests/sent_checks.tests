@@ -1,6 +1,7 @@
 // Where a sent condition has its checks, and where it mustn't.
 import unknowns { Condition, Convention, split, translate }
-import ./model { comparison, without }
+import ./generators { comparison }
+import ./model { without }
 import ./plans { listed_for, trials }
 
 // Returns the checks inside an `and` whose other parts rule out their field, and all copies of one
@@ -15,7 +16,7 @@ fn spare_checks(
     :present(field) | :missing(field) if ruled_out.has(field) => found.push(condition)
     :all_of(parts) => for at, part in parts {
       others: Condition<Text> = :all_of(parts[..at] + parts[at + 1..])
-      fields = model.field_names.filter(field => without(field, others, convention) == false)
+      fields = generators.field_names.filter(field => without(field, others, convention) == false)
       found.append(spare_checks(part, convention, ruled_out + fields))
     }
     :any_of(parts) => for part in parts {
@@ -32,7 +33,7 @@ fn copies(one: Condition<Text>, all: [Condition<Text>]) -> Int { all.count(other
 
 test "no check is added where an `and` rules its field out, or to an `or` that has it" {
   for seed in 0..3000 {
-    filter = model.random_filter(seed, 16, has_own_checks: seed % 2 == 0)
+    filter = generators.random_filter(seed, 16, has_own_checks: seed % 2 == 0)
     for trial in trials(filter) + trials(filter, listed_for(seed)) {
       tidied = translate(filter.condition, trial.source, trial.source, filter.always_present)
       own = model.leaves(if trial.wanted { tidied.condition } else { tidied.negation })

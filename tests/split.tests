@@ -1,10 +1,11 @@
 // Tries a split's rules on random filters, against the model.
 import unknowns { Condition, Convention, translate }
-import ./model { Filter, Sample, Sketch, comparisons, selects }
+import ./generators { Filter, Sample, Sketch }
+import ./model { comparisons, selects }
 import ./plans { listed_for, split_of, trials }
 
 fn expect_right_records(filter: Filter) {
-  rows = model.rows_for(filter.condition, filter.always_present)
+  rows = generators.rows_for(filter.condition, filter.always_present)
   for trial in trials(filter) {
     for row in rows {
       is_sent_back = selects(trial.plan.sent, trial.target, row)
@@ -19,7 +20,7 @@ fn expect_right_records(filter: Filter) {
 }
 
 test "a split finds the right records" {
-  for seed in 0..300 { expect_right_records(model.random_filter(seed, 10)) }
+  for seed in 0..300 { expect_right_records(generators.random_filter(seed, 10)) }
 }
 
 test "a split finds the right records for odd shapes" (sketch: Sketch, held_back: Set<Sample>) {
@@ -33,7 +34,7 @@ test "a split finds the right records for odd shapes" (sketch: Sketch, held_back
 
 test "what's sent is tidy, and has only comparisons that the target can run, in order" {
   for seed in 0..1000 {
-    filter = model.random_filter(seed, 20)
+    filter = generators.random_filter(seed, 20)
     runnable = comparisons(filter.condition)
       .filter(leaf => leaf is :compare(found) and not filter.held_back.has(found.test))
     for trial in trials(filter) {
@@ -57,7 +58,7 @@ fn parts_to_keep(tidied: Condition<Text>, held_back: [Text]) -> Condition<Text> 
 }
 
 fn fields_of(condition: Condition<Text>) -> List<Text> {
-  model.field_names.filter(field => model.leaves(condition).any(leaf => match leaf {
+  generators.field_names.filter(field => model.leaves(condition).any(leaf => match leaf {
     :compare(found) => found.fields.has(field)
     :present(checked) | :missing(checked) => checked == field
     else => false
@@ -66,7 +67,7 @@ fn fields_of(condition: Condition<Text>) -> List<Text> {
 
 test "the parts that have a held-back comparison are kept, and just their fields are fetched" {
   for seed in 0..1000 {
-    filter = model.random_filter(seed, 12)
+    filter = generators.random_filter(seed, 12)
     for trial in trials(filter) {
       tidied = translate(filter.condition, trial.source, trial.source, filter.always_present)
       whole = if trial.wanted { tidied.condition } else { tidied.negation }
@@ -78,7 +79,7 @@ test "the parts that have a held-back comparison are kept, and just their fields
 
 test "a split never checks a field that's always present" {
   for seed in 0..300 {
-    filter = Filter { ..model.random_filter(seed, 10), always_present: ["a"] }
+    filter = Filter { ..generators.random_filter(seed, 10), always_present: ["a"] }
     for trial in trials(filter) + trials(filter, listed_for(seed)) {
       leaves = model.leaves(trial.plan.sent) + model.leaves(trial.plan.kept)
       expect not leaves.has(:present("a")) and not leaves.has(:missing("a"))
@@ -88,7 +89,7 @@ test "a split never checks a field that's always present" {
 
 test "a target that runs every comparison is sent the translation, and nothing is kept" {
   for seed in 0..2000 {
-    filter = Filter { ..model.random_filter(seed, 20), held_back: [] }
+    filter = Filter { ..generators.random_filter(seed, 20), held_back: [] }
     for trial in trials(filter) {
       translation = translate(filter.condition, trial.source, trial.target, filter.always_present)
       expect trial.plan.sent
@@ -103,7 +104,7 @@ test "a split lists the required fields that a translation does" (
   target: Convention,
   seed: Int,
 ) {
-  filter = model.random_filter(seed, 10)
+  filter = generators.random_filter(seed, 10)
   expect split_of(filter, source, target).required_fields
     == translate(filter.condition, source, target, filter.always_present).required_fields
 }

@@ -1,5 +1,6 @@
 import unknowns { Condition, Convention, translate }
-import ./model { Field, Sketch, comparison, selects }
+import ./generators { Field, Sketch, comparison }
+import ./model { selects }
 
 fn for_program(condition: Condition<Text>, always_present: [Text] = []) -> Text {
   "{translate(condition, :gives_unknown, :gives_false, always_present).condition}"
@@ -91,9 +92,9 @@ fn parts_without_one_check(parts: [Condition<Text>]) -> List<List<Condition<Text
 
 test "every check that's added is needed" {
   for seed in 0..300 {
-    condition = model.distinct_comparisons(seed, 1 + seed % 6)
+    condition = generators.distinct_comparisons(seed, 1 + seed % 6)
     always_present: List<Text> = if seed % 5 == 0 { ["b"] } else { [] }
-    rows = model.rows_for(condition, always_present)
+    rows = generators.rows_for(condition, always_present)
     for source in Convention.all {
       for target in Convention.all {
         translated = translate(condition, source, target, always_present).condition
@@ -135,7 +136,7 @@ test "the user's own check of a field that's always present is folded away too" 
 test "the same records are selected" (sketch: Sketch, declared: Set<Field>) {
   condition = sketch.condition()
   always_present = declared.map(field => Text(field.name))
-  rows = model.rows_for(condition, always_present)
+  rows = generators.rows_for(condition, always_present)
   for source in Convention.all {
     for target in Convention.all {
       translated = translate(condition, source, target, always_present).condition
