@@ -9,6 +9,8 @@ pub fn comparison(text: Str) -> Condition<Text> {
   :compare(Comparison { fields, test: text })
 }
 
+pub fn negated(text: Str) -> Condition<Text> { :negate(comparison(text)) }
+
 pub const field_names: List<Text> = ["a", "b", "c"]
 
 pub const many_fields: List<Text> = ["a", "b", "c", "d", "e", "f"]
@@ -90,6 +92,17 @@ pub fn large_condition(seed: Int, checked: Str? = none) -> Condition<Text> {
 
 // A condition, with the tests that the target can't run.
 pub data Filter { condition: Condition<Text>, held_back: List<Text>, always_present: List<Text> }
+
+pub fn Sketch.holding_back(self, held_back: Set<Sample>) -> Filter {
+  tests = held_back.map(sample => Text(sample.text))
+  Filter { condition: @condition(), held_back: tests, always_present: [] }
+}
+
+// Picks one of the seven lists of fields that aren't empty.
+pub fn listed_for(seed: Int) -> List<Text> {
+  lists: List<Str> = ["a", "b", "c", "a b", "a c", "b c", "a b c"]
+  lists[seed.floor_mod(lists.size)].words().map(word => Text(word))
+}
 
 // Grows a filter with up to `size` leaves over three fields. Generated Sketches are seldom deep
 // enough for what's held back in one group to matter to another.

@@ -31,6 +31,15 @@ pub fn selects(condition: Condition<Text>, convention: Convention, row: Row) -> 
   score(condition, convention, row) == 2
 }
 
+pub fn has_value(
+  condition: Condition<Text>,
+  wanted: Bool,
+  convention: Convention,
+  row: Row,
+) -> Bool {
+  score(condition, convention, row) == points(wanted)
+}
+
 // Whether the condition would have the wanted value if each held-back comparison went the row's
 // way, each occurrence on its own. One with a missing field has no such freedom.
 pub fn could_be(
@@ -40,7 +49,7 @@ pub fn could_be(
   held_back: [Text],
   row: Row,
 ) -> Bool {
-  score(going_toward(condition, wanted, held_back, row), convention, row) == points(wanted)
+  has_value(going_toward(condition, wanted, held_back, row), wanted, convention, row)
 }
 
 fn going_toward(
@@ -73,6 +82,18 @@ pub fn without(field: Str, condition: Condition<Text>, convention: Convention) -
       if outcomes.all(outcome => outcome == not deciding) { not deciding } else { none }
     }
     else => none
+  }
+}
+
+// Takes the checks of the listed fields out of what's sent without the list. Each becomes true,
+// except that an `is missing` of a needed field becomes false.
+pub fn widest(sent: Condition<Text>, listed: [Text], needed: [Text] = []) -> Condition<Text> {
+  match sent {
+    :present(field) if listed.has(field) => :constant(true)
+    :missing(field) if listed.has(field) => :constant(not needed.has(field))
+    :all_of(parts) => :all_of(parts.map(part => widest(part, listed, needed)))
+    :any_of(parts) => :any_of(parts.map(part => widest(part, listed, needed)))
+    else => sent
   }
 }
 

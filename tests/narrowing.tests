@@ -1,7 +1,7 @@
 // A comparison beside an `is missing` that can't be sent still has to narrow the target's answer,
-// wherever NOTES.md says that the check is dropped. This tries that against a slow model.
+// wherever README.md says that the check is dropped. This tries that against a slow model.
 import random
-import unknowns { Condition, Convention, translate }
+import unknowns { Condition, Convention }
 import ./generators { Filter, comparison }
 import ./model { Row, selects, without }
 import ./plans { split_of, trials }
@@ -26,17 +26,6 @@ fn without_missing(part: Condition<Text>, needed: [Text]) -> Condition<Text> {
   :any_of(choices.filter(choice => not (choice is :missing(field) and needed.has(field))))
 }
 
-// Takes the checks of the listed fields out of what's sent without the list.
-fn widest(sent: Condition<Text>, listed: [Text], needed: [Text]) -> Condition<Text> {
-  match sent {
-    :present(field) if listed.has(field) => :constant(true)
-    :missing(field) if listed.has(field) => :constant(not needed.has(field))
-    :all_of(parts) => :all_of(parts.map(part => widest(part, listed, needed)))
-    :any_of(parts) => :any_of(parts.map(part => widest(part, listed, needed)))
-    else => sent
-  }
-}
-
 // Returns a row for each way that the fields can be missing, 0 or 1.
 fn all_rows() -> List<Row> {
   var rows: List<Row> = [Row { fields: [], passed: [] }]
@@ -58,7 +47,7 @@ fn all_rows() -> List<Row> {
 fn any_field(edit rng: random.Rng) -> Text { fields[rng.below(fields.size)] }
 
 // Grows a part in which most groups have an `is missing`.
-fn grown(edit rng: random.Rng, depth: Int) -> Condition<Text> {
+fn random_part(edit rng: random.Rng, depth: Int) -> Condition<Text> {
   if depth == 0 {
     return match rng.below(10) {
       0 => :present(any_field(edit rng))
@@ -69,12 +58,12 @@ fn grown(edit rng: random.Rng, depth: Int) -> Condition<Text> {
     }
   }
 
-  var parts: List<Condition<Text>> = [grown(edit rng, depth - 1)]
+  var parts: List<Condition<Text>> = [random_part(edit rng, depth - 1)]
   for _ in 0..1 + rng.below(2) {
     other: Condition<Text> = if rng.below(4) > 0 {
       :missing(any_field(edit rng))
     } else {
-      grown(edit rng, depth - 1)
+      random_part(edit rng, depth - 1)
     }
 
     parts.insert(rng.below(parts.size + 1), other)
@@ -86,7 +75,7 @@ fn grown(edit rng: random.Rng, depth: Int) -> Condition<Text> {
 fn filter_for(seed: Int) -> Filter {
   var rng = random.new(seed), parts = List<Condition<Text>>()
   for depth in [0, 1, 1, 1, 2, 3] {
-    if rng.below(3) > 0 { parts.push(grown(edit rng, depth)) }
+    if rng.below(3) > 0 { parts.push(random_part(edit rng, depth)) }
   }
 
   rng.shuffle(edit parts)
@@ -103,14 +92,11 @@ test "an `is missing` that can be dropped lets no more records come back, and lo
     rows = every_row.filter(row => filter.always_present.all(field => row.fields.has(field)))
     usual = trials(filter)
     for at, trial in trials(filter, listed) {
-      tidied = translate(filter.condition, trial.source, trial.source, filter.always_present)
-      tidy = if trial.wanted { tidied.condition } else { tidied.negation }
-      limit = widest(usual[at].plan.sent, listed, needed_fields(tidy, trial.source))
+      trial.expect_just_the_matches(rows)
+      needed = needed_fields(trial.tidied(), trial.source)
+      limit = model.widest(usual[at].plan.sent, listed, needed)
       for row in rows {
-        is_sent_back = selects(trial.plan.sent, trial.target, row)
-        expect not is_sent_back or selects(limit, trial.target, row)
-        expect selects(tidy, trial.source, row)
-          == (is_sent_back and selects(trial.plan.kept, trial.source, row))
+        expect not trial.sends_back(row) or selects(limit, trial.target, row)
       }
     }
   }
@@ -130,7 +116,7 @@ test "an `or` loses just its `is missing`, if what's sent for the rest takes suc
   (source, target) = (each(Convention.all), each(Convention.all))
   for seed in 0..1000 {
     var rng = random.new(seed)
-    rest = grown(edit rng, rng.below(4))
+    rest = random_part(edit rng, rng.below(4))
     listed = fields[seed % fields.size..]
     alone = sent_for([rest], source, target, listed)
     for field in listed {

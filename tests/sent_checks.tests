@@ -1,8 +1,8 @@
 // Where a sent condition has its checks, and where it mustn't.
-import unknowns { Condition, Convention, split, translate }
-import ./generators { comparison }
+import unknowns { Condition, Convention, split }
+import ./generators { comparison, listed_for, negated }
 import ./model { without }
-import ./plans { listed_for, trials }
+import ./plans { trials }
 
 // Returns the checks inside an `and` whose other parts rule out their field, and all copies of one
 // that an `or` has twice.
@@ -35,8 +35,7 @@ test "no check is added where an `and` rules its field out, or to an `or` that h
   for seed in 0..3000 {
     filter = generators.random_filter(seed, 16, has_own_checks: seed % 2 == 0)
     for trial in trials(filter) + trials(filter, listed_for(seed)) {
-      tidied = translate(filter.condition, trial.source, trial.source, filter.always_present)
-      own = model.leaves(if trial.wanted { tidied.condition } else { tidied.negation })
+      own = model.leaves(trial.tidied())
       spare = spare_checks(trial.plan.sent, trial.target)
       expect spare.all(check => copies(check, spare) <= copies(check, own))
     }
@@ -53,8 +52,6 @@ fn sent(
   result = split(condition, source, target, found => not found.test.contains("~"), [], cannot_check)
   "{result.condition.sent}"
 }
-
-fn negated(text: Str) -> Condition<Text> { :negate(comparison(text)) }
 
 test "a held-back comparison is sent as checks, whatever the target" {
   for target in Convention.all {

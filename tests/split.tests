@@ -1,20 +1,16 @@
 // Tries a split's rules on random filters, against the model.
 import unknowns { Condition, Convention, translate }
-import ./generators { Filter, Sample, Sketch }
-import ./model { comparisons, selects }
-import ./plans { listed_for, split_of, trials }
+import ./generators { Filter, Sample, Sketch, listed_for }
+import ./model
+import ./plans { split_of, trials }
 
 fn expect_right_records(filter: Filter) {
   rows = generators.rows_for(filter.condition, filter.always_present)
   for trial in trials(filter) {
+    trial.expect_just_the_matches(rows)
     for row in rows {
-      is_sent_back = selects(trial.plan.sent, trial.target, row)
-      expect is_sent_back
+      expect trial.sends_back(row)
         == model.could_be(filter.condition, trial.wanted, trial.source, filter.held_back, row)
-
-      is_match = model.score(filter.condition, trial.source, row)
-        == if trial.wanted { 2 } else { 0 }
-      expect is_match == (is_sent_back and selects(trial.plan.kept, trial.source, row))
     }
   }
 }
@@ -24,23 +20,12 @@ test "a split finds the right records" {
 }
 
 test "a split finds the right records for odd shapes" (sketch: Sketch, held_back: Set<Sample>) {
-  texts = held_back.map(sample => Text(sample.text))
-  expect_right_records(Filter {
-    condition: sketch.condition(),
-    held_back: texts,
-    always_present: [],
-  })
+  expect_right_records(sketch.holding_back(held_back))
 }
 
 test "what's sent is tidy, and has only comparisons that the target can run, in order" {
   for seed in 0..1000 {
-    filter = generators.random_filter(seed, 20)
-    runnable = comparisons(filter.condition)
-      .filter(leaf => leaf is :compare(found) and not filter.held_back.has(found.test))
-    for trial in trials(filter) {
-      expect model.is_subsequence(comparisons(trial.plan.sent), runnable)
-      expect model.is_tidy(trial.plan.sent)
-    }
+    for trial in trials(generators.random_filter(seed, 20)) { trial.expect_sendable() }
   }
 }
 
@@ -69,9 +54,7 @@ test "the parts that have a held-back comparison are kept, and just their fields
   for seed in 0..1000 {
     filter = generators.random_filter(seed, 12)
     for trial in trials(filter) {
-      tidied = translate(filter.condition, trial.source, trial.source, filter.always_present)
-      whole = if trial.wanted { tidied.condition } else { tidied.negation }
-      expect trial.plan.kept == parts_to_keep(whole, filter.held_back)
+      expect trial.plan.kept == parts_to_keep(trial.tidied(), filter.held_back)
       expect trial.plan.fields_to_fetch == fields_of(trial.plan.kept)
     }
   }
@@ -91,9 +74,7 @@ test "a target that runs every comparison is sent the translation, and nothing i
   for seed in 0..2000 {
     filter = Filter { ..generators.random_filter(seed, 20), held_back: [] }
     for trial in trials(filter) {
-      translation = translate(filter.condition, trial.source, trial.target, filter.always_present)
-      expect trial.plan.sent
-        == if trial.wanted { translation.condition } else { translation.negation }
+      expect trial.plan.sent == trial.translated(trial.target)
       expect trial.plan.kept == :constant(true) and trial.plan.fields_to_fetch.is_empty()
     }
   }

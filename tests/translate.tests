@@ -1,5 +1,5 @@
 import unknowns { Condition, Convention, translate }
-import ./generators { Field, Sketch, comparison }
+import ./generators { Field, Sketch, comparison, negated }
 import ./model { selects }
 
 fn for_program(condition: Condition<Text>, always_present: [Text] = []) -> Text {
@@ -9,8 +9,6 @@ fn for_program(condition: Condition<Text>, always_present: [Text] = []) -> Text 
 fn for_database(condition: Condition<Text>, always_present: [Text] = []) -> Text {
   "{translate(condition, :gives_false, :gives_unknown, always_present).condition}"
 }
-
-fn negated(text: Str) -> Condition<Text> { :negate(comparison(text)) }
 
 test "a comparison needs no check unless it's negated" {
   for condition in [comparison("a < 1"), :negate(negated("a < 1"))] {
