@@ -1,6 +1,10 @@
-// Tries the rules for fields that the target can't check on random filters, against the model.
+// Tries the rules for fields that the target can't check, first on random filters against the
+// model, and then on examples.
 import unknowns { Condition, Convention }
-import ./generators { Field, Filter, Sample, Sketch, listed_for }
+import ./examples {
+  adults_with_a, database, is_minor, is_roman, name_like, program, sent, shown, without_like,
+}
+import ./generators { Field, Filter, Sample, Sketch, comparison, listed_for, negated }
 import ./model { selects }
 import ./plans { split_of, trials }
 
@@ -79,4 +83,185 @@ test "what's sent is tidy and in order, and whole parts are kept, with those hel
       expect model.is_subsequence(members(usual[at].plan.kept), members(trial.plan.kept))
     }
   }
+}
+
+test "a field that the target can't check isn't checked" {
+  condition: Condition<Text> = :all_of([name_like("A%"), is_minor()])
+  result = without_like(condition, database, program, cannot_check: ["name"])
+  expect shown(result.condition) == ["age < 18", "name like 'A%'", "name"]
+  expect result.required_fields == ["age", "name"]
+}
+
+test "other fields are still checked" {
+  result = without_like(adults_with_a(), database, program, cannot_check: ["name"])
+  expect shown(result.condition) == ["age is present and not (age < 18)", "name like 'A%'", "name"]
+  expect result.required_fields == ["age", "name"]
+}
+
+test "nothing may be left to send" {
+  result = without_like(name_like("A%"), database, database, cannot_check: ["name"])
+  expect shown(result.condition) == ["true", "name like 'A%'", "name"]
+  expect shown(result.negation) == ["true", "not (name like 'A%')", "name"]
+  expect result.required_fields == ["name"]
+}
+
+test "listed names are exact, and may repeat" {
+  like: Condition<Text> = comparison("name like pattern")
+  listed: List<Text> = ["pattern", "Name", "pattern"]
+  result = without_like(:all_of([like, is_minor()]), program, database, cannot_check: listed)
+  expect shown(result.condition)
+    == ["name is present and age < 18", "name like pattern", "name, pattern"]
+  expect result.required_fields == ["age", "name", "pattern"]
+}
+
+test "a listed field's comparisons are still sent" {
+  condition: Condition<Text> = :all_of([name_like("A%"), comparison("name < 'M'")])
+  result = without_like(condition, database, database, cannot_check: ["name"])
+  expect shown(result.condition) == ["name < 'M'", "name like 'A%'", "name"]
+  expect result.required_fields == ["name"]
+}
+
+test "a negation doesn't check a listed field either" {
+  either: Condition<Text> = :any_of([name_like("A%"), is_minor()])
+  result = without_like(either, database, database, cannot_check: ["name"])
+  expect shown(result.negation) == ["not (age < 18)", "not (name like 'A%')", "name"]
+}
+
+test "listing fields that need no check changes nothing" {
+  condition: Condition<Text> = :all_of([:negate(is_minor()), is_roman()])
+  result = without_like(condition, database, program, ["age"], ["age", "city"])
+  expect shown(result.condition) == ["not (age < 18) and city = 'Rome'", "true", ""]
+  expect result.required_fields == ["age", "city"]
+}
+
+test "a part that relied on a check is kept, and its fields are fetched" {
+  condition: Condition<Text> = :all_of([:negate(is_minor()), is_roman()])
+  expect shown(without_like(condition, database, program, cannot_check: ["age"]).condition)
+    == ["not (age < 18) and city = 'Rome'", "not (age < 18)", "age"]
+  expect shown(without_like(condition, program, database, cannot_check: ["age"]).condition)
+    == ["city = 'Rome'", "not (age < 18)", "age"]
+}
+
+test "the user's own check of a listed field is kept in place of being sent" {
+  for check in [Condition<Text>.present("name"), :missing("name")] {
+    result = without_like(:all_of([check, is_minor()]), database, database, cannot_check: ["name"])
+    expect shown(result.condition) == ["age < 18", "{check}", "name"]
+  }
+}
+
+test "no more is kept if another part rules out a record without the field" {
+  not_al: Condition<Text> = :negate(comparison("name = 'Al'"))
+  held = without_like(:all_of([name_like("A%"), not_al]), database, program, cannot_check: ["name"])
+  expect shown(held.condition) == ["not (name = 'Al')", "name like 'A%'", "name"]
+
+  guarded: Condition<Text> = :any_of([:all_of([:present("age"), is_minor()]), not_al])
+  expect shown(without_like(guarded, program, program, cannot_check: ["age"]).condition)
+    == ["age < 18 or not (name = 'Al')", "true", ""]
+}
+
+test "nothing is kept for an `is missing` that the target doesn't need" {
+  condition: Condition<Text> = :all_of([:present("age"), is_minor()])
+  result = without_like(condition, database, program, cannot_check: ["age"])
+  expect shown(result.condition) == ["age < 18", "true", ""]
+  expect shown(result.negation) == ["not (age < 18)", "true", ""]
+}
+
+fn missing_or(field: Str, other: Condition<Text>) -> Condition<Text> {
+  :any_of([:missing(field), other])
+}
+
+// A minor has an age, so is in Rome, so has a city.
+fn chained_parts() -> List<Condition<Text>> {
+  [is_minor(), missing_or("age", is_roman()), missing_or("city", comparison("zip < 200"))]
+}
+
+test "an `is missing` that can't be true rules out another, in any order" {
+  (source, target) = (each(Convention.all), each(Convention.all))
+  listed: List<Text> = ["age", "city"]
+  forward = without_like(:all_of(chained_parts()), source, target, cannot_check: listed)
+  expect shown(forward.condition) == ["age < 18 and city = 'Rome' and zip < 200", "true", ""]
+  expect forward.required_fields == ["age"]
+
+  backward = without_like(:all_of(chained_parts().reversed()), source, target, cannot_check: listed)
+  expect shown(backward.condition) == ["zip < 200 and city = 'Rome' and age < 18", "true", ""]
+  expect backward.required_fields == ["age"]
+}
+
+test "it does so even if its own field isn't listed" {
+  (source, target) = (each(Convention.all), each(Convention.all))
+  result = without_like(:all_of(chained_parts()), source, target, cannot_check: ["city"])
+  expect shown(result.condition)
+    == ["age < 18 and (age is missing or city = 'Rome') and zip < 200", "true", ""]
+}
+
+test "a negated comparison needs no check of a field that's ruled out that way" {
+  (source, target) = (each(Convention.all), each(Convention.all))
+  is_late: Condition<Text> = :negate(comparison("city < 'M'"))
+  for last in [is_late, missing_or("city", is_late)] {
+    condition: Condition<Text> = :all_of([is_minor(), missing_or("age", is_roman()), last])
+    expect shown(without_like(condition, source, target, cannot_check: ["city"]).condition)
+      == ["age < 18 and (age is missing or city = 'Rome') and not (city < 'M')", "true", ""]
+  }
+}
+
+test "two that would each rule out the other can both be true" {
+  (source, target) = (each(Convention.all), each(Convention.all))
+  condition: Condition<Text> =
+    :all_of([missing_or("age", is_roman()), missing_or("city", is_minor())])
+  result = without_like(condition, source, target, cannot_check: ["age", "city"])
+  expect shown(result.condition) == ["true", "{condition}", "age, city"]
+}
+
+test "whether an `or` takes a record without the field goes by what's sent for its other parts" {
+  source = each(Convention.all)
+  for check in [Condition<Text>.missing("zip"), :present("zip")] {
+    condition = missing_or("age", :all_of([:negate(is_minor()), check]))
+    expect shown(without_like(condition, source, program, cannot_check: ["age", "zip"]).condition)
+      == ["not (age < 18)", "{condition}", "age, zip"]
+    expect shown(without_like(condition, source, database, cannot_check: ["age", "zip"]).condition)
+      == ["true", "{condition}", "age, zip"]
+  }
+}
+
+test "an `is missing` that can't be sent takes its `or` with it" {
+  either: Condition<Text> = :any_of([:missing("a"), comparison("a < 1")])
+  expect sent(:all_of([either, negated("a = 2")]), :gives_false, cannot_check: ["a"])
+    == "not (a = 2)"
+  expect sent(missing_or("a", negated("a = 1")), target: database, cannot_check: ["a"]) == "true"
+}
+
+test "the rest of the `or` is sent if it takes a record without the field anyway" {
+  guarded: Condition<Text> = :all_of([:present("a"), comparison("a < 1")])
+  spelled_out: Condition<Text> =
+    :any_of([:missing("a"), :all_of([:present("a"), negated("a < 1")])])
+  for source in Convention.all {
+    expect sent(:negate(guarded), source, cannot_check: ["a"]) == "not (a < 1)"
+    expect sent(spelled_out, source, cannot_check: ["a"]) == "not (a < 1)"
+    expect sent(:any_of([:missing("a"), negated("a = b")]), source, cannot_check: ["a", "b"])
+      == "not (a = b)"
+  }
+}
+
+test "the rest of the `or` is sent if an `and` around it rules the field out" {
+  either: Condition<Text> = :any_of([:missing("a"), comparison("a > 5")])
+  for target in Convention.all {
+    expect sent(:all_of([comparison("a like 1"), either]), target: target, cannot_check: ["a"])
+      == "a > 5"
+    nested: Condition<Text> = :any_of([comparison("b < 1"), :all_of([comparison("a < 9"), either])])
+    expect sent(nested, target: target, cannot_check: ["a"]) == "b < 1 or (a < 9 and a > 5)"
+  }
+}
+
+test "a comparison that's left of an `or` saves the checks of its own field" {
+  first: Condition<Text> = :any_of([:missing("a"), comparison("b < 1")])
+  second: Condition<Text> = :any_of([negated("b = 2"), comparison("c < 1")])
+  expect sent(:all_of([comparison("a < 5"), first, second]), cannot_check: ["a"])
+    == "a < 5 and b < 1 and (not (b = 2) or c < 1)"
+}
+
+test "a check isn't repeated in an `or` that's merged once a listed check is gone" {
+  inner: Condition<Text> = :any_of([comparison("b like 1"), comparison("c < 1")])
+  outer: Condition<Text> =
+    :any_of([comparison("b like 2"), :all_of([comparison("a like 1"), inner])])
+  expect sent(outer, cannot_check: ["a"]) == "b is present or c < 1"
 }

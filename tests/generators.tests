@@ -3,10 +3,11 @@ import random
 import unknowns { Comparison, Condition }
 import ./model { Row, leaves }
 
-// Makes a comparison from text such as "a < b". Its fields are the words that start with a letter.
+// Makes a comparison from text such as "a < b". Its fields are the words that start with a letter,
+// apart from `like`.
 pub fn comparison(text: Str) -> Condition<Text> {
-  fields = text.words().filter(word => word[0].is_letter()).map(word => Text(word))
-  :compare(Comparison { fields, test: text })
+  names = text.words().filter(word => word[0].is_letter() and word != "like")
+  :compare(Comparison { fields: names.map(name => Text(name)), test: text })
 }
 
 pub fn negated(text: Str) -> Condition<Text> { :negate(comparison(text)) }

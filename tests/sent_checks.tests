@@ -1,5 +1,6 @@
 // Where a sent condition has its checks, and where it mustn't.
-import unknowns { Condition, Convention, split }
+import unknowns { Condition, Convention }
+import ./examples { sent }
 import ./generators { comparison, listed_for, negated }
 import ./model { without }
 import ./plans { trials }
@@ -42,116 +43,60 @@ test "no check is added where an `and` rules its field out, or to an `or` that h
   }
 }
 
-// A comparison with ~ is held back.
-fn sent(
-  condition: Condition<Text>,
-  source: Convention = :gives_unknown,
-  target: Convention = :gives_false,
-  cannot_check: [Text] = [],
-) -> Text {
-  result = split(condition, source, target, found => not found.test.contains("~"), [], cannot_check)
-  "{result.condition.sent}"
-}
-
 test "a held-back comparison is sent as checks, whatever the target" {
   for target in Convention.all {
     for source in Convention.all {
-      expect sent(comparison("a ~ b"), source, target) == "a is present and b is present"
-      expect sent(comparison("1 ~ 2"), source, target) == "true"
+      expect sent(comparison("a like b"), source, target) == "a is present and b is present"
+      expect sent(comparison("1 like 2"), source, target) == "true"
     }
 
-    expect sent(negated("a ~ 1"), :gives_unknown, target) == "a is present"
-    expect sent(negated("a ~ 1"), :gives_false, target) == "true"
+    expect sent(negated("a like 1"), :gives_unknown, target) == "a is present"
+    expect sent(negated("a like 1"), :gives_false, target) == "true"
   }
 }
 
 test "parts that each rule a field out share one check" {
-  either: Condition<Text> = :any_of([comparison("a ~ 1"), comparison("a ~ 2")])
+  either: Condition<Text> = :any_of([comparison("a like 1"), comparison("a like 2")])
   expect sent(:all_of([either, either])) == "a is present"
-  expect sent(:any_of([comparison("a ~ 1"), negated("a = 2")])) == "a is present"
-  expect sent(:all_of([comparison("a ~ 1"), negated("a = 2")])) == "a is present and not (a = 2)"
+  expect sent(:any_of([comparison("a like 1"), negated("a = 2")])) == "a is present"
+  expect sent(:all_of([comparison("a like 1"), negated("a = 2")])) == "a is present and not (a = 2)"
 }
 
 test "a database needs no check beside a negated comparison, unless another field excuses it" {
-  expect sent(:all_of([comparison("a ~ 1"), negated("a = 2")]), :gives_false, :gives_unknown)
+  expect sent(:all_of([comparison("a like 1"), negated("a = 2")]), :gives_false, :gives_unknown)
     == "not (a = 2)"
-  expect sent(:all_of([comparison("a ~ 1"), negated("a = b")]), :gives_false, :gives_unknown)
+  expect sent(:all_of([comparison("a like 1"), negated("a = b")]), :gives_false, :gives_unknown)
     == "a is present and (b is missing or not (a = b))"
 }
 
 test "a check isn't repeated in an `or` that's merged into another" {
   inner: Condition<Text> =
-    :all_of([comparison("c ~ 1"), :any_of([comparison("a ~ 2"), negated("b = 1")])])
+    :all_of([comparison("c like 1"), :any_of([comparison("a like 2"), negated("b = 1")])])
   outer: Condition<Text> =
-    :any_of([comparison("a ~ 1"), inner, :all_of([comparison("c ~ 2"), negated("b = 2")])])
+    :any_of([comparison("a like 1"), inner, :all_of([comparison("c like 2"), negated("b = 2")])])
   expect sent(:all_of([comparison("c < 1"), outer]), :gives_false, :gives_unknown)
     == "c < 1 and (a is present or b is missing or not (b = 1) or not (b = 2))"
 }
 
 test "the user's own checks are all kept, and aren't added to" {
-  expect sent(:any_of([comparison("a ~ 1"), :present("a"), comparison("b < 1"), :present("a")]))
+  expect sent(:any_of([comparison("a like 1"), :present("a"), comparison("b < 1"), :present("a")]))
     == "a is present or b < 1 or a is present"
-  expect sent(:all_of([:present("a"), comparison("a ~ 1"), comparison("a < 2")]))
+  expect sent(:all_of([:present("a"), comparison("a like 1"), comparison("a < 2")]))
     == "a is present and a < 2"
 }
 
 test "an `or` that takes a record without the field needs no check that it's there" {
-  expect sent(:any_of([:missing("a"), comparison("a ~ 1")])) == "true"
+  expect sent(:any_of([:missing("a"), comparison("a like 1")])) == "true"
 }
 
 test "a check can be spare where the parts of an `or` overlap" {
-  expect sent(:any_of([comparison("a ~ b"), comparison("a ~ 1"), comparison("c < 1")]))
+  expect sent(:any_of([comparison("a like b"), comparison("a like 1"), comparison("c < 1")]))
     == "(a is present and b is present) or a is present or c < 1"
 }
 
 test "a check can be spare where a held-back comparison hid what a missing field does" {
-  left: Condition<Text> = :all_of([negated("c ~ 1"), negated("a = 1")])
+  left: Condition<Text> = :all_of([negated("c like 1"), negated("a = 1")])
   right: Condition<Text> = :all_of([negated("a = 2"), comparison("b < 1")])
   expect sent(:any_of([left, right]), :gives_false, :gives_unknown)
     == "a is missing or not (a = 1) or ((a is missing or not (a = 2)) and b < 1)"
-}
-
-test "an `is missing` that can't be sent takes its `or` with it" {
-  either: Condition<Text> = :any_of([:missing("a"), comparison("a < 1")])
-  expect sent(:all_of([either, negated("a = 2")]), :gives_false, cannot_check: ["a"])
-    == "not (a = 2)"
-  expect sent(:any_of([:missing("a"), negated("a = 1")]), target: :gives_unknown, cannot_check: [
-    "a",
-  ]) == "true"
-}
-
-test "the rest of the `or` is sent if it takes a record without the field anyway" {
-  guarded: Condition<Text> = :all_of([:present("a"), comparison("a < 1")])
-  spelled_out: Condition<Text> =
-    :any_of([:missing("a"), :all_of([:present("a"), negated("a < 1")])])
-  for source in Convention.all {
-    expect sent(:negate(guarded), source, cannot_check: ["a"]) == "not (a < 1)"
-    expect sent(spelled_out, source, cannot_check: ["a"]) == "not (a < 1)"
-    expect sent(:any_of([:missing("a"), negated("a = b")]), source, cannot_check: ["a", "b"])
-      == "not (a = b)"
-  }
-}
-
-test "the rest of the `or` is sent if an `and` around it rules the field out" {
-  either: Condition<Text> = :any_of([:missing("a"), comparison("a > 5")])
-  for target in Convention.all {
-    expect sent(:all_of([comparison("a ~ 1"), either]), target: target, cannot_check: ["a"])
-      == "a > 5"
-    nested: Condition<Text> = :any_of([comparison("b < 1"), :all_of([comparison("a < 9"), either])])
-    expect sent(nested, target: target, cannot_check: ["a"]) == "b < 1 or (a < 9 and a > 5)"
-  }
-}
-
-test "a comparison that's left of an `or` saves the checks of its own field" {
-  first: Condition<Text> = :any_of([:missing("a"), comparison("b < 1")])
-  second: Condition<Text> = :any_of([negated("b = 2"), comparison("c < 1")])
-  expect sent(:all_of([comparison("a < 5"), first, second]), cannot_check: ["a"])
-    == "a < 5 and b < 1 and (not (b = 2) or c < 1)"
-}
-
-test "a check isn't repeated in an `or` that's merged once a listed check is gone" {
-  inner: Condition<Text> = :any_of([comparison("b ~ 1"), comparison("c < 1")])
-  expect sent(:any_of([comparison("b ~ 2"), :all_of([comparison("a ~ 1"), inner])]), cannot_check: [
-    "a",
-  ]) == "b is present or c < 1"
 }
