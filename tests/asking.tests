@@ -51,6 +51,15 @@ test "an unknown part doesn't decide its group" {
   for row in [in_oslo, in_rome] { expect evaluated(condition, :gives_false, row) == (:no, []) }
 }
 
+test "a comparison with null decides an `and` in a program, but not in a database" {
+  condition: Condition<Text> = :all_of([:compare_with_null, comparison("city = 'Rome'")])
+  in_oslo = Row { fields: ["city"], passed: [] }
+  in_rome = Row { fields: ["city"], passed: ["city = 'Rome'"] }
+  expect evaluated(condition, :gives_unknown, in_rome) == (:unknown, ["city = 'Rome'"])
+  expect evaluated(condition, :gives_unknown, in_oslo) == (:no, ["city = 'Rome'"])
+  for row in [in_oslo, in_rome] { expect evaluated(condition, :gives_false, row) == (:no, []) }
+}
+
 // Returns the questions about each part up to the one that decides its group. A field's name stands
 // for asking whether it's there.
 fn needed_questions(condition: Condition<Text>, convention: Convention, row: Row) -> List<Text> {

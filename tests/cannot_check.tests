@@ -204,6 +204,69 @@ test "a negated comparison needs no check of a field that's ruled out that way" 
   }
 }
 
+test "an `or` with two `is missing` needs its other field only if both are ruled out" {
+  (source, target) = (each(Convention.all), each(Convention.all))
+  in_rome: Condition<Text> = :any_of([:missing("age"), :missing("name"), is_roman()])
+  in_center = missing_or("city", comparison("zip < 200"))
+  named: Condition<Text> = :all_of([is_minor(), comparison("name < 'M'"), in_rome, in_center])
+  both = without_like(named, source, target, cannot_check: ["city"])
+  expect shown(both.condition) == [
+    "age < 18 and name < 'M' and (age is missing or name is missing or city = 'Rome')"
+      + " and zip < 200",
+    "true",
+    "",
+  ]
+
+  expect both.required_fields == ["age", "name"]
+
+  unnamed: Condition<Text> = :all_of([is_minor(), in_rome, in_center])
+  one = without_like(unnamed, source, target, cannot_check: ["city"])
+  expect shown(one.condition) == [
+    "age < 18 and (age is missing or name is missing or city = 'Rome')",
+    "city is missing or zip < 200",
+    "city, zip",
+  ]
+
+  expect one.required_fields == ["age"]
+}
+
+test "a chain inside an `or` is too deep to be followed" {
+  (source, target) = (each(Convention.all), each(Convention.all))
+  condition: Condition<Text> = :any_of([comparison("name < 'M'"), :all_of(chained_parts())])
+  result = without_like(condition, source, target, cannot_check: ["age", "city"])
+  expect shown(result.condition)
+    == ["name < 'M' or (age < 18 and city = 'Rome')", "{condition}", "age, city, name, zip"]
+  expect result.required_fields == []
+}
+
+test "a held-back comparison can start a chain" {
+  (source, target) = (each(Convention.all), each(Convention.all))
+  condition: Condition<Text> = :all_of([
+    name_like("A%"),
+    missing_or("name", is_roman()),
+    missing_or("city", comparison("zip < 200")),
+  ])
+
+  result = without_like(condition, source, target, cannot_check: ["name", "city"])
+  expect shown(result.condition) == ["city = 'Rome' and zip < 200", "name like 'A%'", "name"]
+  expect result.required_fields == ["name"]
+}
+
+test "a field that's always present can start a chain" {
+  (source, target) = (each(Convention.all), each(Convention.all))
+  condition: Condition<Text> = :all_of(chained_parts()[1..])
+  result = without_like(condition, source, target, always_present: ["age"], cannot_check: ["city"])
+  expect shown(result.condition) == ["city = 'Rome' and zip < 200", "true", ""]
+  expect result.required_fields == ["age", "city"]
+}
+
+test "a chain is followed in the plan for a negation too" {
+  (source, target) = (each(Convention.all), each(Convention.all))
+  condition: Condition<Text> = :negate(:all_of(chained_parts()))
+  result = without_like(condition, source, target, cannot_check: ["age", "city"])
+  expect shown(result.negation) == ["age < 18 and city = 'Rome' and zip < 200", "true", ""]
+}
+
 test "two that would each rule out the other can both be true" {
   (source, target) = (each(Convention.all), each(Convention.all))
   condition: Condition<Text> =

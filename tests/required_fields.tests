@@ -21,6 +21,15 @@ test "a negated comparison requires its field only where it would be unknown" {
   expect required(:negate(comparison("a < 1")), :gives_false) == []
 }
 
+test "an `or` of two fields requires neither, and only a database's negation of it requires both" {
+  target = each(Convention.all)
+  either: Condition<Text> = :any_of([comparison("age < 18"), comparison("city = 'Rome'")])
+  expect translate(either, :gives_unknown, target).required_fields == []
+  expect translate(:negate(either), :gives_unknown, target).required_fields == ["age", "city"]
+  expect translate(either, :gives_false, target).required_fields == []
+  expect translate(:negate(either), :gives_false, target).required_fields == []
+}
+
 test "a presence check can require a field, or excuse it" {
   expect required(:negate(:missing("a")), :gives_false) == ["a"]
   expect required(:any_of([:missing("a"), comparison("a < 1")]), :gives_unknown) == []

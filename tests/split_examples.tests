@@ -1,5 +1,5 @@
-// Whole splits, written out. In each, the target runs all but `like`.
-import unknowns { Condition }
+// Whole splits, written out. Those with `cannot_check` are in cannot_check.tests.
+import unknowns { Condition, Convention, split }
 import ./examples {
   adults_with_a, database, is_minor, is_roman, name_like, program, shown, without_like,
 }
@@ -68,4 +68,12 @@ test "a comparison with null is folded away before the split" {
   expect shown(without_like(condition, database, program).condition) == ["false", "true", ""]
   expect shown(without_like(condition, program, database).condition)
     == ["true", "not (name like 'A%')", "name"]
+}
+
+test "a comparison is sent without the held-back one that protects it" {
+  (source, target) = (each(Convention.all), each(Convention.all))
+  condition: Condition<Text> = :all_of([comparison("count != 0"), comparison("total / count > 2")])
+  result = split(condition, source, target, found => found.test != "count != 0")
+  expect shown(result.condition) == ["total / count > 2", "count != 0", "count"]
+  expect result.required_fields == ["count", "total"]
 }
