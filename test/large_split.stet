@@ -12,9 +12,10 @@ fn split_cheaply(
   source: Convention,
   target: Convention,
   cannot_check: [Text] = [],
+  allowed: tasks.Limits = limits,
 ) -> Split<Int> {
   tasks.isolated(
-    limits: limits,
+    limits: allowed,
     () => split(condition, source, target, found => found.test % 2 == 0, [], cannot_check),
   )
 }
@@ -82,18 +83,20 @@ fn is_wide_and_split_without_checks() -> Bool {
 // Each `and` has a check that can't be sent, so they all go. What's left is one long `or`, whose
 // innermost comparison takes a record without any of the fields that it has to find missing.
 fn is_collapsing_split_without_checks(check_of: fn(Text) -> Condition<Int>) -> Bool {
-  levels = size / 4  // Each level uses four fields.
-  fields = List.filled_by(levels, number => "f{number}")
+  fields = List.filled_by(size, number => "f{number}")
   var chain: Condition<Int> = :negate(compare(fields, 0))
   for number, field in fields {
     below: Condition<Int> = :all_of([check_of("g{number}"), take chain])
     chain = :any_of([:missing(field), compare(["age"], 2 * number), below])
   }
 
-  listed = fields + List.filled_by(levels, number => "g{number}")
-  plan = split_cheaply(chain, :gives_false, :gives_false, listed).condition
+  listed = fields + List.filled_by(size, number => "g{number}")
+
+  // Each level uses four fields, and the split takes about six times as long as the others.
+  longer = tasks.Limits { ..limits, cpu: :total(60s) }
+  plan = split_cheaply(chain, :gives_false, :gives_false, listed, longer).condition
   :any_of(parts) = plan.sent else return false
-  parts.size == levels + 1 and plan.fields_to_fetch.size == 2 * levels + 1
+  parts.size == size + 1 and plan.fields_to_fetch.size == 2 * size + 1
 }
 
 // In `c1 and (f1 is missing or c2) and (f2 is missing or c3) and …`, each part rules out the
