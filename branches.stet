@@ -374,13 +374,14 @@ pub spec fn Join.holds<Test: Owned>(
 // What the target's answer says nothing about.
 pub spec data Leeway<Test: Owned> {
   held_back: List<Comparison<Test>>,
-  // The fields that are in doubt. It covers their checks, and perhaps their negated comparisons.
+  // The fields that are in doubt. It applies to their checks.
   fields: List<Text>,
-  covers_negations: Bool,
+  // Whether it applies to their negated comparisons too.
+  includes_negations: Bool,
 }
 
 pub spec fn only<Test: Owned>(held_back: [Comparison<Test>]) -> Leeway<Test> {
-  Leeway { held_back, fields: [], covers_negations: false }
+  Leeway { held_back, fields: [], includes_negations: false }
 }
 
 // Whether each of the fields is either present or in doubt.
@@ -388,22 +389,24 @@ pub spec fn Leeway.allows(self, fields: [Text], record: Record<Test>) -> Bool {
   every field in fields { record.fields.has(field) or @fields.has(field) }
 }
 
-pub spec fn Leeway.covers(self, comparison: Comparison<Test>, wanted: Bool) -> Bool {
+pub spec fn Leeway.applies_to(self, comparison: Comparison<Test>, wanted: Bool) -> Bool {
   is_listed(comparison, @held_back)
-    or (not wanted and @covers_negations and any field in comparison.fields { @fields.has(field) })
+    or (not wanted
+      and @includes_negations
+      and any field in comparison.fields { @fields.has(field) })
 }
 
-// Whether the branch has no comparison or check that the leeway covers.
+// Whether the branch has no comparison or check that the leeway applies to.
 pub spec fn Shape.is_firm(self, leeway: Leeway<Test>) -> Bool {
   match self {
     :constant(_) => true
-    :compare(comparison, wanted) => not leeway.covers(comparison, wanted)
+    :compare(comparison, wanted) => not leeway.applies_to(comparison, wanted)
     :presence(field, _, _) => not leeway.fields.has(field)
     :group(_, parts) => every part in parts { part.shape.is_firm(leeway) }
   }
 }
 
-// Whether the branch would hold if each comparison and check that the leeway covers went the
+// Whether the branch would hold if each comparison and check that the leeway applies to went the
 // record's way.
 pub spec fn Shape.may_hold(
   self,
@@ -413,7 +416,7 @@ pub spec fn Shape.may_hold(
 ) -> Bool {
   match self {
     :compare(comparison, wanted)
-      if leeway.covers(comparison, wanted) and leeway.allows(comparison.fields, record) => true
+      if leeway.applies_to(comparison, wanted) and leeway.allows(comparison.fields, record) => true
     :presence(field, _, _) if leeway.fields.has(field) => true
     :group(join, parts) => join.may_hold(parts, convention, leeway, record)
     else => @holds(convention, record)

@@ -9,7 +9,7 @@ import ./walking
 pub data Doubts {
   fields: Set<Text> = Set(),
   // If the conventions differ, a negated comparison relies on such a check too.
-  covers_negations: Bool = false,
+  includes_negations: Bool = false,
 }
 
 // Joins those parts of an outermost `and` that contain a held-back comparison, or one in doubt.
@@ -28,7 +28,7 @@ pub fn branch_to_keep<Test: Owned>(
     }
   }
 
-  parts.retain(part => not is_left_to_target(part, can_run, doubts))
+  parts.retain(part => is_unsure(part, can_run, doubts))
   spec left = parts
   kept = branches.group(:all_of, parts)
   prove every leeway: Leeway<Test> {
@@ -60,64 +60,73 @@ pub fn assured_fields<Test: Owned>(
       }
     }
 
-    prove every held_back: List<Comparison<Test>> {
-      if holds_back(can_run, held_back) { is_leeway_for(can_run, Doubts {}, only(held_back)) }
-    }
-
-    if not is_left_to_target(part, can_run, Doubts {}) {
-      assured.add_all(part.fields_giving(false, source))
-    }
+    if has_held_back(part, can_run) { assured.add_all(part.fields_giving(false, source)) }
   }
 
   assured.into_list()
 }
 
-fn is_left_to_target<Test: Owned>(
+fn has_held_back<Test: Owned>(branch: Branch<Test>, can_run: fn(Comparison<Test>) -> Bool) -> Bool {
+  claim every held_back: List<Comparison<Test>> {
+    if holds_back(can_run, held_back) { result != branch.shape.is_firm(only(held_back)) }
+  }
+
+  has_any(branch, leaf => is_held_back(leaf, can_run))
+}
+
+// Whether the target's answer may be wrong about the branch.
+fn is_unsure<Test: Owned>(
   branch: Branch<Test>,
   can_run: fn(Comparison<Test>) -> Bool,
   doubts: Doubts,
 ) -> Bool {
-  claim terminates
   claim every leeway: Leeway<Test> {
-    if is_leeway_for(can_run, doubts, leeway) { result == branch.shape.is_firm(leeway) }
+    if is_leeway_for(can_run, doubts, leeway) { result != branch.shape.is_firm(leeway) }
   }
 
-  if is_unsure(branch, can_run, doubts) { return false }
+  has_any(branch, leaf => is_held_back(leaf, can_run) or is_in_doubt(leaf, doubts))
+}
+
+fn is_held_back<Test: Owned>(branch: Branch<Test>, can_run: fn(Comparison<Test>) -> Bool) -> Bool {
+  branch.shape is :compare(comparison, _) and not can_run(comparison)
+}
+
+fn is_in_doubt<Test: Owned>(branch: Branch<Test>, doubts: Doubts) -> Bool {
+  match branch.shape {
+    :compare(comparison, wanted) => not wanted
+      and doubts.includes_negations
+      and comparison.fields.any(field => doubts.fields.has(field))
+    :presence(field, _, _) => doubts.fields.has(field)
+    :constant(_) | :group(_, _) => false
+  }
+}
+
+// Whether the branch itself is sought, or any branch inside it. It searches from left to right.
+fn has_any<Test: Owned>(branch: Branch<Test>, is_sought: fn(Branch<Test>) -> Bool) -> Bool {
+  claim terminates
+  claim every leeway: Leeway<Test> {
+    if seeks(is_sought, leeway) { result != branch.shape.is_firm(leeway) }
+  } by {
+    firm_unless_found(branch, is_sought, leeway)
+  }
+
+  if is_sought(branch) { return true }
 
   // The parts that are left to search, in the current group and in each one around it. With a list
   // of single parts, an importer that says `must terminate` can't prove that the loop ends.
   var rest = parts_of(branch), outer = List<[Branch<Test>]>()
   loop {
     decreases steps_through(rest) + outer.sum(parts => steps_through(parts))
-    invariant every leeway: Leeway<Test> {
-      if is_leeway_for(can_run, doubts, leeway) {
-        branch.shape.is_firm(leeway)
-          == (are_firm(rest, leeway) and every parts in outer { are_firm(parts, leeway) })
-      }
-    }
+    invariant contains(branch, is_sought)
+      == (any_contains(rest, is_sought) or any parts in outer { any_contains(parts, is_sought) })
 
     if rest.is_empty() {
-      rest = outer.pop() else return true
+      rest = outer.pop() else return false
     } else {
-      if is_unsure(rest[0], can_run, doubts) { return false }
+      if is_sought(rest[0]) { return true }
       outer.push(rest[1..])
       rest = parts_of(rest[0])
     }
-  }
-}
-
-fn is_unsure<Test: Owned>(
-  branch: Branch<Test>,
-  can_run: fn(Comparison<Test>) -> Bool,
-  doubts: Doubts,
-) -> Bool {
-  match branch.shape {
-    :compare(comparison, wanted) => not can_run(comparison)
-      or (not wanted
-        and doubts.covers_negations
-        and comparison.fields.any(field => doubts.fields.has(field)))
-    :presence(field, _, _) => doubts.fields.has(field)
-    :constant(_) | :group(_, _) => false
   }
 }
 
@@ -127,8 +136,23 @@ fn parts_of<Test: Owned>(branch: Branch<Test>) -> [Branch<Test>] {
   if branch.shape is :group(_, parts) { parts } else { [] }
 }
 
-spec fn are_firm<Test: Owned>(parts: [Branch<Test>], leeway: Leeway<Test>) -> Bool {
-  every part in parts { part.shape.is_firm(leeway) }
+// The function picks out just the comparisons and checks that the leeway applies to.
+spec fn seeks<Test: Owned>(is_sought: fn(Branch<Test>) -> Bool, leeway: Leeway<Test>) -> Bool {
+  every branch: Branch<Test> {
+    is_sought(branch) == (branch.shape is not :group(_, _) and not branch.shape.is_firm(leeway))
+  }
+}
+
+spec fn contains<Test: Owned>(branch: Branch<Test>, is_sought: fn(Branch<Test>) -> Bool) -> Bool {
+  is_sought(branch)
+    or (branch.shape is :group(_, parts) and any part in parts { contains(part, is_sought) })
+}
+
+spec fn any_contains<Test: Owned>(
+  parts: [Branch<Test>],
+  is_sought: fn(Branch<Test>) -> Bool,
+) -> Bool {
+  any part in parts { contains(part, is_sought) }
 }
 
 pub type Use = any_use | check
@@ -171,7 +195,7 @@ pub spec fn is_leeway_for<Test: Owned>(
   leeway: Leeway<Test>,
 ) -> Bool {
   holds_back(can_run, leeway.held_back)
-    and leeway.covers_negations == doubts.covers_negations
+    and leeway.includes_negations == doubts.includes_negations
     and every field: Text { leeway.fields.has(field) == doubts.fields.has(field) }
 }
 
@@ -206,6 +230,22 @@ pub spec fn completes<Test: Owned>(
   }
 }
 
+proof fn firm_unless_found<Test: Owned>(
+  branch: Branch<Test>,
+  is_sought: fn(Branch<Test>) -> Bool,
+  leeway: Leeway<Test>,
+) {
+  require seeks(is_sought, leeway)
+
+  claim contains(branch, is_sought) != branch.shape.is_firm(leeway)
+
+  if branch.shape is :group(_, parts) {
+    prove every part in parts { contains(part, is_sought) != part.shape.is_firm(leeway) } by {
+      firm_unless_found(part, is_sought, leeway)
+    }
+  }
+}
+
 proof fn unsure_parts_complete<Test: Owned>(
   kept: Shape<Test>,
   left: [Branch<Test>],
@@ -232,7 +272,7 @@ proof fn unsure_parts_complete<Test: Owned>(
       }
     }
   } by {
-    branches.freedom_helps(member.shape, convention, leeway, record)
+    branches.leeway_helps(member.shape, convention, leeway, record)
   }
 }
 
@@ -253,5 +293,15 @@ pub proof fn kept_has_assured<Test: Owned>(
     part.shape.is_firm(only(leeway.held_back)) or part.shape.holds(source, record)
   } by {
     branches.doubt_only_weakens(part.shape, leeway)
+  }
+
+  prove every field in assured {
+    every part in parts {
+      if part.shape.holds(source, record) and part.shape.outcome(source, field) == false {
+        record.fields.has(field)
+      }
+    }
+  } by {
+    branches.match_has_field(part.shape, source, record, field)
   }
 }

@@ -104,7 +104,7 @@ pub fn without_checks<Test: Owned + Copy>(
       }
     }
   } by {
-    branches.freedom_helps(whole.shape, target, leeway, record)
+    branches.leeway_helps(whole.shape, target, leeway, record)
     prove covering.adds_only_doubt(last, merged.shape, target, leeway)
     prove first.may_hold(target, leeway, record)
     prove allows_doubts(leeway, all_waived, record)

@@ -281,7 +281,7 @@ pub fn without_repeats<Test: Owned>(take branch: Branch<Test>) -> Branch<Test> {
       any earlier in all[..at] { identical(earlier, kept) }
     }
 
-    invariant every earlier in all[..at] { is_covered(earlier, left, all) }
+    invariant every earlier in all[..at] { is_accounted_for(earlier, left, all) }
     invariant identical(
       left.flat_map(part => part.shape.comparisons()),
       all[..at].flat_map(part => part.shape.comparisons()),
@@ -411,7 +411,7 @@ pub spec fn stays_within<Test: Owned>(
   opaque
 
   every record: Record<Test> {
-    if (leeway.covers_negations or source == target)
+    if (leeway.includes_negations or source == target)
         and leeway.allows(settled, record)
         and sent.may_hold(target, leeway, record) {
       shape.may_hold(source, leeway, record)

@@ -20,37 +20,39 @@ pub data Visit<Test: Owned, Value: Owned> {
 pub type Scope = deciding | rejecting
 
 pub type Descent<Test: Owned, Value: Owned> {
-  source: Convention,
+  convention: Convention,
   scope: Scope,
   pub readonly current: Visit<Test, Value>,
   outer: List<Visit<Test, Value>>,
   pub readonly settled: Set<Text>,
 }
-  claim @current.settles_fields(@source, @scope)
-  claim every visit in @outer { visit.settles_fields(@source, @scope) }
+  claim @current.settles_fields(@convention, @scope)
+  claim every visit in @outer { visit.settles_fields(@convention, @scope) }
   claim every field: Text { @settled.has(field) == @current.inside().has(field) }
   claim every at in 1..@outer.size { @outer[at - 1].leads_to(@outer[at]) }
   claim if @outer.last() is some(parent) { parent.leads_to(@current) }
 
-// The fields that are always present are settled from the start.
+// The convention says what a missing field does to a branch. No branch settles a field that's
+// already settled, such as one that's always present.
 pub fn Descent.new(
   root: Branch<Test>,
-  source: Convention,
-  always_present: [Text],
+  convention: Convention,
+  already_settled: [Text],
   scope: Scope,
 ) -> Descent<Test, Value> {
   from root
 
-  var settled = Set.of(always_present)
-  current = enter<Test, Value>(root, none, source, scope, proof_only(always_present), edit settled)
-  Descent { source, scope, current, outer: [], settled }
+  var settled = Set.of(already_settled)
+  current =
+    enter<Test, Value>(root, none, convention, scope, proof_only(already_settled), edit settled)
+  Descent { convention, scope, current, outer: [], settled }
 }
 
 // Moves into the next part of the current branch. Returns false if they're all done.
 pub inline fn Descent.enter_part(edit self) -> Bool {
   claim if result {
     @steps_left() < (old self).steps_left()
-      and @source == old @source
+      and @convention == old @convention
       and @scope == old @scope
       and identical(@outer, old @outer + [old @current])
       and @current.values.is_empty()
@@ -62,8 +64,14 @@ pub inline fn Descent.enter_part(edit self) -> Bool {
   part = parts.get(@current.values.size) else return false
   prove steps_after(@current.branch, @current.values.size)
     == steps_after(@current.branch, @current.values.size + 1) + steps_after(part, 0) + 1
-  inner =
-    enter<Test, Value>(part, join, @source, @scope, proof_only(@current.inside()), edit @settled)
+  inner = enter<Test, Value>(
+    part,
+    join,
+    @convention,
+    @scope,
+    proof_only(@current.inside()),
+    edit @settled,
+  )
   @outer.push(replace(edit @current, inner))
   true
 }
@@ -84,7 +92,7 @@ pub inline fn Descent.leave(edit self, take value: Value) -> Value? {
 fn enter<Test: Owned, Value: Owned>(
   branch: Branch<Test>,
   parent: Join?,
-  source: Convention,
+  convention: Convention,
   scope: Scope,
   take around: ProofOnly<List<Text>>,
   edit settled: Set<Text>,
@@ -97,14 +105,14 @@ fn enter<Test: Owned, Value: Owned>(
     result.accepting.has(field)
       == (scope == :deciding
         and parent != :any_of
-        and branch.shape.outcome(source, field) == true
+        and branch.shape.outcome(convention, field) == true
         and not (old settled).has(field))
   }
 
   claim every field: Text {
     result.rejecting.has(field)
       == (parent != :all_of
-        and branch.shape.outcome(source, field) == false
+        and branch.shape.outcome(convention, field) == false
         and not (old settled).has(field))
   }
 
@@ -121,11 +129,11 @@ fn enter<Test: Owned, Value: Owned>(
   // chain would take quadratic time.
   var accepting = List<Text>(), rejecting = List<Text>()
   if scope == :deciding and parent != :any_of {
-    accepting = settle(edit settled, branch.fields_giving(true, source))
+    accepting = settle(edit settled, branch.fields_giving(true, convention))
   }
 
   if parent != :all_of {
-    rejecting = settle(edit settled, branch.fields_giving(false, source))
+    rejecting = settle(edit settled, branch.fields_giving(false, convention))
   }
 
   var values = List<Value>()
@@ -169,16 +177,16 @@ fn unsettle(edit settled: Set<Text>, fields: [Text]) {
 pub spec fn Descent.is_sound(
   self,
   root: Branch<Test>,
-  source: Convention,
-  always_present: [Text],
+  convention: Convention,
+  already_settled: [Text],
   is_right: fn(Branch<Test>, [Text], Value) -> Bool,
   scope: Scope,
 ) -> Bool {
   top = @outer.first() else @current
-  @source == source
+  @convention == convention
     and @scope == scope
     and identical(top.branch, root)
-    and top.around == always_present
+    and top.around == already_settled
     and @current.has_values(is_right)
     and every visit in @outer { visit.has_values(is_right) }
 }
@@ -197,11 +205,11 @@ pub spec fn Descent.steps_left(self) -> Int {
 // Every field that decides the branch is settled.
 pub spec fn is_settled<Test: Owned>(
   branch: Branch<Test>,
-  source: Convention,
+  convention: Convention,
   settled: [Text],
 ) -> Bool {
   every field: Text {
-    if branch.shape.outcome(source, field) is not none { settled.has(field) }
+    if branch.shape.outcome(convention, field) is not none { settled.has(field) }
   }
 }
 
@@ -210,19 +218,19 @@ pub spec fn settles<Test: Owned>(
   branch: Branch<Test>,
   fields: [Text],
   outcome: Bool,
-  source: Convention,
+  convention: Convention,
   around: [Text],
 ) -> Bool {
   every field: Text {
     fields.count_of(field) <= 1
       and fields.has(field)
-        == (branch.shape.outcome(source, field) == outcome and not around.has(field))
+        == (branch.shape.outcome(convention, field) == outcome and not around.has(field))
   }
 }
 
-pub spec fn Visit.settles_fields(self, source: Convention, scope: Scope) -> Bool {
-  settles(@branch, @rejecting, false, source, @around) and match scope {
-    :deciding => settles(@branch, @accepting, true, source, @around)
+pub spec fn Visit.settles_fields(self, convention: Convention, scope: Scope) -> Bool {
+  settles(@branch, @rejecting, false, convention, @around) and match scope {
+    :deciding => settles(@branch, @accepting, true, convention, @around)
     :rejecting => @accepting.is_empty()
   }
 }

@@ -386,7 +386,7 @@ fn loose_plan<Test: Owned + Copy>(
   checked = sending.branch_to_send(possible, source, target, can_run, always_present)
   parts = branch.into_members(:all_of)
   assured = keeping.assured_fields(parts, can_run, source)
-  var doubts = Doubts { covers_negations: source != target }
+  var doubts = Doubts { includes_negations: source != target }
   to_send = loosening.without_checks(checked, listed, target, assured, edit doubts.fields)
   spec members = parts
   to_keep = keeping.branch_to_keep(parts, can_run, doubts)
@@ -401,7 +401,7 @@ fn loose_plan<Test: Owned + Copy>(
     leeway = Leeway<Test> {
       held_back,
       fields: doubts.fields.keys(),
-      covers_negations: source != target,
+      includes_negations: source != target,
     }
 
     prove keeping.is_leeway_for(can_run, doubts, leeway)
@@ -412,7 +412,7 @@ fn loose_plan<Test: Owned + Copy>(
 
     // A match gets through each step to what's sent.
     prove if whole.shape.holds(source, record) { to_send.shape.holds(target, record) } by {
-      branches.freedom_helps(possible.shape, source, only(held_back), record)
+      branches.leeway_helps(possible.shape, source, only(held_back), record)
       prove sending.is_sendable(
         checked.shape, possible.shape, source, target, held_back, always_present,
       )
@@ -423,7 +423,7 @@ fn loose_plan<Test: Owned + Copy>(
     prove if to_send.shape.holds(target, record) and to_keep.shape.holds(source, record) {
       whole.shape.holds(source, record)
     } by {
-      branches.freedom_helps(to_send.shape, target, leeway, record)
+      branches.leeway_helps(to_send.shape, target, leeway, record)
       prove checked.shape.may_hold(target, leeway, record)
       prove sending.stays_within(
         checked.shape, possible.shape, source, target, leeway, always_present,

@@ -264,8 +264,8 @@ proof fn merging_holds<Test: Owned>(
     == join.may_hold(front + parts + back, convention, leeway, record)
 }
 
-// Freedom can only help a record, and makes no difference to a branch that's firm.
-pub proof fn freedom_helps<Test: Owned>(
+// Leeway can only help a record, and makes no difference to a branch that's firm.
+pub proof fn leeway_helps<Test: Owned>(
   shape: Shape<Test>,
   convention: Convention,
   leeway: Leeway<Test>,
@@ -283,13 +283,13 @@ pub proof fn freedom_helps<Test: Owned>(
           or part.shape.may_hold(convention, leeway, record)
             == part.shape.holds(convention, record))
     } by {
-      freedom_helps(part.shape, convention, leeway, record)
+      leeway_helps(part.shape, convention, leeway, record)
     }
   }
 }
 
 // A missing field's outcome doesn't depend on how any comparison goes.
-pub proof fn outcome_leaves_no_freedom<Test: Owned>(
+pub proof fn outcome_leaves_no_leeway<Test: Owned>(
   shape: Shape<Test>,
   convention: Convention,
   leeway: Leeway<Test>,
@@ -304,8 +304,24 @@ pub proof fn outcome_leaves_no_freedom<Test: Owned>(
     prove every part in parts {
       part.shape.outcome(convention, field) != not part.shape.may_hold(convention, leeway, record)
     } by {
-      outcome_leaves_no_freedom(part.shape, convention, leeway, record, field)
+      outcome_leaves_no_leeway(part.shape, convention, leeway, record, field)
     }
+  }
+}
+
+pub proof fn match_has_field<Test: Owned>(
+  shape: Shape<Test>,
+  convention: Convention,
+  record: Record<Test>,
+  field: Text,
+) {
+  claim if shape.holds(convention, record) and shape.outcome(convention, field) == false {
+    record.fields.has(field)
+  }
+
+  leeway_helps(shape, convention, only<Test>([]), record)
+  if not record.fields.has(field) {
+    outcome_leaves_no_leeway(shape, convention, only<Test>([]), record, field)
   }
 }
 
@@ -317,7 +333,7 @@ pub proof fn doubt_accepts<Test: Owned>(
   record: Record<Test>,
   field: Text,
 ) {
-  require leeway.fields.has(field), leeway.covers_negations
+  require leeway.fields.has(field), leeway.includes_negations
 
   claim if shape.outcome(convention, field) == true { shape.may_hold(convention, leeway, record) }
 

@@ -100,7 +100,7 @@ proof fn visit_adds_only_doubt<Test: Owned>(
         loose.outcome(convention, field) != false
       }
     } by {
-      branches.outcome_leaves_no_freedom(loose, convention, leeway, record, field)
+      branches.outcome_leaves_no_leeway(loose, convention, leeway, record, field)
     }
 
     prove pass != :waive_present or allows_listed(leeway, visit.inside(), fields, record)

@@ -181,7 +181,7 @@ proof fn checks_decide<Test: Owned>(
   shape = branch.shape
   leeway = only(held_back)
   branches.false_selects_more(shape)
-  branches.freedom_helps(shape, source, leeway, record)
+  branches.leeway_helps(shape, source, leeway, record)
   missing_field_decides(shape, accepting, true, source, leeway, record)
   missing_field_decides(shape, rejecting, false, source, leeway, record)
 
@@ -191,7 +191,7 @@ proof fn checks_decide<Test: Owned>(
 
   // A rejecting field that isn't checked makes `inner` fail.
   if record.has_all(to_reject) and inner.shape.holds(target, record) {
-    branches.freedom_helps(inner.shape, target, leeway, record)
+    branches.leeway_helps(inner.shape, target, leeway, record)
     rejecting_are_allowed(shape, inner.shape, rejecting, to_reject, source, target, leeway, record)
   }
 
@@ -217,7 +217,7 @@ proof fn missing_field_decides<Test: Owned>(
       or shape.may_hold(convention, leeway, record) == outcome
   } by {
     if not record.fields.has(field) and not leeway.fields.has(field) {
-      branches.outcome_leaves_no_freedom(shape, convention, leeway, record, field)
+      branches.outcome_leaves_no_leeway(shape, convention, leeway, record, field)
     }
   }
 }
@@ -309,7 +309,7 @@ spec fn has_check<Test: Owned>(
 }
 
 // The member is among those left, or is an added check that's there anyway.
-spec fn is_covered<Test: Owned>(
+spec fn is_accounted_for<Test: Owned>(
   member: Branch<Test>,
   left: [Branch<Test>],
   all: [Branch<Test>],
@@ -333,7 +333,7 @@ proof fn repeats_are_spare<Test: Owned>(
     any member in all { identical(member, kept) }
   }
 
-  require every member in all { is_covered(member, left, all) }
+  require every member in all { is_accounted_for(member, left, all) }
   require identical(
     left.flat_map(part => part.shape.comparisons()),
     all.flat_map(part => part.shape.comparisons()),
@@ -448,7 +448,7 @@ proof fn checks_stay_within<Test: Owned>(
 
   shape = visit.branch.shape
   prove every record: Record<Test> {
-    if (leeway.covers_negations or source == target)
+    if (leeway.includes_negations or source == target)
         and leeway.allows(visit.around, record)
         and checked.may_hold(target, leeway, record) {
       shape.may_hold(source, leeway, record)
@@ -473,7 +473,7 @@ proof fn accepting_are_allowed<Test: Owned>(
   record: Record<Test>,
 ) {
   require are_enough(to_accept, accepting, true, shape, shape, source, target)
-  require leeway.covers_negations or source == target, not shape.may_hold(source, leeway, record)
+  require leeway.includes_negations or source == target, not shape.may_hold(source, leeway, record)
 
   claim leeway.allows(accepting, record)
   claim not may_pass(:any_of, to_accept, leeway, record)
@@ -501,7 +501,7 @@ proof fn rejecting_are_allowed<Test: Owned>(
 
   prove every field in rejecting { record.fields.has(field) or leeway.fields.has(field) } by {
     if not record.fields.has(field) and not leeway.fields.has(field) {
-      branches.outcome_leaves_no_freedom(inner, target, leeway, record, field)
+      branches.outcome_leaves_no_leeway(inner, target, leeway, record, field)
     }
   }
 }
