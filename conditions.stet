@@ -1,7 +1,8 @@
-// The condition tree, and what it gives for a record under each convention.
+// The condition tree, the fields that it uses, and what it gives for a record under each
+// convention.
 
 import ./evaluating
-import ./meaning { Record, truth_of }
+import ./meaning { Record, checks, reads, truth_of }
 import ./walking { Walk }
 
 // What a system gives when it compares with a missing value.
@@ -42,6 +43,40 @@ pub fn Condition.evaluate(
   }
 
   evaluating.evaluate(self, convention, has_field, passes)
+}
+
+pub type Use = any_use | check
+
+// Returns the fields that the condition compares or checks, or only those that it checks.
+pub fn fields_used<Test: Owned>(condition: Condition<Test>, use: Use) -> Set<Text> {
+  claim terminates
+  claim every field: Text { result.has(field) == is_used(condition, use, field) }
+
+  var next: read Condition<Test> = condition, pending = List<read Condition<Test>>()
+  var found = Set<Text>()
+  loop {
+    decreases walking.steps(next) + pending.sum(part => walking.steps(part))
+    invariant every field: Text {
+      is_used(condition, use, field)
+        == (found.has(field)
+          or is_used(next, use, field)
+          or any part in pending { is_used(part, use, field) })
+    }
+
+    match next {
+      :constant(_) | :compare_with_null => {}
+      :compare(comparison) => if use == :any_use { found.extend(comparison.fields) }
+      :present(field) | :missing(field) => found.add(field)
+      :negate(inner) => pending.push(inner)
+      :all_of(parts) | :any_of(parts) => for part in parts { pending.push(part) }
+    }
+
+    next = pending.pop() else return found
+  }
+}
+
+pub spec fn is_used<Test: Owned>(condition: Condition<Test>, use: Use, field: Text) -> Bool {
+  if use == :check { checks(condition, field) } else { reads(condition, field) }
 }
 
 // This text is for people to read. Nothing in it is escaped, so it isn't a query.

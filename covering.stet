@@ -8,9 +8,9 @@ import ./branches { Branch, Join, Leeway, Shape }
 import ./conditions { Convention }
 import ./loosening { has_doubts, is_looser }
 import ./meaning { Record }
-import ./sending { is_trimmed_group }
 import ./settling { Descent, parts_of }
 import ./subsequences
+import ./trimming { is_trimmed_group }
 
 // What's sent for a branch, with the fields whose absence makes it hold. They're passed up, since
 // finding them again at each level would take quadratic time where an `or` grows as each `and` in
@@ -90,7 +90,7 @@ fn finish<Test: Owned + Copy>(
   spec before = members
   replaced = with_constants(join, members, fields, accepted, edit in_doubt)
   spec after = replaced
-  sent = Sent { branch: sending.group(join, replaced), accepted }
+  sent = Sent { branch: trimming.group(join, replaced), accepted }
   proof if is_ready {
     group_stands_for(sent, after, before, old parts, branch.shape, join, fields, target, in_doubt)
   }

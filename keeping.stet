@@ -1,9 +1,8 @@
 // Works out what's left to apply to the records that come back from the target.
 
 import ./branches { Branch, Join, Leeway, Shape, only, steps_through }
-import ./conditions { Comparison, Condition, Convention }
-import ./meaning { Record, checks, holds_back, reads }
-import ./walking
+import ./conditions { Comparison, Convention }
+import ./meaning { Record, holds_back }
 
 // The fields that the target may get wrong, since it wasn't sent a check of them.
 pub data Doubts {
@@ -153,40 +152,6 @@ spec fn any_contains<Test: Owned>(
   is_sought: fn(Branch<Test>) -> Bool,
 ) -> Bool {
   any part in parts { contains(part, is_sought) }
-}
-
-pub type Use = any_use | check
-
-// Returns the fields that the condition compares or checks, or only those that it checks.
-pub fn fields_used<Test: Owned>(condition: Condition<Test>, use: Use) -> Set<Text> {
-  claim terminates
-  claim every field: Text { result.has(field) == is_used(condition, use, field) }
-
-  var next: read Condition<Test> = condition, pending = List<read Condition<Test>>()
-  var found = Set<Text>()
-  loop {
-    decreases walking.steps(next) + pending.sum(part => walking.steps(part))
-    invariant every field: Text {
-      is_used(condition, use, field)
-        == (found.has(field)
-          or is_used(next, use, field)
-          or any part in pending { is_used(part, use, field) })
-    }
-
-    match next {
-      :constant(_) | :compare_with_null => {}
-      :compare(comparison) => if use == :any_use { found.extend(comparison.fields) }
-      :present(field) | :missing(field) => found.add(field)
-      :negate(inner) => pending.push(inner)
-      :all_of(parts) | :any_of(parts) => for part in parts { pending.push(part) }
-    }
-
-    next = pending.pop() else return found
-  }
-}
-
-pub spec fn is_used<Test: Owned>(condition: Condition<Test>, use: Use, field: Text) -> Bool {
-  if use == :check { checks(condition, field) } else { reads(condition, field) }
 }
 
 pub spec fn is_leeway_for<Test: Owned>(

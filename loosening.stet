@@ -7,9 +7,9 @@ import ./conditions { Convention }
 import ./covering
 import ./implying { implied_fields }
 import ./meaning { Record }
-import ./sending { is_trimmed, is_trimmed_group }
 import ./settling { Descent, Visit, parts_of }
 import ./subsequences { is_subsequence }
+import ./trimming { is_trimmed, is_trimmed_group }
 
 // What one pass over a branch does with the checks of the fields that the target can't check.
 // A check that's made true takes its whole `or` with it, so those that can be false go first.
@@ -49,7 +49,7 @@ pub fn without_impossible_checks<Test: Owned + Copy>(
   var in_doubt = Set<Text>()
   possible = rewrite(branch, :drop_impossible, fields, source, implied, edit in_doubt)
   spec inner = possible.shape
-  checked = sending.with_checks(:all_of, implied, possible)
+  checked = trimming.with_checks(:all_of, implied, possible)
   proof subsequences.is_transitive(
     checked.shape.comparisons(),
     inner.comparisons(),
@@ -83,10 +83,10 @@ pub fn without_checks<Test: Owned + Copy>(
   var waived = Set<Text>()
   looser = rewrite(sent, :waive_present, fields, target, assured, edit waived)
   spec first = looser.shape
-  merged = sending.without_repeats(looser)
+  merged = trimming.without_repeats(looser)
   loosest = covering.without_missing_checks(merged, fields, target, edit in_doubt)
   spec last = loosest.shape
-  whole = sending.without_repeats(loosest)
+  whole = trimming.without_repeats(loosest)
   spec all_waived = waived
 
   // Waiving `is present` loses nothing if what's sent implies the field.
@@ -262,7 +262,7 @@ fn rewrite_group<Test: Owned>(
 
   // The user's nested `or`s aren't merged yet, since each may share a check among its parts.
   if pass == :drop_impossible { return branches.group(join, parts) }
-  sending.group(join, parts)
+  trimming.group(join, parts)
 }
 
 fn rewrite_leaf<Test: Owned + Copy>(

@@ -106,6 +106,8 @@ fn rebuild_shape<Test: Owned + Copy>(
   }
 }
 
+// Makes the fields that the branch settles decide `inner` at the target, as they do at the source.
+// It relies on `inner` having all the branch's comparisons, so sending.stet has its own.
 fn add_checks<Test: Owned>(
   take inner: Condition<Test>,
   branch: Branch<Test>,
@@ -173,7 +175,7 @@ fn add_checks<Test: Owned>(
 }
 
 // Makes `a is present and inner`, or `a is missing or inner`. The checks come first, for a target
-// that stops at the first part that decides.
+// that stops at the first part that decides. trimming.stet has the same for a Branch.
 fn with_checks<Test: Owned>(
   join: Join,
   fields: [Text],

@@ -247,7 +247,7 @@ fn checks_any<Test: Owned>(condition: Condition<Test>, fields: [Text]) -> Bool {
   claim result == any field in fields { checks(condition, field) }
 
   if fields.is_empty() { return false }
-  checked = keeping.fields_used(condition, :check)
+  checked = conditions.fields_used(condition, :check)
   fields.any(field => checked.has(field))
 }
 
@@ -480,7 +480,7 @@ fn plan_of<Test: Owned + Copy>(
   // Rebuilding a branch under its own convention only tidies it.
   sent = rebuilding.rebuild(to_send, target, target, [])
   kept = rebuilding.rebuild(to_keep, source, source, [])
-  fields_to_fetch = keeping.fields_used(kept, :any_use).keys().sorted()
+  fields_to_fetch = conditions.fields_used(kept, :any_use).keys().sorted()
   Plan { sent, kept, fields_to_fetch }
 }
 
