@@ -6,7 +6,7 @@ part proofs/covering
 
 import ./branches { Branch, Join, Leeway, Shape }
 import ./conditions { Convention }
-import ./loosening { has_doubts, is_looser }
+import ./looseness { adds_only_doubt, has_doubts, is_looser }
 import ./meaning { Record }
 import ./settling { Descent, parts_of }
 import ./subsequences
@@ -17,21 +17,21 @@ import ./trimming { is_trimmed_group }
 // it goes.
 type Sent<Test: Owned> { branch: Branch<Test>, accepted: Set<Text> }
 
-// Returns a branch with no check of these fields. One that's made true puts its field in doubt.
+// Returns a branch with no check of a listed field. One that's made true puts its field in doubt.
 pub fn without_missing_checks<Test: Owned + Copy>(
   root: Branch<Test>,
-  fields: Set<Text>,
+  listed: Set<Text>,
   target: Convention,
   edit in_doubt: Set<Text>,
 ) -> Branch<Test> {
   claim terminates
   claim is_looser(result.shape, root.shape, target, [])
-  claim every field in fields { not result.shape.checks(field) }
+  claim every field in listed { not result.shape.checks(field) }
   claim every leeway: Leeway<Test> {
     if has_doubts(leeway, in_doubt) { adds_only_doubt(result.shape, root.shape, target, leeway) }
   }
 
-  if root.shape is :presence(field, _, _) and fields.has(field) {
+  if root.shape is :presence(field, _, _) and listed.has(field) {
     in_doubt.add(field)
     return branches.constant(true)
   }
@@ -43,7 +43,7 @@ pub fn without_missing_checks<Test: Owned + Copy>(
       root,
       target,
       [],
-      (branch, _, sent) => sent.stands_for(branch.shape, fields, target),
+      (branch, _, sent) => sent.stands_for(branch.shape, listed, target),
       :rejecting,
     )
     invariant every leeway: Leeway<Test> {
@@ -60,8 +60,13 @@ pub fn without_missing_checks<Test: Owned + Copy>(
 
     if descent.enter_part() { continue }
     parts = descent.take_values()
-    sent = finish(descent.current.branch, parts, fields, target, edit in_doubt)
-    if descent.leave(sent) is some(whole) { return whole.branch }
+    sent = finish(descent.current.branch, parts, listed, target, edit in_doubt)
+    if descent.leave(sent) is some(whole) {
+      spec repeating = whole.branch.shape
+      complete = trimming.without_repeats(whole.branch)
+      proof looseness.trimmed_is_looser(complete.shape, repeating, root.shape, target, [])
+      return complete
+    }
   }
 }
 
@@ -69,14 +74,14 @@ pub fn without_missing_checks<Test: Owned + Copy>(
 fn finish<Test: Owned + Copy>(
   branch: Branch<Test>,
   take parts: List<Sent<Test>>,
-  fields: Set<Text>,
+  listed: Set<Text>,
   target: Convention,
   edit in_doubt: Set<Text>,
 ) -> Sent<Test> {
-  spec is_ready = stand_for(old parts, parts_of(branch.shape), fields, target)
+  spec is_ready = stand_for(old parts, parts_of(branch.shape), listed, target)
 
   claim every field in old in_doubt { in_doubt.has(field) }
-  claim if is_ready { result.stands_for(branch.shape, fields, target) }
+  claim if is_ready { result.stands_for(branch.shape, listed, target) }
   claim every leeway: Leeway<Test> {
     if has_doubts(leeway, in_doubt)
         and add_only_doubt(old parts, parts_of(branch.shape), target, leeway) {
@@ -86,13 +91,13 @@ fn finish<Test: Owned + Copy>(
 
   :group(join, _) = branch.shape
     else return Sent { branch, accepted: branch.fields_giving(true, target) }
-  (members, accepted) = separated(join, parts, fields)
+  (members, accepted) = separated(join, parts, listed)
   spec before = members
-  replaced = with_constants(join, members, fields, accepted, edit in_doubt)
+  replaced = with_constants(join, members, listed, accepted, edit in_doubt)
   spec after = replaced
   sent = Sent { branch: trimming.group(join, replaced), accepted }
   proof if is_ready {
-    group_stands_for(sent, after, before, old parts, branch.shape, join, fields, target, in_doubt)
+    group_stands_for(sent, after, before, old parts, branch.shape, join, listed, target, in_doubt)
   }
 
   prove every leeway: Leeway<Test> {
@@ -101,14 +106,14 @@ fn finish<Test: Owned + Copy>(
       adds_only_doubt(sent.branch.shape, branch.shape, target, leeway)
     }
   } by {
-    group_adds_only_doubt(
+    constants_add_only_doubt(
       sent,
       after,
       before,
       old parts,
       branch.shape,
       join,
-      fields,
+      listed,
       target,
       in_doubt,
       leeway,
@@ -122,22 +127,22 @@ fn finish<Test: Owned + Copy>(
 fn separated<Test: Owned>(
   join: Join,
   take parts: List<Sent<Test>>,
-  fields: Set<Text>,
+  listed: Set<Text>,
 ) -> (List<Branch<Test>>, Set<Text>) {
   claim are_branches_of(result.0, old parts)
-  claim every field in result.1 { is_accepted(field, join, old parts, fields) }
+  claim every field in result.1 { is_accepted(field, join, old parts, listed) }
 
   var members = List<Branch<Test>>(), so_far: Set<Text>? = none
   for at, part in take parts {
     invariant are_branches_of(members, (old parts)[..at])
     invariant if so_far is some(found) {
-      every field in found { is_accepted(field, join, (old parts)[..at], fields) }
+      every field in found { is_accepted(field, join, (old parts)[..at], listed) }
     } else {
-      every earlier in (old parts)[..at] { is_gone(earlier.branch, fields) }
+      every earlier in (old parts)[..at] { is_gone(earlier.branch, listed) }
     }
 
     Sent { branch, accepted } = take part
-    if not is_gone(branch, fields) {
+    if not is_gone(branch, listed) {
       so_far = if take so_far is some(earlier) { joined(join, earlier, accepted) } else { accepted }
     }
 
@@ -148,8 +153,8 @@ fn separated<Test: Owned>(
 }
 
 // Whether nothing of the branch will be sent.
-fn is_gone<Test: Owned>(branch: Branch<Test>, fields: Set<Text>) -> Bool {
-  branch.is_constant(true) or (branch.shape is :presence(field, _, _) and fields.has(field))
+fn is_gone<Test: Owned>(branch: Branch<Test>, listed: Set<Text>) -> Bool {
+  branch.is_constant(true) or (branch.shape is :presence(field, _, _) and listed.has(field))
 }
 
 // Only the smaller set is visited, so that a chain doesn't copy a large one at each level.
@@ -172,12 +177,12 @@ fn joined(join: Join, take larger: Set<Text>, take smaller: Set<Text>) -> Set<Te
 fn with_constants<Test: Owned>(
   join: Join,
   take members: List<Branch<Test>>,
-  fields: Set<Text>,
+  listed: Set<Text>,
   accepted: Set<Text>,
   edit in_doubt: Set<Text>,
 ) -> List<Branch<Test>> {
   claim every field in old in_doubt { in_doubt.has(field) }
-  claim are_replaced(result, old members, join, fields, accepted, in_doubt)
+  claim are_replaced(result, old members, join, listed, accepted, in_doubt)
 
   accepts_all = members.any(member => member.is_constant(true))
   for at in 0..members.size {
@@ -188,14 +193,14 @@ fn with_constants<Test: Owned>(
         members[done].shape,
         (old members)[done].shape,
         join,
-        fields,
+        listed,
         accepted,
         accepts_all,
         in_doubt,
       )
     }
 
-    if members[at].shape is :presence(field, wanted, _) and fields.has(field) {
+    if members[at].shape is :presence(field, wanted, _) and listed.has(field) {
       is_covered = join == :any_of and not wanted and (accepts_all or accepted.has(field))
       if not is_covered { in_doubt.add(field) }
       members[at] = branches.constant(not is_covered)
@@ -203,18 +208,4 @@ fn with_constants<Test: Owned>(
   }
 
   members
-}
-
-// It may hold only where the shape may.
-pub spec fn adds_only_doubt<Test: Owned>(
-  loose: Shape<Test>,
-  shape: Shape<Test>,
-  target: Convention,
-  leeway: Leeway<Test>,
-) -> Bool {
-  opaque
-
-  every record: Record<Test> {
-    not loose.may_hold(target, leeway, record) or shape.may_hold(target, leeway, record)
-  }
 }

@@ -382,7 +382,7 @@ fn loose_plan<Test: Owned + Copy>(
   branch = branches.derive(condition, wanted, source, declared)
   spec whole = branch
   listed = Set.of(cannot_check)
-  possible = loosening.without_impossible_checks(branch, listed.difference(declared), source)
+  possible = loosening.prepared(branch, listed.difference(declared), source)
   checked = sending.branch_to_send(possible, source, target, can_run, always_present)
   parts = branch.into_members(:all_of)
   assured = keeping.assured_fields(parts, can_run, source)

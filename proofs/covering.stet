@@ -4,7 +4,7 @@
 part of covering
 
 // It's looser than the shape, and has no listed check unless the shape is just that.
-spec fn Sent.stands_for(self, shape: Shape<Test>, fields: Set<Text>, target: Convention) -> Bool {
+spec fn Sent.stands_for(self, shape: Shape<Test>, listed: Set<Text>, target: Convention) -> Bool {
   opaque
 
   is_looser(@branch.shape, shape, target, [])
@@ -12,7 +12,7 @@ spec fn Sent.stands_for(self, shape: Shape<Test>, fields: Set<Text>, target: Con
     and if shape is :presence(_, _, _) {
       identical(@branch.shape, shape)
     } else {
-      every field in fields { not @branch.shape.checks(field) }
+      every field in listed { not @branch.shape.checks(field) }
     }
 }
 
@@ -27,11 +27,11 @@ spec fn Sent.has_right_fields(self, target: Convention) -> Bool {
 spec fn stand_for<Test: Owned>(
   sent: [Sent<Test>],
   parts: [Branch<Test>],
-  fields: Set<Text>,
+  listed: Set<Text>,
   target: Convention,
 ) -> Bool {
   sent.size == parts.size
-    and every at, part in parts { sent[at].stands_for(part.shape, fields, target) }
+    and every at, part in parts { sent[at].stands_for(part.shape, listed, target) }
 }
 
 spec fn add_only_doubt<Test: Owned>(
@@ -53,12 +53,12 @@ spec fn is_accepted<Test: Owned>(
   field: Text,
   join: Join,
   parts: [Sent<Test>],
-  fields: Set<Text>,
+  listed: Set<Text>,
 ) -> Bool {
   match join {
-    :all_of => every part in parts { is_gone(part.branch, fields) or part.accepted.has(field) }
+    :all_of => every part in parts { is_gone(part.branch, listed) or part.accepted.has(field) }
     :any_of => any part in parts {
-      not is_gone(part.branch, fields) and part.accepted.has(field)
+      not is_gone(part.branch, listed) and part.accepted.has(field)
     }
   }
 }
@@ -67,12 +67,12 @@ spec fn replaces<Test: Owned>(
   loose: Shape<Test>,
   shape: Shape<Test>,
   join: Join,
-  fields: Set<Text>,
+  listed: Set<Text>,
   accepted: Set<Text>,
   accepts_all: Bool,
   in_doubt: Set<Text>,
 ) -> Bool {
-  if shape is :presence(field, wanted, _) and fields.has(field) {
+  if shape is :presence(field, wanted, _) and listed.has(field) {
     (loose is :constant(true) and in_doubt.has(field))
       or (loose is :constant(false)
         and join == :any_of
@@ -87,13 +87,13 @@ spec fn are_replaced<Test: Owned>(
   replaced: [Branch<Test>],
   members: [Branch<Test>],
   join: Join,
-  fields: Set<Text>,
+  listed: Set<Text>,
   accepted: Set<Text>,
   in_doubt: Set<Text>,
 ) -> Bool {
   accepts_all = any member in members { member.is_constant(true) }
   replaced.size == members.size and every at, member in members {
-    replaces(replaced[at].shape, member.shape, join, fields, accepted, accepts_all, in_doubt)
+    replaces(replaced[at].shape, member.shape, join, listed, accepted, accepts_all, in_doubt)
   }
 }
 
@@ -104,17 +104,17 @@ proof fn group_stands_for<Test: Owned>(
   parts: [Sent<Test>],
   shape: Shape<Test>,
   join: Join,
-  fields: Set<Text>,
+  listed: Set<Text>,
   target: Convention,
   in_doubt: Set<Text>,
 ) {
   require shape is :group(its_join, _) and its_join == join
-  require stand_for(parts, parts_of(shape), fields, target), are_branches_of(members, parts)
-  require every field in sent.accepted { is_accepted(field, join, parts, fields) }
-  require are_replaced(replaced, members, join, fields, sent.accepted, in_doubt)
+  require stand_for(parts, parts_of(shape), listed, target), are_branches_of(members, parts)
+  require every field in sent.accepted { is_accepted(field, join, parts, listed) }
+  require are_replaced(replaced, members, join, listed, sent.accepted, in_doubt)
   require is_trimmed_group(sent.branch.shape, join, replaced)
 
-  claim sent.stands_for(shape, fields, target)
+  claim sent.stands_for(shape, listed, target)
 
   loose = sent.branch.shape
   prove every at, part in parts_of(shape) {
@@ -135,13 +135,13 @@ proof fn group_stands_for<Test: Owned>(
   prove every field: Text {
     every at, part in replaced {
       if part.shape.checks(field) {
-        parts_of(shape)[at].shape.checks(field) and not fields.has(field)
+        parts_of(shape)[at].shape.checks(field) and not listed.has(field)
       }
     }
   }
 
   prove every field: Text {
-    if loose.checks(field) { shape.checks(field) and not fields.has(field) }
+    if loose.checks(field) { shape.checks(field) and not listed.has(field) }
   }
 
   prove every record: Record<Test> {
@@ -149,7 +149,7 @@ proof fn group_stands_for<Test: Owned>(
       record.fields.has(field) or join.holds(replaced, target, record)
     }
   } by {
-    group_accepts(field, replaced, parts, join, fields, target, record)
+    group_accepts(field, replaced, parts, join, listed, target, record)
   }
 
   prove sent.has_right_fields(target)
@@ -160,7 +160,7 @@ proof fn group_stands_for<Test: Owned>(
       not part.shape.holds(target, record) or members[at].shape.holds(target, record)
     }
 
-    covered_are_spare(replaced, members, join, fields, sent.accepted, target, in_doubt, record)
+    covered_are_spare(replaced, members, join, listed, sent.accepted, target, in_doubt, record)
   }
 
   prove is_looser(loose, shape, target, [])
@@ -171,14 +171,14 @@ proof fn group_accepts<Test: Owned>(
   replaced: [Branch<Test>],
   parts: [Sent<Test>],
   join: Join,
-  fields: Set<Text>,
+  listed: Set<Text>,
   target: Convention,
   record: Record<Test>,
 ) {
-  require is_accepted(field, join, parts, fields), replaced.size == parts.size
+  require is_accepted(field, join, parts, listed), replaced.size == parts.size
   require every part in parts { part.has_right_fields(target) }
   require every at, part in parts {
-    if is_gone(part.branch, fields) {
+    if is_gone(part.branch, listed) {
       join == :any_of or replaced[at].is_constant(true)
     } else {
       identical(replaced[at].shape, part.branch.shape)
@@ -192,13 +192,13 @@ proof fn covered_are_spare<Test: Owned>(
   replaced: [Branch<Test>],
   members: [Branch<Test>],
   join: Join,
-  fields: Set<Text>,
+  listed: Set<Text>,
   accepted: Set<Text>,
   target: Convention,
   in_doubt: Set<Text>,
   record: Record<Test>,
 ) {
-  require are_replaced(replaced, members, join, fields, accepted, in_doubt)
+  require are_replaced(replaced, members, join, listed, accepted, in_doubt)
   require every field in accepted {
     record.fields.has(field) or join.holds(replaced, target, record)
   }
@@ -208,21 +208,21 @@ proof fn covered_are_spare<Test: Owned>(
   claim join.holds(replaced, target, record)
 }
 
-proof fn group_adds_only_doubt<Test: Owned>(
+proof fn constants_add_only_doubt<Test: Owned>(
   sent: Sent<Test>,
   replaced: [Branch<Test>],
   members: [Branch<Test>],
   parts: [Sent<Test>],
   shape: Shape<Test>,
   join: Join,
-  fields: Set<Text>,
+  listed: Set<Text>,
   target: Convention,
   in_doubt: Set<Text>,
   leeway: Leeway<Test>,
 ) {
   require shape is :group(its_join, _) and its_join == join, has_doubts(leeway, in_doubt)
   require add_only_doubt(parts, parts_of(shape), target, leeway), are_branches_of(members, parts)
-  require are_replaced(replaced, members, join, fields, sent.accepted, in_doubt)
+  require are_replaced(replaced, members, join, listed, sent.accepted, in_doubt)
   require is_trimmed_group(sent.branch.shape, join, replaced)
 
   claim adds_only_doubt(sent.branch.shape, shape, target, leeway)
