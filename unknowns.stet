@@ -6,9 +6,12 @@ pub module
 // No condition can make the package panic, however deep it is.
 must not panic
 
-import ./branches { Branch, Leeway, only }
+part planning, proofs/planning
+
+import ./branches { Branch, Leeway, Shape, only }
 import ./conditions
 import ./keeping { Doubts }
+import ./looseness { is_looser }
 import ./loosening
 import ./meaning {
   Record, at_best, can_match, can_select, check_count, checks, checks_only, comparisons,
@@ -231,257 +234,18 @@ pub fn split<Test: Owned + Copy>(
 
   var whole = split_with_checks(condition, source, target, can_run, always_present)
   if checks_any(whole.condition.sent, cannot_check) {
-    whole.condition =
-      loose_plan(condition, true, source, target, can_run, always_present, cannot_check)
+    whole.condition = plan_without_listed_checks(
+      condition, true, source, target, can_run, always_present, cannot_check,
+    )
   }
 
   if checks_any(whole.negation.sent, cannot_check) {
-    whole.negation =
-      loose_plan(condition, false, source, target, can_run, always_present, cannot_check)
+    whole.negation = plan_without_listed_checks(
+      condition, false, source, target, can_run, always_present, cannot_check,
+    )
   }
 
   whole
-}
-
-fn checks_any<Test: Owned>(condition: Condition<Test>, fields: [Text]) -> Bool {
-  claim result == any field in fields { checks(condition, field) }
-
-  if fields.is_empty() { return false }
-  checked = conditions.fields_used(condition, :check)
-  fields.any(field => checked.has(field))
-}
-
-// The split for a target that can check every field.
-fn split_with_checks<Test: Owned + Copy>(
-  condition: Condition<Test>,
-  source: Convention,
-  target: Convention,
-  can_run: fn(Comparison<Test>) -> Bool,
-  always_present: [Text],
-) -> Split<Test> {
-  claim terminates
-
-  claim every held_back: List<Comparison<Test>> {
-    every record: Record<Test> {
-      if holds_back(can_run, held_back) and record.has_all(always_present) {
-        finds(result.condition, source, target, record) == selects(condition, source, record)
-          and finds(result.negation, source, target, record)
-            == selects(:negate(condition), source, record)
-      }
-    }
-  }
-
-  claim every held_back: List<Comparison<Test>> {
-    every record: Record<Test> {
-      if holds_back(can_run, held_back) and record.has_all(always_present) {
-        selects(result.condition.sent, target, record)
-            == at_best(condition, true, source, held_back, record)
-          and selects(result.negation.sent, target, record)
-            == at_best(condition, false, source, held_back, record)
-      }
-    }
-  }
-
-  claim every held_back: List<Comparison<Test>> {
-    if holds_back(can_run, held_back) {
-      is_well_formed(result.condition, condition, held_back, always_present)
-        and is_well_formed(result.negation, condition, held_back, always_present)
-    }
-  }
-
-  claim every record: Record<Test> {
-    if record.has_all(always_present) and selects(condition, source, record) {
-      record.has_all(result.required_fields)
-    }
-  }
-
-  declared = Set.of(always_present)
-  when_true = branches.derive(condition, true, source, declared)
-  when_false = branches.derive(condition, false, source, declared)
-  required = required_fields(when_true, source, always_present)
-  spec if_true = when_true.shape.comparisons()
-  spec if_false = when_false.shape.comparisons()
-  whole = Split {
-    condition: plan(when_true, source, target, can_run, always_present),
-    negation: plan(when_false, source, target, can_run, always_present),
-    required_fields: required,
-  }
-
-  proof is_transitive(comparisons(whole.condition.sent), if_true, comparisons(condition))
-  proof is_transitive(comparisons(whole.negation.sent), if_false, comparisons(condition))
-  whole
-}
-
-fn plan<Test: Owned + Copy>(
-  take branch: Branch<Test>,
-  source: Convention,
-  target: Convention,
-  can_run: fn(Comparison<Test>) -> Bool,
-  always_present: [Text],
-) -> Plan<Test> {
-  claim every held_back: List<Comparison<Test>> {
-    every record: Record<Test> {
-      if holds_back(can_run, held_back) and record.has_all(always_present) {
-        selects(result.sent, target, record)
-            == (old branch).shape.may_hold(source, only(held_back), record)
-          and finds(result, source, target, record) == (old branch).shape.holds(source, record)
-      }
-    }
-  }
-
-  claim every held_back: List<Comparison<Test>> {
-    if holds_back(can_run, held_back) {
-      is_subsequence(comparisons(result.sent), (old branch).shape.comparisons())
-        and (every comparison in comparisons(result.sent) { not is_listed(comparison, held_back) })
-        and every field in always_present {
-          (old branch).shape.checks(field)
-            or not (checks(result.sent, field) or checks(result.kept, field))
-        }
-    }
-  }
-
-  claim is_ascending(result.fields_to_fetch)
-  claim every field: Text {
-    result.fields_to_fetch.has(field) == reads(result.kept, field)
-  }
-
-  to_send = sending.branch_to_send(branch, source, target, can_run, always_present)
-  to_keep = keeping.branch_to_keep(branch.into_members(:all_of), can_run, Doubts {})
-  plan_of(to_send, to_keep, source, target)
-}
-
-// The plan for a target that can't make some of the checks that `plan` sends. Whatever it may get
-// wrong without them is kept too.
-fn loose_plan<Test: Owned + Copy>(
-  condition: Condition<Test>,
-  wanted: Bool,
-  source: Convention,
-  target: Convention,
-  can_run: fn(Comparison<Test>) -> Bool,
-  always_present: [Text],
-  cannot_check: [Text],
-) -> Plan<Test> {
-  claim every held_back: List<Comparison<Test>> {
-    every record: Record<Test> {
-      if holds_back(can_run, held_back) and record.has_all(always_present) {
-        finds(result, source, target, record)
-          == (truth_of(condition, source, record) == if wanted { :yes } else { :no })
-      }
-    }
-  }
-
-  claim every held_back: List<Comparison<Test>> {
-    if holds_back(can_run, held_back) {
-      is_well_formed(result, condition, held_back, always_present)
-    }
-  }
-
-  claim not has_check_of(cannot_check, result)
-
-  declared = Set.of(always_present)
-  branch = branches.derive(condition, wanted, source, declared)
-  spec whole = branch
-  listed = Set.of(cannot_check)
-  possible = loosening.prepared(branch, listed.difference(declared), source)
-  checked = sending.branch_to_send(possible, source, target, can_run, always_present)
-  parts = branch.into_members(:all_of)
-  assured = keeping.assured_fields(parts, can_run, source)
-  var doubts = Doubts { includes_negations: source != target }
-  to_send = loosening.without_checks(checked, listed, target, assured, edit doubts.fields)
-  spec members = parts
-  to_keep = keeping.branch_to_keep(parts, can_run, doubts)
-  prove every held_back: List<Comparison<Test>> {
-    every record: Record<Test> {
-      if holds_back(can_run, held_back) and record.has_all(always_present) {
-        whole.shape.holds(source, record)
-          == (to_send.shape.holds(target, record) and to_keep.shape.holds(source, record))
-      }
-    }
-  } by {
-    leeway = Leeway<Test> {
-      held_back,
-      fields: doubts.fields.keys(),
-      includes_negations: source != target,
-    }
-
-    prove keeping.is_leeway_for(can_run, doubts, leeway)
-    prove keeping.completes(to_keep.shape, members, leeway)
-    if to_keep.shape.holds(source, record) {
-      keeping.kept_has_assured(to_keep.shape, members, assured, source, leeway, record)
-    }
-
-    // A match gets through each step to what's sent.
-    prove if whole.shape.holds(source, record) { to_send.shape.holds(target, record) } by {
-      branches.leeway_helps(possible.shape, source, only(held_back), record)
-      prove sending.is_sendable(
-        checked.shape, possible.shape, source, target, held_back, always_present,
-      )
-      prove checked.shape.holds(target, record)
-    }
-
-    // A record that comes back may match, and what's kept settles that.
-    prove if to_send.shape.holds(target, record) and to_keep.shape.holds(source, record) {
-      whole.shape.holds(source, record)
-    } by {
-      branches.leeway_helps(to_send.shape, target, leeway, record)
-      prove checked.shape.may_hold(target, leeway, record)
-      prove sending.stays_within(
-        checked.shape, possible.shape, source, target, leeway, always_present,
-      )
-      prove possible.shape.may_hold(source, leeway, record)
-      prove whole.shape.may_hold(source, leeway, record)
-    }
-  }
-
-  prove every held_back: List<Comparison<Test>> {
-    if holds_back(can_run, held_back) {
-      to_send.shape.avoids(held_back)
-        and is_subsequence(to_send.shape.comparisons(), comparisons(condition))
-        and every field in always_present { not to_send.shape.checks(field) }
-    }
-  } by {
-    prove sending.is_sendable(
-      checked.shape, possible.shape, source, target, held_back, always_present,
-    )
-    sending.fewer_can_be_sent(to_send.shape, checked.shape, possible.shape, held_back)
-    is_transitive(
-      to_send.shape.comparisons(),
-      possible.shape.comparisons(),
-      whole.shape.comparisons(),
-    )
-    is_transitive(to_send.shape.comparisons(), whole.shape.comparisons(), comparisons(condition))
-  }
-
-  plan_of(to_send, to_keep, source, target)
-}
-
-fn plan_of<Test: Owned + Copy>(
-  to_send: Branch<Test>,
-  to_keep: Branch<Test>,
-  source: Convention,
-  target: Convention,
-) -> Plan<Test> {
-  claim every record: Record<Test> {
-    selects(result.sent, target, record) == to_send.shape.holds(target, record)
-      and selects(result.kept, source, record) == to_keep.shape.holds(source, record)
-  }
-
-  claim every field: Text {
-    (not checks(result.sent, field) or to_send.shape.checks(field))
-      and (not checks(result.kept, field) or to_keep.shape.checks(field))
-  }
-
-  claim identical(comparisons(result.sent), to_send.shape.comparisons())
-  claim is_ascending(result.fields_to_fetch)
-  claim every field: Text {
-    result.fields_to_fetch.has(field) == reads(result.kept, field)
-  }
-
-  // Rebuilding a branch under its own convention only tidies it.
-  sent = rebuilding.rebuild(to_send, target, target, [])
-  kept = rebuilding.rebuild(to_keep, source, source, [])
-  fields_to_fetch = conditions.fields_used(kept, :any_use).keys().sorted()
-  Plan { sent, kept, fields_to_fetch }
 }
 
 fn required_fields<Test: Owned>(
