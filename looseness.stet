@@ -4,7 +4,7 @@
 import ./branches { Branch, Join, Leeway, Shape }
 import ./conditions { Convention }
 import ./meaning { Record }
-import ./settling { Visit, parts_of }
+import ./settling { parts_of }
 import ./subsequences { is_subsequence }
 import ./trimming { is_trimmed, is_trimmed_group }
 
@@ -119,12 +119,6 @@ pub proof fn group_is_looser<Test: Owned>(
 
     prove join.holds(parts, convention, record)
   }
-
-  prove every field: Text {
-    every at, part in parts {
-      not part.shape.checks(field) or parts_of(shape)[at].shape.checks(field)
-    }
-  }
 }
 
 pub proof fn group_adds_only_doubt<Test: Owned>(
@@ -148,25 +142,5 @@ pub proof fn group_adds_only_doubt<Test: Owned>(
       not parts[at].shape.may_hold(convention, leeway, record)
         or part.shape.may_hold(convention, leeway, record)
     }
-  }
-}
-
-// A record for which the branch holds has the fields that the branch rules out itself.
-pub proof fn is_looser_around<Test: Owned>(
-  loose: Shape<Test>,
-  visit: Visit<Test, Branch<Test>>,
-  convention: Convention,
-) {
-  require visit.settles_fields(convention, :rejecting)
-  require is_looser(loose, visit.branch.shape, convention, visit.inside())
-
-  claim is_looser(loose, visit.branch.shape, convention, visit.around)
-
-  prove every record: Record<Test> {
-    if record.has_all(visit.around) and visit.branch.shape.holds(convention, record) {
-      loose.holds(convention, record)
-    }
-  } by {
-    prove record.has_all(visit.inside())
   }
 }

@@ -318,11 +318,6 @@ pub proof fn match_has_field<Test: Owned>(
   claim if shape.holds(convention, record) and shape.outcome(convention, field) == false {
     record.fields.has(field)
   }
-
-  leeway_helps(shape, convention, only<Test>([]), record)
-  if not record.fields.has(field) {
-    outcome_leaves_no_leeway(shape, convention, only<Test>([]), record, field)
-  }
 }
 
 // Only a field's own checks and negated comparisons can make a branch hold without it.

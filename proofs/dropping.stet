@@ -41,6 +41,4 @@ proof fn visit_is_pruned<Test: Owned>(
       looseness.group_adds_only_doubt(pruned, parts, shape, join, source, leeway)
     }
   }
-
-  looseness.is_looser_around(pruned, visit, source)
 }

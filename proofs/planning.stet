@@ -60,7 +60,6 @@ proof fn stages_find_the_matches<Test: Owned>(
     }
 
     prove keeping.is_leeway_for(can_run, doubts, leeway)
-    prove keeping.completes(to_keep.shape, members, leeway)
     if to_keep.shape.holds(source, record) {
       keeping.kept_has_assured(to_keep.shape, members, assured, source, leeway, record)
     }
@@ -68,21 +67,13 @@ proof fn stages_find_the_matches<Test: Owned>(
     // A match gets through each step to what's sent.
     prove if whole.holds(source, record) { to_send.shape.holds(target, record) } by {
       branches.leeway_helps(ready.shape, source, only(held_back), record)
-      prove sending.is_sendable(
-        checked.shape, ready.shape, source, target, held_back, always_present,
-      )
-      prove checked.shape.holds(target, record)
     }
 
     // A record that comes back may match, and what's kept settles that.
     prove if to_send.shape.holds(target, record) and to_keep.shape.holds(source, record) {
       whole.holds(source, record)
     } by {
-      branches.leeway_helps(to_send.shape, target, leeway, record)
-      prove checked.shape.may_hold(target, leeway, record)
       prove sending.stays_within(checked.shape, ready.shape, source, target, leeway, always_present)
-      prove ready.shape.may_hold(source, leeway, record)
-      prove whole.may_hold(source, leeway, record)
     }
   }
 }
@@ -110,18 +101,13 @@ proof fn stages_can_be_sent<Test: Owned>(
       to_send.avoids(held_back) and is_subsequence(to_send.comparisons(), comparisons(condition))
     }
   } by {
-    prove sending.is_sendable(checked, ready, source, target, held_back, always_present)
     sending.fewer_can_be_sent(to_send, checked, ready, held_back)
     is_transitive(to_send.comparisons(), ready.comparisons(), stages.whole.comparisons())
-    is_transitive(to_send.comparisons(), stages.whole.comparisons(), comparisons(condition))
   }
 
   claim every held_back: List<Comparison<Test>> {
     every field: Text {
       if holds_back(can_run, held_back) and always_present.has(field) { not to_send.checks(field) }
     }
-  } by {
-    prove sending.is_sendable(checked, ready, source, target, held_back, always_present)
-    prove not checked.checks(field)
   }
 }

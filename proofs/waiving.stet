@@ -78,8 +78,6 @@ proof fn visit_follows_parts<Test: Owned>(
     if shape is :group(join, _) {
       looseness.group_is_looser(loose, parts, shape, join, target, visit.inside())
     }
-
-    looseness.is_looser_around(loose, visit, target)
   }
 
   prove every leeway: Leeway<Test> {
