@@ -14,8 +14,8 @@
    every match has is listed, within the same limits.
 6. The target is never sent a comparison that it can't run, or a presence check of a field that I
    said it can't check.
-7. Listing a field in `cannot_check` changes a plan only if that plan would otherwise send a check of
-   a listed field.
+7. Listing a field in `cannot_check` changes a plan only if that plan would otherwise send a check
+   of a listed field.
 8. `evaluate` selects the records that these rules speak of, and never asks me about a comparison in
    a group that its earlier parts have decided.
 9. No condition makes the package panic or run forever, however deep it is. A program that says
