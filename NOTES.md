@@ -36,6 +36,5 @@
 - A field is *in doubt* if a check of it was sent as `true`. An `is present` doesn't count if the
   rest of what's sent around it, or a kept part with a held-back comparison, rules out a record
   without that field. What's sent can do that by way of an `is missing` that can't be true.
-- A part of the tidied condition's outermost `and` is kept, whole and in order, if it checks a field
-  that's in doubt. Between two different conventions, so is one that has a negated comparison of
-  such a field.
+- A part of the tidied condition's outermost `and` is also kept if it checks a field that's in
+  doubt. Between two different conventions, so is one that has a negated comparison of such a field.
